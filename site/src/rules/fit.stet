@@ -1,0 +1,55 @@
+// Follows old part numbers to their successors, and checks each of them against a car.
+import ./cars { Car, Engine }
+import ./catalog { Listing, Part, listings, successor }
+
+// Whether the catalog has a line for this very part, with the car's engine and its build month.
+pub spec fn is_listed(part: Part, car: Car) -> Bool {
+  built = (car.built_on.year, car.built_on.month)
+  any line in listings {
+    line.part == part
+      and line.engine == car.engine
+      and (line.first.year, line.first.month) <= built <= (line.last.year, line.last.month)
+  }
+}
+
+pub fn fits(part: Part, car: Car) -> Bool {
+  claim result == is_listed(part, car)
+
+  listings.any(line => line.part == part and takes_in(line, car))
+}
+
+fn takes_in(line: Listing, car: Car) -> Bool {
+  built = car.built_on.year_month()
+  line.engine == car.engine
+    and line.first.months_until(built) >= 0
+    and built.months_until(line.last) >= 0
+}
+
+// The build months for which a part is listed with this engine, if it is at all.
+pub fn listing(part: Part, engine: Engine) -> Listing? {
+  listings.first_where(line => line.part == part and line.engine == engine)
+}
+
+// The part, and then each number that replaced it, oldest first.
+pub fn lineage(part: Part) -> List<Part> {
+  claim result.first() == part
+  claim every i in 0..result.size { successor(result[i]) == result.get(i + 1) }
+
+  var parts: List<Part> = [part]
+  while successor(parts[parts.size - 1]) is some(next) { parts.push(next) }
+  parts
+}
+
+// What could go in a failed part's place: its lineage, and then other parts of its kind that fit.
+pub fn candidates(failed: Part, car: Car) -> List<Part> {
+  line = lineage(failed)
+  line
+    + Part.all.filter(part => part.kind == failed.kind and fits(part, car) and not line.has(part))
+}
+
+// The newest number in the lineage that fits. That needn't be the newest number.
+pub fn newest_that_fits(failed: Part, car: Car) -> Part? {
+  claim if result is some(part) { is_listed(part, car) }
+
+  lineage(failed).last_where(part => fits(part, car))
+}
