@@ -1,0 +1,121 @@
+// Which repair is paid for which step. Only this file can change a ledger, and every change has to
+// keep its claims, so no way of sharing out the work can pay a step twice.
+import ./steps { Step }
+
+pub type Minutes = Int where 0 <= it <= 9999
+
+// The time that a garage booked to one repair, and the steps that it did for it.
+pub data Job { booked: Minutes, steps: List<Step> }
+
+pub data Account { job: Job, paid: Map<Step, Int> = Map() }
+
+pub fn Account.paid_for(self, step: Step) -> Int { @paid.get(step) else 0 }
+
+pub fn Account.total(self) -> Int { @paid.values().sum() }
+
+// The booked time that hasn't been paid.
+pub fn Account.unpaid(self) -> Int { @job.booked - @total() }
+
+// A sum in a spec function can't overflow, so the claims use these two.
+pub spec fn paid_to(account: Account) -> Int { account.paid.values().sum() }
+
+pub spec fn spent_on(step: Step, accounts: [Account]) -> Int {
+  accounts.sum(account => account.paid_for(step))
+}
+
+pub type Ledger { pub readonly accounts: List<Account> }
+  // However many repairs share a step, they get no more than its standard time between them.
+  claim every step: Step {
+    @accounts.sum(account => account.paid_for(step)) <= step.minutes
+  }
+  // No repair is paid for more time than it booked, or for a step that it didn't do.
+  claim every account in @accounts { paid_to(account) <= account.job.booked }
+  claim every account in @accounts {
+    every step, minutes in account.paid { minutes >= 0 and account.job.steps.has(step) }
+  }
+
+pub fn Ledger.new(jobs: [Job]) -> Ledger {
+  claim result.is_for(jobs)
+
+  Ledger { accounts: jobs.map(job => Account { job }) }
+}
+
+pub spec fn Ledger.is_for(self, jobs: [Job]) -> Bool {
+  @accounts.size == jobs.size and every i in 0..jobs.size { @accounts[i].job == jobs[i] }
+}
+
+// The part of a step's standard time that no repair has been paid.
+pub fn Ledger.room(self, step: Step) -> Int {
+  step.minutes - @accounts.sum(account => account.paid_for(step))
+}
+
+// A repair is only paid less than it booked if each of its steps has been paid in full.
+pub spec fn Ledger.is_settled(self, index: Int) -> Bool {
+  @is_paid_up(index) or every step in @accounts[index].job.steps { @is_full(step) }
+}
+
+spec fn Ledger.is_paid_up(self, index: Int) -> Bool {
+  paid_to(@accounts[index]) == @accounts[index].job.booked
+}
+
+spec fn Ledger.is_full(self, step: Step) -> Bool { spent_on(step, @accounts) == step.minutes }
+
+// Pays each repair in turn for whatever is left of its steps, as far as its booked time goes.
+pub fn Ledger.pay_all(edit self) {
+  claim @is_for((old @accounts).map(account => account.job))
+  claim every index in 0..@accounts.size { @is_settled(index) }
+
+  for index in 0..@accounts.size {
+    invariant @is_for((old @accounts).map(account => account.job))
+    invariant every earlier in 0..index { @is_settled(earlier) }
+
+    @pay_repair(index)
+  }
+}
+
+fn Ledger.pay_repair(edit self, index: Size) {
+  proved require index < @accounts.size
+  claim @only_adds_to(old self, index)
+  claim @is_settled(index)
+
+  steps = copy @accounts[index].job.steps
+  for done, step in steps {
+    invariant @only_adds_to(old self, index)
+    invariant @is_paid_up(index) or every full in steps[..done] { @is_full(full) }
+
+    @pay(index, step)
+  }
+}
+
+fn Ledger.pay(edit self, index: Size, step: Step) {
+  proved require index < @accounts.size and @accounts[index].job.steps.has(step)
+  claim @only_adds_to(old self, index)
+  claim @is_paid_up(index) or @is_full(step)
+
+  minutes = min(@accounts[index].unpaid(), @room(step))
+  @accounts[index].paid.get_or_insert(step, 0) += minutes
+}
+
+// One repair may have been paid more than it had been, and nothing else has changed.
+spec fn Ledger.only_adds_to(self, before: Ledger, index: Size) -> Bool {
+  @is_for(before.accounts.map(account => account.job))
+    and paid_to(@accounts[index]) >= paid_to(before.accounts[index])
+    and (every i in 0..@accounts.size { i == index or identical(@accounts[i], before.accounts[i]) })
+    and (every step: Step { spent_on(step, @accounts) >= spent_on(step, before.accounts) })
+}
+
+// Pays a repair for another of its steps in place of this one, as far as the other has room.
+pub fn Ledger.shift(edit self, index: Size, from: Step, to: Step) {
+  proved require index < @accounts.size and @accounts[index].job.steps.has(to)
+  claim @is_for((old @accounts).map(account => account.job))
+
+  @take_back(index, from, @room(to))
+  @pay(index, to)
+}
+
+fn Ledger.take_back(edit self, index: Size, step: Step, at_most: Int) {
+  proved require index < @accounts.size and at_most >= 0
+  claim @is_for((old @accounts).map(account => account.job))
+
+  if edit @accounts[index].paid.get(step) is some(minutes) { minutes -= min(minutes, at_most) }
+}

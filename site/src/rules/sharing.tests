@@ -1,0 +1,66 @@
+import ./catalog { Kind }
+import ./ledger { Minutes }
+import ./steps { standard_steps }
+
+fn job(kind: Kind, booked: Minutes) -> Job { Job { booked, steps: standard_steps(kind, :belt) } }
+
+fn allowed(jobs: [Job]) -> List<Int> { share(jobs).accounts.map(account => account.total()) }
+
+test "a step that two repairs share is paid under the first" {
+  expect allowed([job(:water_pump, 200), job(:thermostat, 100)]) == [200, 30]
+  expect allowed([job(:thermostat, 100), job(:water_pump, 200)]) == [100, 130]
+}
+
+test "a garage that has already left out the shared work isn't cut for it again" {
+  expect allowed([job(:water_pump, 200), job(:thermostat, 30)]) == [200, 30]
+  expect allowed([job(:thermostat, 30), job(:water_pump, 200)]) == [30, 200]
+}
+
+test "room is passed along a chain of repairs" {
+  jobs = [
+    Job { booked: 10, steps: [:lift, :intake] },
+    Job { booked: 10, steps: [:intake, :charging_test] },
+    Job { booked: 10, steps: [:lift] },
+  ]
+
+  expect allowed(jobs) == [10, 10, 10]
+}
+
+test "a visit with no repairs pays nothing" { expect allowed([]).is_empty() }
+
+// The most that can be paid, found by trying every way to limit each repair either by the time that
+// it booked or, with the others so limited, by its steps counted once.
+fn most_payable(jobs: [Job]) -> Int {
+  var least = Int.max_value()
+  for choice in 0..(1 << jobs.size) {
+    var booked = 0, steps = Set<Step>()
+    for i, one in jobs {
+      if (choice >> i) % 2 == 0 {
+        booked += one.booked
+      } else {
+        for step in one.steps { steps.add(step) }
+      }
+    }
+
+    least =
+      min(least, booked + Step.all.sum(step => if steps.has(step) { step.minutes } else { 0 }))
+  }
+
+  least
+}
+
+test "real jobs are paid the most that the rules allow, in either order" (drawn: [(Kind, u8); 4]) {
+  jobs = drawn.map(((kind, booked)) => job(kind, booked))
+  expect allowed(jobs).sum() == most_payable(jobs)
+  expect allowed(jobs.reversed()).sum() == most_payable(jobs)
+}
+
+// With only six steps and little time, these jobs get in each other's way far more than real ones.
+test "tangled jobs are paid the most that the rules allow" (drawn: [([Bool; 6], u8); 5]) {
+  jobs = drawn.map(((did, booked)) => Job {
+    booked: booked % 40,
+    steps: Step.all[..6].filter(step => did[Int(step)]),
+  })
+
+  expect allowed(jobs).sum() == most_payable(jobs)
+}
