@@ -1,0 +1,65 @@
+// Whether the distributor accepts a repair, and if it doesn't, every reason why.
+import ./cars { Car }
+import ./catalog { Kind, Part }
+import ./cover { Life, cover, is_in_distance, is_in_time }
+import ./fit { fits, is_listed }
+import ./ledger { Job }
+
+// A repair that has been filled in completely, and makes sense.
+pub data Repair { car: Car, old_part: Part, new_part: Part, life: Life, job: Job }
+  where old_part.kind == new_part.kind
+
+pub type Refusal = too_old | too_far | old_part_misfit | new_part_misfit | already_claimed
+
+pub type Ruling = incomplete | accepted(Repair) | refused(Repair, List<Refusal>)
+
+// The terms of the warranty, for a repair taken by itself.
+pub spec fn meets_terms(repair: Repair) -> Bool {
+  is_in_time(repair.old_part.kind, repair.life)
+    and is_in_distance(repair.old_part.kind, repair.life)
+    and is_listed(repair.old_part, repair.car)
+    and is_listed(repair.new_part, repair.car)
+}
+
+pub fn Ruling.accepts(self, kind: Kind) -> Bool {
+  self is :accepted(repair) and repair.old_part.kind == kind
+}
+
+// Whether `ruling` is the right one for `entered`, after the earlier rulings on the same visit.
+pub spec fn is_right(ruling: Ruling, entered: Repair?, earlier: [Ruling]) -> Bool {
+  match ruling {
+    :incomplete => entered is none
+    :accepted(repair) => entered == repair and is_due(repair, earlier)
+    :refused(repair, reasons) =>
+      entered == repair and not is_due(repair, earlier) and reasons.size > 0
+  }
+}
+
+// A car has one part of each kind, so a visit can't replace it twice.
+spec fn is_due(repair: Repair, earlier: [Ruling]) -> Bool {
+  meets_terms(repair) and not earlier.any(other => other.accepts(repair.old_part.kind))
+}
+
+pub fn rule_on_all(entered: [Repair?]) -> List<Ruling> {
+  claim result.size == entered.size
+  claim every i in 0..result.size { is_right(result[i], entered[i], result[..i]) }
+
+  var rulings = List<Ruling>()
+  for one in entered { rulings.push(rule_on(one, rulings)) }
+  rulings
+}
+
+fn rule_on(entered: Repair?, earlier: [Ruling]) -> Ruling {
+  claim is_right(result, entered, earlier)
+
+  repair = entered else return :incomplete
+  kind = repair.old_part.kind
+  warranty = cover(kind, repair.life)
+  var reasons = List<Refusal>()
+  if warranty is :too_old | :too_old_and_far { reasons.push(:too_old) }
+  if warranty is :too_far | :too_old_and_far { reasons.push(:too_far) }
+  if not fits(repair.old_part, repair.car) { reasons.push(:old_part_misfit) }
+  if not fits(repair.new_part, repair.car) { reasons.push(:new_part_misfit) }
+  if earlier.any(other => other.accepts(kind)) { reasons.push(:already_claimed) }
+  if reasons.is_empty() { :accepted(repair) } else { :refused(repair, reasons) }
+}
