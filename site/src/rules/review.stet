@@ -1,0 +1,166 @@
+// Reads a form into repairs that can be ruled on, and lists what still has to be filled in or
+// mended.
+import time { Date }
+import ./cars { Car }
+import ./catalog { Kind, find_part }
+import ./cover { Life, Reading }
+import ./form { Entry, Form }
+import ./ledger { Job }
+import ./ruling { Repair }
+import ./settlement { Settlement, settle }
+import ./steps { Step, standard_minutes, standard_steps, swap_step }
+import ./typed { read_km, read_minutes }
+
+pub table Field | label: Str {
+  garage        | "Garage"
+  repaired_on   | "Repair date"
+  plate         | "Registration"
+  model         | "Model"
+  engine        | "Engine"
+  built_on      | "Build date"
+  old_part      | "Failed part"
+  new_part      | "New part"
+  fitted_on     | "Fitted on"
+  fitted_km     | "Mileage at fitting"
+  failed_on     | "Failed on"
+  failed_km     | "Mileage at failure"
+  minutes       | "Time booked"
+}
+
+// A field that holds up the claim. It's either blank, or has the mistake that's described.
+pub data Gap { field: Field, mistake: Text? = none }
+
+pub data Review {
+  car: Car?,
+  gaps: List<Gap>,
+  // These are in the order of the form's entries, as the settlement's rulings are.
+  entry_gaps: List<List<Gap>>,
+  settlement: Settlement,
+}
+
+pub fn Review.is_complete(self) -> Bool {
+  @gaps.is_empty() and not @entry_gaps.is_empty() and @entry_gaps.all(gaps => gaps.is_empty())
+}
+
+pub fn review(form: Form, today: Date) -> Review {
+  car = read_car(form)
+  entry_gaps =
+    form.entries.map(entry => part_gaps(entry) + life_gaps(entry, form, today) + time_gaps(entry))
+  var repairs = List<Repair?>()
+  for i, entry in form.entries {
+    repairs.push(if entry_gaps[i].is_empty() { read_repair(entry, car) } else { none })
+  }
+
+  Review {
+    car,
+    gaps: car_gaps(form) + visit_gaps(form, today),
+    entry_gaps,
+    settlement: settle(repairs),
+  }
+}
+
+fn read_car(form: Form) -> Car? {
+  if car_gaps(form).any(gap => gap.field != :plate) { return none }
+  Car { engine: try form.engine, built_on: try form.built_on }
+}
+
+fn read_repair(entry: Entry, known_car: Car?) -> Repair? {
+  car = try known_car
+  old_part = try find_part(entry.old_part)
+  steps = steps_done(entry, old_part.kind, car)
+  booked = if entry.minutes.is_blank() {
+    standard_minutes(steps)
+  } else {
+    try read_minutes(entry.minutes)
+  }
+
+  Repair {
+    car,
+    old_part,
+    new_part: try find_part(entry.new_part),
+    life: try read_life(entry),
+    job: Job { booked, steps },
+  }
+}
+
+pub fn read_life(entry: Entry) -> Life? {
+  fitted = Reading { date: try entry.fitted_on, km: try read_km(entry.fitted_km) }
+  failed = Reading { date: try entry.failed_on, km: try read_km(entry.failed_km) }
+  if failed.date < fitted.date or failed.km < fitted.km { return none }
+  Life { fitted, failed }
+}
+
+pub fn steps_done(entry: Entry, kind: Kind, car: Car) -> List<Step> {
+  standard_steps(kind, car.engine.timing)
+    .filter(step => step == swap_step(kind) or not entry.skipped.has(step))
+}
+
+// The first of a field's mistakes that applies, or else that it's blank.
+fn check(field: Field, is_blank: Bool, mistakes: [(Bool, Str)] = []) -> List<Gap> {
+  if is_blank { return [Gap { field }] }
+  (_, mistake) = mistakes.first_where(((applies, _)) => applies) else return []
+  [Gap { field, mistake: Text(mistake) }]
+}
+
+fn is_after(date: Date?, other: Date?) -> Bool { date is some(a) and other is some(b) and a > b }
+
+fn car_gaps(form: Form) -> List<Gap> {
+  var gaps = check(:plate, form.plate.is_blank()) + check(:model, form.model is none)
+  model = form.model
+    else return gaps + check(:engine, form.engine is none) + check(:built_on, form.built_on is none)
+
+  is_other_engine = form.engine is some(engine) and not model.engines().has(engine)
+  is_other_year =
+    form.built_on is some(date) and not (model.first_year <= date.year <= model.last_year)
+  gaps += check(:engine, form.engine is none, [
+    (is_other_engine, "This model never had that engine."),
+  ])
+  gaps + check(:built_on, form.built_on is none, [
+    (is_other_year, "This model was built from {model.first_year} to {model.last_year}."),
+  ])
+}
+
+fn visit_gaps(form: Form, today: Date) -> List<Gap> {
+  check(:garage, form.garage.is_blank()) + check(:repaired_on, form.repaired_on is none, [
+    (is_after(form.repaired_on, today), "That's in the future."),
+  ])
+}
+
+fn part_gaps(entry: Entry) -> List<Gap> {
+  (old_part, new_part) = (find_part(entry.old_part), find_part(entry.new_part))
+  is_other_kind =
+    old_part is some(failed) and new_part is some(fitted) and failed.kind != fitted.kind
+  unknown = "The catalog has no such number."
+
+  check(:old_part, entry.old_part.is_blank(), [(old_part is none, unknown)])
+    + check(:new_part, entry.new_part.is_blank(), [
+      (new_part is none, unknown),
+      (is_other_kind, "That's a different kind of part from the one that failed."),
+    ])
+}
+
+fn life_gaps(entry: Entry, form: Form, today: Date) -> List<Gap> {
+  (fitted_km, failed_km) = (read_km(entry.fitted_km), read_km(entry.failed_km))
+  ran_backward = fitted_km is some(from) and failed_km is some(to) and to < from
+  unreadable = "Give whole kilometers, such as 84200."
+
+  check(:fitted_on, entry.fitted_on is none, [
+    (is_after(entry.fitted_on, today), "That's in the future."),
+    (is_after(form.built_on, entry.fitted_on), "That's before the car was built."),
+  ])
+    + check(:fitted_km, entry.fitted_km.is_blank(), [(fitted_km is none, unreadable)])
+    + check(:failed_on, entry.failed_on is none, [
+      (is_after(entry.failed_on, today), "That's in the future."),
+      (is_after(entry.fitted_on, entry.failed_on), "That's before the part was fitted."),
+      (is_after(entry.failed_on, form.repaired_on), "That's after the repair date."),
+    ])
+    + check(:failed_km, entry.failed_km.is_blank(), [
+      (failed_km is none, unreadable),
+      (ran_backward, "That's less than the mileage at fitting."),
+    ])
+}
+
+fn time_gaps(entry: Entry) -> List<Gap> {
+  if entry.minutes.is_blank() or read_minutes(entry.minutes) is not none { return [] }
+  [Gap { field: :minutes, mistake: "Give whole minutes, such as 95." }]
+}
