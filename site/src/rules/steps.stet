@@ -6,7 +6,7 @@ import ./catalog { Kind }
 // removes.
 pub table Step    | label: Str                         | minutes: Int {
   pressure_test   | "Pressure-test the cooling system" | 10
-  lift            | "Raise the car, undertray off"     | 10
+  lift            | "Raise the car"                    | 10
   battery         | "Disconnect the battery"           | 5
   drain           | "Drain the coolant"                | 15
   bumper          | "Front bumper off and on"          | 35
@@ -15,7 +15,7 @@ pub table Step    | label: Str                         | minutes: Int {
   drive_belt      | "Drive belt off and on"            | 15
   engine_mount    | "Engine mount off and on"          | 25
   timing_cover    | "Timing cover off and on"          | 20
-  timing_belt     | "Timing belt off, on and timed"    | 40
+  timing_belt     | "Timing belt off and on"           | 40
   swap_pump       | "Swap the water pump"              | 30
   swap_thermostat | "Swap the thermostat"              | 20
   swap_timing_kit | "Swap the timing belt kit"         | 15

@@ -1,0 +1,44 @@
+import ./examples { Example }
+import ./form { Form }
+import ./helpers { day }
+import ./review { review }
+
+fn settled(form: Form) -> Settlement { review(form, day("2027-01-01")).settlement }
+
+fn reasons(form: Form) -> List<Text> { reductions(settled(form)).flat_map(cut => cut.reasons) }
+
+test "labor cuts name the standard time and the shared steps" {
+  expect reasons(Example.shared_work.form()) == [
+    "225 min were booked, and the standard for the steps done is 200 min.",
+    "Already paid with the water pump: pressure-test the cooling system (10 min), raise the car (10 min), drain the coolant (15 min), refill and bleed the coolant (20 min), road test (15 min). That leaves 30 min.",
+  ]
+}
+
+test "a misfit names the engine or the build dates" {
+  expect reasons(Example.wrong_pump.form()) == [
+    "WP-1275 doesn't fit this car, though it succeeds WP-1120. It isn't listed for the B16 engine.",
+  ]
+
+  var form = Example.wrong_pump.form()
+  form.built_on = day("2020-01-02")
+  form.entries[0].new_part = "WP-1290"
+  expect reasons(form) == [
+    "WP-1120 was never right for this car. It's listed for B16 cars built Jan 2012 to Dec 2019, and this one is from Jan 2020.",
+  ]
+}
+
+test "an expired warranty says where it ended, and by how much it was missed" {
+  expect reasons(Example.high_mileage.form())
+    == ["The 60,000 km cover ended at 261,000 km, 7,300 km before the part failed."]
+  expect reasons(Example.big_job.form()).last()
+    == "The 12-month cover ended on 14 Sep 2026, 1 day before the part failed."
+}
+
+test "the reductions make up the whole difference" (example: Example, minutes: [u8; 3]) {
+  var form = example.form()
+  for i in 0..form.entries.size { form.entries[i].minutes = "{minutes[i]}" }
+  visit = settled(form)
+  total = visit.total()
+  expect reductions(visit).sum(cut => cut.amount) == total.asked() - total.paid()
+  expect reductions(visit).sum(cut => cut.minutes) == total.booked - total.allowed
+}
