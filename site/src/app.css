@@ -1,0 +1,16 @@
+.masthead {
+  display: flex;
+  flex-wrap: wrap;
+  align-items: center;
+  gap: 0.5rem 2rem;
+  padding: 0.7rem max(1.25rem, 50% - 40rem);
+  border-bottom: 3px solid var(--signal);
+  background: var(--navy);
+  color: white;
+}
+
+.maker { display: flex; align-items: center; gap: 0.7rem }
+.maker h1 { margin: 0; font-size: 1.15rem; line-height: 1.2 }
+.maker p { margin: 0; color: #b5c3d6; font-size: 0.8rem }
+
+main { max-width: 82.5rem; margin: 0 auto; padding: 1.25rem 1.25rem 4rem }

@@ -1,0 +1,60 @@
+// The form's fields, each with its label and whatever is wrong with it.
+import time { Date }
+import ../rules/review { Field, Gap }
+
+// The fields about the car and the visit belong to no entry, and have 0 here.
+pub fn field_id(field: Field, entry_id: Int = 0) -> HtmlName { "field-{field.name}-{entry_id}" }
+
+pub fn mistake_in(field: Field, gaps: [Gap]) -> Text? {
+  try (try gaps.first_where(gap => gap.field == field)).mistake
+}
+
+pub view Labeled(field: Field, gaps: [Gap], entry_id: Int = 0, hint: Str = "", children: view()) {
+  <div class="field">
+    <label for={field_id(field, entry_id)}>{field.label}</label>
+    children()
+    if mistake_in(field, gaps) is some(mistake) {
+      <small class="mistake" role="alert">{mistake}</small>
+    } else if not hint.is_empty() {
+      <small>{hint}</small>
+    }
+  </div>
+}
+
+pub view TextField(
+  field: Field,
+  gaps: [Gap],
+  entry_id: Int = 0,
+  text: Str,
+  unit: Str = "",
+  hint: Str = "",
+  on.type: Text,
+  ...input,
+) {
+  <Labeled field={field} gaps={gaps} entry_id={entry_id} hint={hint}>
+    <div class="with-unit">
+      <input
+        id={field_id(field, entry_id)}
+        autocomplete="off"
+        aria-invalid={mistake_in(field, gaps) is not none}
+        value={text}
+        on.input={on.type(value)}
+        ...
+      />
+      if not unit.is_empty() { <span>{unit}</span> }
+    </div>
+  </Labeled>
+}
+
+pub view DateField(field: Field, gaps: [Gap], entry_id: Int = 0, date: Date?, on.pick: Date?) {
+  <Labeled field={field} gaps={gaps} entry_id={entry_id}>
+    <input
+      type="date"
+      id={field_id(field, entry_id)}
+      max="9999-12-31"
+      aria-invalid={mistake_in(field, gaps) is not none}
+      value={date}
+      on.input={on.pick(value)}
+    />
+  </Labeled>
+}
