@@ -1,7 +1,8 @@
 // A warranty claim on a parts distributor. The rules are in rules/, and the state is in desk.stet.
+import widgets/toasts
 import ./desk
 import ./rules/review { review }
-import ./views/visit { VisitPanel }
+import ./views/editor { Editor }
 
 view Page() {
   <header class="masthead">
@@ -12,7 +13,8 @@ view Page() {
   </header>
   <main>
     if desk.open_form is some(form) {
-      <VisitPanel form={form} gaps={review(form, desk.today).gaps}/>
+      <Editor key={desk.open_id} form={form} review={review(form, desk.today)}/>
     }
   </main>
+  <toasts.ToastList/>
 }

@@ -2,9 +2,10 @@
 import locale
 import storage
 import time
+import widgets/toasts
 import ./rules/drawer { Drawer }
 import ./rules/examples { Example }
-import ./rules/form { Form }
+import ./rules/form { Entry, Form }
 
 live store = storage.slot("claims", Drawer.holding(Example.shared_work.form()))
 
@@ -27,4 +28,25 @@ task follow_the_date {
 pub fn change(make_change: pure fn(edit Form)) {
   id = @open_id
   @store.change(drawer => drawer.change(id, make_change))
+}
+
+pub fn change_entry(id: Int, make_change: pure fn(edit Entry)) {
+  change(form => form.change_entry(id, make_change))
+}
+
+pub fn add_entry() { change(form => form.add_entry()) }
+
+// Undo puts the entry back in the claim that it came from, whichever is open by then.
+pub action remove_entry(id: Int) {
+  overlap if running
+
+  form_id = @open_id
+  entries = copy (@open_form else return).entries
+  position = entries.find_where(entry => entry.id == id) else return
+  change(form => form.entries.retain(entry => entry.id != id))
+  if await toasts.show_with_button("Repair {position + 1} was removed.", "Undo") {
+    @store.change(
+      drawer => drawer.change(form_id, form => form.put_back(entries[position], position))
+    )
+  }
 }

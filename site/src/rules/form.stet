@@ -36,11 +36,21 @@ pub Form is Json
 
 // Parts that are replaced on one visit usually failed together, so a new entry starts from the
 // last.
-pub fn Form.add_entry(edit self) -> Int {
+pub fn Form.add_entry(edit self) {
   last = copy (@entries.last() else Entry { id: 0 })
   @entries.push(Entry { id: @next_id, failed_on: last.failed_on, failed_km: last.failed_km })
   @next_id += 1
-  @next_id - 1
+}
+
+pub fn Form.change_entry(edit self, id: Int, make_change: pure fn(edit Entry)) {
+  index = @entries.find_where(entry => entry.id == id) else return
+  make_change(edit @entries[index])
+}
+
+// Other entries may have come or gone since this one was removed from `position`.
+pub fn Form.put_back(edit self, entry: Entry, position: Size) {
+  if @entries.any(other => other.id == entry.id) { return }
+  @entries.insert(min(position, @entries.size), entry)
 }
 
 pub fn Form.choose_model(edit self, model: Model?) {
