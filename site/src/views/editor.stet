@@ -1,10 +1,11 @@
-// The claim form: the visit and its repairs.
+// The claim form: the visit and its repairs, with what they come to.
 import icons { Icon }
 import ../desk
 import ../rules/form { Form }
 import ../rules/review { Review }
 import ./field { field_id }
 import ./repair { RepairPanel }
+import ./summary { Summary }
 import ./visit { VisitPanel }
 
 pub view Editor(form: Form, review: Review) {
@@ -24,5 +25,6 @@ pub view Editor(form: Form, review: Review) {
         if form.entries.is_empty() { "Add a repair" } else { "Add another repair from this visit" }
       </button>
     </div>
+    <Summary form={form} review={review}></Summary>
   </div>
 }
