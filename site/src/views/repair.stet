@@ -7,6 +7,7 @@ import ../rules/form { Entry }
 import ../rules/review { Field, Gap, Review }
 import ../rules/ruling { Ruling }
 import ./field { DateField, Labeled, TextField, field_id, mistake_in }
+import ./lineage { Lineage }
 import ./work { Work }
 
 pub view RepairPanel(entry: Entry, index: Size, review: Review) {
@@ -28,7 +29,18 @@ pub view RepairPanel(entry: Entry, index: Size, review: Review) {
         <Icon name={icons.trash_2}/>
       </button>
     </header>
-    <div class="parts"><Parts entry={entry} gaps={@gaps}/></div>
+    <div class="parts">
+      <Parts entry={entry} gaps={@gaps}/>
+      if find_part(entry.old_part) is some(failed) and review.car is some(car) {
+        <Lineage
+          failed={failed}
+          chosen={find_part(entry.new_part)}
+          car={car}
+          entry_id={entry.id}
+          on.choose={desk.change_entry(entry.id, it => it.new_part = value.number)}
+        />
+      }
+    </div>
     <div class="part">
       <h3>"Time on the car"</h3>
       <div class="beside">
