@@ -20,7 +20,7 @@ pub table Part | number: Str | kind: Kind   | price: Euros | detail: Str {
   wp1290       | "WP-1290"   | :water_pump  | 66.20        | "Large 23-tooth pulley"
   wp2041       | "WP-2041"   | :water_pump  | 72.40        | "Plastic impeller"
   wp2186       | "WP-2186"   | :water_pump  | 84.60        | "Steel impeller"
-  wp2310       | "WP-2310"   | :water_pump  | 118.00       | "Switched, needs the later wiring"
+  wp2310       | "WP-2310"   | :water_pump  | 118.00       | "Needs the later wiring"
   wp4400       | "WP-4400"   | :water_pump  | 96.80        | "Paper gasket"
   wp4415       | "WP-4415"   | :water_pump  | 99.30        | "Molded seal"
   th1510       | "TH-1510"   | :thermostat  | 24.70        | "Opens at 89 °C"

@@ -17,7 +17,17 @@ header > div { flex: 1 }
 .code::placeholder { font-family: var(--font-sans); font-weight: 400 }
 label { gap: 0.3rem }
 
-.beside { display: grid; align-items: start; gap: 1rem 1.5rem }
+.beside { align-items: start; gap: 1rem 1.5rem }
+
+.no-chart {
+  display: grid;
+  align-self: stretch;
+  place-items: center;
+  padding: 1rem 2rem;
+  border-radius: var(--radius);
+  background: var(--desk);
+  text-align: center;
+}
 
 @media (min-width: 48rem) {
   .three { grid-template-columns: minmax(0, 1fr) minmax(0, 1fr) minmax(0, 2fr) }

@@ -4,8 +4,9 @@ import widgets/combobox { Combobox }
 import ../desk
 import ../rules/catalog { Kind, find_part, search }
 import ../rules/form { Entry }
-import ../rules/review { Field, Gap, Review }
+import ../rules/review { Field, Gap, Review, read_life }
 import ../rules/ruling { Ruling }
+import ./cover_chart { CoverChart }
 import ./field { DateField, Labeled, TextField, field_id, mistake_in }
 import ./lineage { Lineage }
 import ./work { Work }
@@ -41,11 +42,18 @@ pub view RepairPanel(entry: Entry, index: Size, review: Review) {
         />
       }
     </div>
-    <div class="part">
-      <h3>"Time on the car"</h3>
-      <div class="beside">
+    <div class="part beside">
+      <div class="parts">
+        <h3>"Time on the car"</h3>
         <LifeFields entry={entry} gaps={@gaps}/>
       </div>
+      if @kind is some(known) and read_life(entry) is some(life) {
+        <CoverChart kind={known} life={life}/>
+      } else {
+        <p class="no-chart muted">
+          "Give the failed part, both dates and both mileages to see where its cover ends."
+        </p>
+      }
     </div>
     <div class="part">
       <h3>"Work done"</h3>

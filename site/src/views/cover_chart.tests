@@ -1,0 +1,50 @@
+import test_tabs { BrowserTab, css, open_tab }
+
+with test_tabs
+
+fn number(tab: BrowserTab, shape: Str, name: Str) -> F64 {
+  text = tab.attribute(css("#repair-1 figure {shape}"), name) else panic("no such attribute")
+  text.to_float() else panic("not a number")
+}
+
+// Where the failure is drawn, in percent of the box's width and height.
+fn dot(tab: BrowserTab) -> (F64, F64) {
+  across = (number(tab, "circle", "cx") - number(tab, "rect", "x")) / number(tab, "rect", "width")
+  down = (number(tab, "circle", "cy") - number(tab, "rect", "y")) / number(tab, "rect", "height")
+  ((100.0 * across).round(), (100.0 - 100.0 * down).round())
+}
+
+fn fail_at(tab: BrowserTab, date: Str, km: Str) -> List<Text> {
+  tab.type(css("#field-failed_on-1"), date)
+  tab.type(css("#field-failed_km-1"), km)
+  tab.texts(css("#repair-1 figcaption"))
+}
+
+test "the chart gives both limits, and puts the failure between them" {
+  tab = open_tab("/")
+  expect tab.texts(css("#repair-1 figure text"))
+    == ["118,400 km", "178,400 km", "17 Jun 2025", "17 Jun 2027", "Failed"]
+  expect tab.texts(css("#repair-1 .terms"))
+    == ["Covered for 24 months or 60,000 km, whichever comes first"]
+  expect tab.texts(css("#repair-1 figcaption"))
+    == ["Within cover, with 206 days and 25,500 km to spare."]
+  _ = fail_at(tab, "2026-06-17", "133400")
+  expect dot(tab) == (50.0, 25.0)
+}
+
+test "the chart says which limit ran out" {
+  tab = open_tab("/")
+  tab.type(css("#field-fitted_on-1"), "2024-06-17")
+  expect fail_at(tab, "2026-06-17", "178400") == ["Within cover, with 0 days and 0 km to spare."]
+  expect fail_at(tab, "2026-06-18", "120000") == ["Time ran out first, 1 day before the failure."]
+  expect fail_at(tab, "2026-06-20", "178900") == ["Past both limits, by 3 days and 500 km."]
+  expect fail_at(tab, "2025-06-17", "900000")
+    == ["Distance ran out first, 721,600 km before the failure."]
+  expect dot(tab) == (50.0, 130.0)
+}
+
+test "there's no chart for a failure that comes before the fitting" {
+  tab = open_tab("/")
+  expect fail_at(tab, "2025-06-16", "152900").is_empty()
+  expect tab.texts(css(".mistake")) == ["That's before the part was fitted."]
+}
