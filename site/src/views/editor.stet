@@ -2,8 +2,10 @@
 import icons { Icon }
 import ../desk
 import ../rules/form { Form }
+import ../rules/labor_sheet { accepted }
 import ../rules/review { Review }
 import ./field { field_id }
+import ./labor { LaborTable }
 import ./repair { RepairPanel }
 import ./summary { Summary }
 import ./visit { VisitPanel }
@@ -24,6 +26,15 @@ pub view Editor(form: Form, review: Review) {
         <Icon name={icons.plus}/>
         if form.entries.is_empty() { "Add a repair" } else { "Add another repair from this visit" }
       </button>
+      if not accepted(review.settlement).is_empty() {
+        <section class="panel" aria-label="Labor">
+          <header><h2>"Labor, step by step"</h2></header>
+          <p class="muted">
+            "Each repair's booked time is matched to its standard steps. A step that repairs share is paid once."
+          </p>
+          <LaborTable visit={review.settlement}/>
+        </section>
+      }
     </div>
     <Summary form={form} review={review}></Summary>
   </div>

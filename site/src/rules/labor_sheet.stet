@@ -1,0 +1,33 @@
+// The steps of a visit, set against the accepted repairs that did them.
+import ./catalog { Kind }
+import ./settlement { Settlement }
+import ./steps { Step }
+
+// What one repair gets for one step.
+pub type Share = not_done | paid(Int) | paid_elsewhere | not_booked
+
+// The accepted repairs, by their places on the claim. No two are of the same kind.
+pub fn accepted(visit: Settlement) -> List<(Size, Kind)> {
+  var found = List<(Size, Kind)>()
+  for index, ruling in visit.rulings {
+    if ruling is :accepted(repair) { found.push((index, repair.old_part.kind)) }
+  }
+
+  found
+}
+
+// How many of the accepted repairs did a step.
+pub fn times_done(visit: Settlement, step: Step) -> Int {
+  visit.ledger.accounts.count(account => account.job.steps.has(step))
+}
+
+pub fn steps_of(visit: Settlement) -> List<Step> {
+  Step.all.filter(step => times_done(visit, step) > 0)
+}
+
+pub fn share_of(visit: Settlement, index: Size, step: Step) -> Share {
+  account = visit.ledger.accounts[index]
+  if not account.job.steps.has(step) { return :not_done }
+  if account.paid_for(step) > 0 { return :paid(account.paid_for(step)) }
+  if visit.paid_to_others(index, step) > 0 { :paid_elsewhere } else { :not_booked }
+}

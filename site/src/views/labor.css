@@ -1,0 +1,11 @@
+.labor :global(td) { height: auto; padding-block: 0.35rem }
+.total { font-weight: 700 }
+.share { display: inline-flex; align-items: center; gap: 0.5rem; white-space: nowrap }
+
+i { height: 0.7rem; border-radius: 3px; background: var(--good); print-color-adjust: exact }
+
+.twice { color: var(--shared) }
+.twice i {
+  background: repeating-linear-gradient(135deg, var(--shared) 0 1.5px, transparent 1.5px 4.5px);
+  box-shadow: inset 0 0 0 1px var(--shared);
+}

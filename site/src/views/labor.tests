@@ -1,0 +1,47 @@
+import test_tabs { css, open_tab }
+import ./helpers { table_rows }
+
+with test_tabs
+
+test "each step is listed once, under the repair that's paid for it" {
+  tab = open_tab("/")
+  expect tab.texts(css(".labor thead th")) == ["Step", "Standard", "Water pump", "Thermostat"]
+  expect table_rows(tab, ".labor") == [
+    "Pressure-test the cooling system shared | 10 min | 10 min | already paid",
+    "Raise the car shared | 10 min | 10 min | already paid",
+    "Drain the coolant shared | 15 min | 15 min | already paid",
+    "Intake duct off and on | 10 min |  | 10 min",
+    "Drive belt off and on | 15 min | 15 min | ",
+    "Engine mount off and on | 25 min | 25 min | ",
+    "Timing cover off and on | 20 min | 20 min | ",
+    "Timing belt off and on | 40 min | 40 min | ",
+    "Swap the water pump | 30 min | 30 min | ",
+    "Swap the thermostat | 20 min |  | 20 min",
+    "Refill and bleed the coolant shared | 20 min | 20 min | already paid",
+    "Road test shared | 15 min | 15 min | already paid",
+    "Total | 230 min | 200 min | 30 min",
+  ]
+}
+
+test "shared steps move to the repair that booked time for them" {
+  tab = open_tab("/")
+  tab.type(css("#field-minutes-1"), "130")
+  rows = table_rows(tab, ".labor")
+  expect rows[2] == "Drain the coolant shared | 15 min | already paid | 15 min"
+  expect rows.last() == "Total | 230 min | 130 min | 100 min"
+}
+
+test "a refused repair has no column, and a step with no time booked says so" {
+  tab = open_tab("/")
+  tab.type(css("#field-new_part-1"), "WP-2310")
+  tab.type(css("#field-minutes-2"), "80")
+  expect tab.texts(css(".labor thead th")) == ["Step", "Standard", "Thermostat"]
+  expect table_rows(tab, ".labor")[5..] == [
+    "Refill and bleed the coolant | 20 min | 15 min",
+    "Road test | 15 min | not booked",
+    "Total | 100 min | 80 min",
+  ]
+
+  tab.click("Remove repair 2")
+  expect tab.count(css(".labor")) == 0
+}
