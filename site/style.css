@@ -15,6 +15,12 @@
 
 body { background: var(--desk) }
 
+/* Allowed time and each kind of cut have the same color wherever they show. */
+.allowed { --tone: #4fc08d }
+.over_standard { --tone: #9d8cf0 }
+.shared { --tone: #f0a12e }
+.refused { --tone: #ee6a62 }
+
 .panel {
   display: grid;
   gap: 1rem;
@@ -24,6 +30,9 @@ body { background: var(--desk) }
   border-radius: 12px;
   background: var(--card);
 }
+
+/* A table takes its background from this. */
+.panel, .paper { --background: var(--card) }
 
 .panel > header { display: flex; flex-wrap: wrap; align-items: center; gap: 0.5rem 0.75rem }
 .panel h2 { margin: 0; font-size: 1.15rem }
@@ -50,4 +59,8 @@ body { background: var(--desk) }
 @media (max-width: 40rem) {
   .panel { padding: 1rem }
   .fields { grid-template-columns: repeat(auto-fit, minmax(9rem, 1fr)) }
+}
+
+@media print {
+  body { background: none }
 }

@@ -14,3 +14,22 @@
 .maker p { margin: 0; color: #b5c3d6; font-size: 0.8rem }
 
 main { max-width: 82.5rem; margin: 0 auto; padding: 1.25rem 1.25rem 4rem }
+
+.screens { gap: 0.25rem; border: 0; box-shadow: none }
+.screens :global([role=tab]) {
+  min-height: 2.25rem;
+  margin: 0;
+  padding: 0 0.8rem;
+  border: 0;
+  border-radius: var(--radius);
+  box-shadow: none;
+  color: #b5c3d6;
+}
+.screens :global([role=tab]:hover) { color: white }
+.screens :global([role=tab][aria-selected=true]) { background: #ffffff22; color: white }
+.masthead :global(:focus-visible) { outline-color: var(--signal) }
+
+@media print {
+  .masthead { display: none }
+  main { padding: 0 }
+}

@@ -7,10 +7,16 @@ import ./rules/drawer { Drawer }
 import ./rules/examples { Example }
 import ./rules/form { Entry, Form }
 
+pub table Screen | label: Str {
+  editor         | "Claim form"
+  statement      | "Statement"
+}
+
 live store = storage.slot("claims", Drawer.holding(Example.shared_work.form()))
 
 // Each tab can have a different claim open.
 pub var open_id = @store.value.last_opened
+pub var screen = Screen.editor
 pub var today = local_today()
 
 pub live open_form = @store.value.find(@open_id)
@@ -23,6 +29,11 @@ task follow_the_date {
     await sleep(1m)
     @today = local_today()
   }
+}
+
+pub fn show(next: Screen) {
+  @screen = next
+  Window.scroll_into_view("top")
 }
 
 pub fn change(make_change: pure fn(edit Form)) {

@@ -13,6 +13,13 @@ pub type Refusal = too_old | too_far | old_part_misfit | new_part_misfit | alrea
 
 pub type Ruling = incomplete | accepted(Repair) | refused(Repair, List<Refusal>)
 
+pub fn Ruling.repair(self) -> Repair? {
+  match self {
+    :incomplete => none
+    :accepted(repair) | :refused(repair, _) => repair
+  }
+}
+
 // The terms of the warranty, for a repair taken by itself.
 pub spec fn meets_terms(repair: Repair) -> Bool {
   is_in_time(repair.old_part.kind, repair.life)

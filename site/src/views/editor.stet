@@ -36,6 +36,10 @@ pub view Editor(form: Form, review: Review) {
         </section>
       }
     </div>
-    <Summary form={form} review={review}></Summary>
+    <Summary form={form} review={review}>
+      <button class="primary" on.click={desk.show(:statement)}>
+        "See the statement" <Icon name={icons.arrow_right}/>
+      </button>
+    </Summary>
   </div>
 }

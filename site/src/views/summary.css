@@ -18,11 +18,6 @@ dl > div { display: block }
 dt { font-size: 0.78rem; font-weight: 400 }
 dd { font-weight: 700; white-space: nowrap }
 
-.allowed { --tone: #4fc08d }
-.over_standard { --tone: #9d8cf0 }
-.shared { --tone: #f0a12e }
-.refused { --tone: #ee6a62 }
-
 .bar { display: flex; gap: 2px; height: 0.6rem; margin: 0.9rem 0; overflow: hidden; border-radius: 1rem; background: #ffffff1f }
 .bar span { background: var(--tone); transition: flex-grow 0.25s }
 
@@ -32,10 +27,6 @@ li { margin: 0 }
 .to-do { margin-bottom: 0.4rem }
 .to-do li { display: flex; flex-wrap: wrap; gap: 0.3rem }
 .to-do strong { width: 100% }
-
-.cut { padding-left: 0.75rem; border-left: 4px solid var(--tone) }
-.cause { display: flex; justify-content: space-between; gap: 1rem }
-.reason { margin-top: 0.3rem; font-size: 0.85rem; line-height: 1.4 }
 
 footer { display: grid; padding: 0 1.25rem 1.25rem }
 

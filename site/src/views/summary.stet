@@ -1,9 +1,10 @@
 // What the claim comes to so far, and what it still needs. It stays beside the form.
 import ../rules/form { Form }
-import ../rules/reasons { Reduction, reductions }
+import ../rules/reasons { reductions }
 import ../rules/review { Gap, Review }
 import ../rules/settlement { Figures }
 import ../rules/words
+import ./cuts { Cuts }
 import ./field { field_id }
 
 pub view Summary(form: Form, review: Review, children: view()) {
@@ -28,9 +29,7 @@ pub view Summary(form: Form, review: Review, children: view()) {
       cuts = reductions(review.settlement)
       if not cuts.is_empty() {
         <h2 class="eyebrow">"Reductions"</h2>
-        <ul class="cuts">
-          for i, cut in cuts key i { <Cut cut={cut}/> }
-        </ul>
+        <Cuts cuts={cuts}/>
       } else if review.is_complete() {
         <p class="success">"There are no reductions. The claim is paid in full."</p>
       }
@@ -55,16 +54,6 @@ view TimeBar(total: Figures) {
       <span class="refused" style.flex-grow={total.refused}></span>
     }
   </div>
-}
-
-view Cut(cut: Reduction) {
-  <li class="cut {cut.cause.name}">
-    <p class="cause">
-      <strong>{cut.cause.label}</strong><strong>"−{words.euros(cut.amount)}"</strong>
-    </p>
-    <p class="cause muted"><span>{cut.kind.label}</span><span>"−{cut.minutes} min"</span></p>
-    for reason in cut.reasons { <p class="reason">{reason}</p> }
-  </li>
 }
 
 view ToDo(form: Form, review: Review) {
