@@ -29,6 +29,11 @@ main { max-width: 82.5rem; margin: 0 auto; padding: 1.25rem 1.25rem 4rem }
 .screens :global([role=tab][aria-selected=true]) { background: #ffffff22; color: white }
 .masthead :global(:focus-visible) { outline-color: var(--signal) }
 
+.starters { display: flex; gap: 0.5rem; margin-left: auto }
+.examples { border-color: #ffffff44; background: transparent; color: white }
+.new { border-color: transparent; background: var(--signal); color: var(--navy); font-weight: 700 }
+main > .alert { margin-bottom: 1rem }
+
 @media print {
   .masthead { display: none }
   main { padding: 0 }

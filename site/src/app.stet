@@ -1,9 +1,13 @@
 // A warranty claim on a parts distributor. The rules are in rules/, and the state is in desk.stet.
+import icons { Icon }
+import widgets/menus
 import widgets/tabs
 import widgets/toasts
 import ./desk { Screen }
+import ./rules/examples { Example }
 import ./rules/form { Form }
 import ./rules/review { review }
+import ./views/claims { Claims }
 import ./views/editor { Editor }
 import ./views/statement { Statement }
 
@@ -23,13 +27,42 @@ view Page() {
     >
       view label(screen) { {screen.label} }
     </tabs.Tabs>
+    <Starters/>
   </header>
   <main>
+    if desk.is_unreadable {
+      <p class="alert warning">
+        "The claims that were saved here couldn't be read, so this is an example."
+      </p>
+    }
     <tabs.Panel id="screens">
-      if desk.open_form is some(form) { <OpenClaim key={desk.open_id} form={form}/> }
+      if desk.screen == :claims {
+        <Claims/>
+      } else if desk.open_form is some(form) {
+        <OpenClaim key={desk.open_id} form={form}/>
+      } else {
+        <div class="panel empty">
+          <h2>"No claim is open"</h2>
+          <p>
+            "The one that was open has been deleted. Start a new one, or pick one under All claims."
+          </p>
+        </div>
+      }
     </tabs.Panel>
   </main>
   <toasts.ToastList/>
+}
+
+view Starters() {
+  <div class="starters">
+    <menus.Menu class="examples" aria-label="Examples">
+      view label() { "Examples" <Icon name={icons.chevron_down}/> }
+      for example in Example.all {
+        <menus.MenuItem on.click={desk.start(example.form())}>{example.label}</menus.MenuItem>
+      }
+    </menus.Menu>
+    <button class="new" on.click={desk.start_blank()}><Icon name={icons.plus}/>"New claim"</button>
+  </div>
 }
 
 view OpenClaim(form: Form) {

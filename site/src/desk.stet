@@ -10,6 +10,7 @@ import ./rules/form { Entry, Form }
 pub table Screen | label: Str {
   editor         | "Claim form"
   statement      | "Statement"
+  claims         | "All claims"
 }
 
 live store = storage.slot("claims", Drawer.holding(Example.shared_work.form()))
@@ -19,6 +20,8 @@ pub var open_id = @store.value.last_opened
 pub var screen = Screen.editor
 pub var today = local_today()
 
+pub live files = @store.value.files
+pub live is_unreadable = @store.is_unreadable
 pub live open_form = @store.value.find(@open_id)
 
 fn local_today() -> time.Date { locale.local_date(Clock.now()) else time.date(Clock.now()) }
@@ -34,6 +37,29 @@ task follow_the_date {
 pub fn show(next: Screen) {
   @screen = next
   Window.scroll_into_view("top")
+}
+
+pub fn open(id: Int) {
+  @open_id = id
+  @store.change(drawer => drawer.last_opened = id)
+  show(:editor)
+}
+
+pub fn start(form: Form) { open(@store.change(drawer => drawer.file(form))) }
+
+pub fn start_blank() {
+  var form = Form { garage: @store.value.own_garage(), repaired_on: @today }
+  form.add_entry()
+  start(form)
+}
+
+pub action delete(id: Int) {
+  overlap if running
+
+  filed = @store.change(drawer => drawer.remove(id)) else return
+  if await toasts.show_with_button("The claim was deleted.", "Undo") {
+    @store.change(drawer => drawer.put_back(filed))
+  }
 }
 
 pub fn change(make_change: pure fn(edit Form)) {

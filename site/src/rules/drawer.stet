@@ -1,5 +1,6 @@
 // All the claims that are kept in this browser.
 import json { Json }
+import ./examples { Example }
 import ./form { Form }
 
 pub data Filed { key id: Int, form: Form }
@@ -17,4 +18,33 @@ pub fn Drawer.find(self, id: Int) -> Form? { @files.first_where(filed => filed.i
 pub fn Drawer.change(edit self, id: Int, make_change: pure fn(edit Form)) {
   index = @files.find_where(filed => filed.id == id) else return
   make_change(edit @files[index].form)
+}
+
+// Files a form, and returns its id. If the same one is there already, as after a double click, that
+// one is used.
+pub fn Drawer.file(edit self, form: Form) -> Int {
+  if @files.first_where(filed => filed.form == form) is some(same) { return same.id }
+
+  @files.push(Filed { id: @next_id, form })
+  @next_id += 1
+  @next_id - 1
+}
+
+pub fn Drawer.remove(edit self, id: Int) -> Filed? {
+  @files.remove(try @files.find_where(filed => filed.id == id))
+}
+
+pub fn Drawer.put_back(edit self, filed: Filed) {
+  if @find(filed.id) is not none { return }
+  @files.push(filed)
+  @files.sort_by(it => it.id)
+}
+
+// The garage on the newest claim that isn't one of the examples.
+pub fn Drawer.own_garage(self) -> Text {
+  own = @files.last_where(
+    filed => not filed.form.garage.is_blank()
+      and not Example.all.any(example => example.form().garage == filed.form.garage)
+  )
+  own?.form.garage else ""
 }

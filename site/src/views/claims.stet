@@ -1,0 +1,95 @@
+// Every claim that's saved in this browser.
+import fields
+import icons { Icon }
+import time { Date }
+import unicode
+import extra/data_table { DataTable }
+import ../desk
+import ../rules/catalog { Euros, find_part }
+import ../rules/drawer { Filed }
+import ../rules/review { review }
+import ../rules/words
+
+data Row {
+  id: Int,
+  plate: Text,
+  repairs: Text,
+  job_card: Text,
+  repaired_on: Date?,
+  is_complete: Bool,
+  claimed: Euros,
+  paid: Euros,
+}
+
+Row is fields.Fields
+
+fn row_of(filed: Filed, today: Date) -> Row {
+  form = filed.form
+  reviewed = review(form, today)
+  total = reviewed.settlement.total()
+  Row {
+    id: filed.id,
+    plate: if form.plate.is_blank() { "No registration" } else { unicode.upper(form.plate.trim()) },
+    repairs: form.entries
+      .filter_map(entry => find_part(entry.old_part))
+      .map(part => Text(part.kind.label))
+      .join(", "),
+    job_card: form.job_card,
+    repaired_on: form.repaired_on,
+    is_complete: reviewed.is_complete(),
+    claimed: total.asked(),
+    paid: total.paid(),
+  }
+}
+
+pub view Claims() {
+  live columns = [
+    data_table.column("plate", "Vehicle"),
+    data_table.column("repairs", "Repairs", cell_class: "wrap"),
+    data_table.column("job_card", "Job card"),
+    data_table.column("repaired_on", "Repair date"),
+    data_table.column("is_complete", "State"),
+    data_table.column("claimed", "Claimed"),
+    data_table.column("paid", "Allowed"),
+    data_table.actions_column("Delete"),
+  ]
+  live rows = desk.files.reversed().map(filed => row_of(filed, desk.today))
+  live table = data_table.table(@rows, row => "{row.id}", @columns)
+
+  <section class="panel claims" aria-label="All claims">
+    <header>
+      <h2>"All claims"</h2>
+      <p class="muted">"They're kept in this browser, and are sent nowhere."</p>
+    </header>
+    <DataTable
+      table={@table}
+      label="Claims"
+      empty="There are no claims yet. Start a new one, or open an example."
+    >
+      view cell(row, field) { <Cell row={row} field={field}/> }
+    </DataTable>
+  </section>
+}
+
+view Cell(row: Row, field: Str) {
+  match field {
+    "plate" => <button class="link code" aria-label="Open {row.plate}" on.click={desk.open(row.id)}>
+      {row.plate}
+    </button>
+    "repairs" => "{row.repairs}"
+    "job_card" => "{row.job_card}"
+    "repaired_on" => if row.repaired_on is some(day) { "{words.date(day)}" }
+    "is_complete" => <span class="badge" class.success={row.is_complete}>
+      if row.is_complete { "Complete" } else { "Draft" }
+    </span>
+    "claimed" => "{words.euros(row.claimed)}"
+    "paid" => <strong>{words.euros(row.paid)}</strong>
+    else => <button
+      class="ghost icon small"
+      aria-label="Delete {row.plate}"
+      on.click={desk.delete(row.id)}
+    >
+      <Icon name={icons.trash_2}/>
+    </button>
+  }
+}

@@ -1,0 +1,112 @@
+import test_tabs { BrowserTab, css, open_blank_tab, open_tab }
+import ./helpers { table_rows }
+
+with test_tabs
+
+fn open_example(tab: BrowserTab, label: Str) {
+  tab.click("Examples")
+  tab.click(label)
+}
+
+fn plates(tab: BrowserTab) -> List<Text> {
+  tab.click("All claims")
+  tab.texts(css(".claims tbody .code"))
+}
+
+test "each example comes to what was worked out by hand" {
+  tab = open_tab("/")
+  open_example(tab, "A successor that doesn't fit")
+  open_example(tab, "Out of kilometers, with time to spare")
+  open_example(tab, "Three repairs, and one a day too late")
+  tab.click("New claim")
+  tab.click("All claims")
+  expect table_rows(tab, ".claims") == [
+    "No registration |  |  | 1 Mar 2027 | Draft | €0.00 | €0.00 | ",
+    "L-NW 318 | Water pump, Timing belt kit, Drive belt kit | 0915-3 | 18 Sep 2026 | Complete | €849.70 | €566.90 | ",
+    "HH-PK 884 | Water pump, Radiator | N-7720 | 2 Dec 2026 | Complete | €675.80 | €381.50 | ",
+    "DO-LE 160 | Water pump | 26-1093 | 7 Oct 2026 | Complete | €361.50 | €0.00 | ",
+    "K-MS 2041 | Water pump, Thermostat | A-4471 | 25 Nov 2026 | Complete | €611.00 | €468.50 | ",
+  ]
+}
+
+test "a new claim is filled in from nothing, and the next one remembers the garage" {
+  tab = open_tab("/")
+  tab.click("New claim")
+  expect tab.value("Garage") == ""
+  for (label, text) in [
+    ("Registration", "m-xy 77"),
+    ("Model", "Oderland Dachs van"),
+    ("Engine", "K22 · 2.2 diesel"),
+    ("Build date", "2017-05-02"),
+    ("Garage", "Auto Lenz"),
+    ("Failed part", "wp4400"),
+    ("New part", "wp4415"),
+    ("Fitted on", "2025-02-27"),
+    ("Mileage at fitting", "90.000"),
+    ("Failed on", "2027-02-27"),
+    ("Mileage at failure", "150.000"),
+  ] {
+    tab.type(label, text)
+  }
+
+  // The pump is €99.30, and with a timing chain the job's standard time is 130 minutes.
+  tab.reload()
+  expect tab.is_visible("Falkenrath pays") and tab.texts(css(".paid")) == ["€294.30"]
+
+  tab.click("New claim")
+  expect tab.value("Garage") == "Auto Lenz" and tab.value("Registration") == ""
+  expect plates(tab) == ["No registration", "M-XY 77", "K-MS 2041"]
+}
+
+test "starting the same claim twice files it once, and never overwrites an edited one" {
+  tab = open_tab("/")
+  tab.double_click("New claim")
+  open_example(tab, "Two repairs that share work")
+  tab.type("Registration", "K-AA 1")
+  open_example(tab, "Two repairs that share work")
+  expect plates(tab) == ["K-MS 2041", "No registration", "K-AA 1"]
+  tab.click("Open K-AA 1")
+  expect tab.value("Registration") == "K-AA 1"
+}
+
+test "a deleted claim comes back with Undo" {
+  tab = open_tab("/")
+  tab.click("All claims")
+  tab.click("Delete K-MS 2041")
+  expect tab.is_visible("There are no claims yet. Start a new one, or open an example.")
+  tab.click("Claim form")
+  expect tab.is_visible("No claim is open")
+  tab.click("Undo")
+  expect tab.value("Registration") == "K-MS 2041"
+}
+
+test "Undo puts a repair back in its own claim, though another is open" {
+  tab = open_tab("/")
+  tab.click("Remove repair 2")
+  open_example(tab, "A successor that doesn't fit")
+  tab.click("Undo")
+  expect tab.texts(css(".repair h2")) == ["Water pump"]
+  tab.click("All claims")
+  tab.click("Open K-MS 2041")
+  expect tab.texts(css(".repair h2")) == ["Water pump", "Thermostat"]
+}
+
+test "two tabs keep each other's changes" {
+  (first, second) = (open_tab("/"), open_tab("/"))
+  first.type("Garage", "Auto Lenz")
+  second.type(css("#field-minutes-1"), "130")
+  expect second.value("Garage") == "Auto Lenz" and first.value(css("#field-minutes-1")) == "130"
+
+  second.click("New claim")
+  first.type("Registration", "K-AA 1")
+  expect plates(second) == ["No registration", "K-AA 1"]
+  second.click("Delete K-AA 1")
+  expect first.is_visible("No claim is open")
+}
+
+test "the page says so if what was saved can't be read" {
+  tab = open_tab("/")
+  tab.store(:local, "claims", "damaged")
+  tab.reload()
+  expect tab.is_visible("The claims that were saved here couldn't be read, so this is an example.")
+}
