@@ -6,7 +6,8 @@ import widgets/toasts
 import ./desk { Screen }
 import ./rules/examples { Example }
 import ./rules/form { Form }
-import ./rules/review { review }
+import ./rules/review { read_car, review }
+import ./views/catalog { Catalog }
 import ./views/claims { Claims }
 import ./views/editor { Editor }
 import ./views/statement { Statement }
@@ -38,6 +39,8 @@ view Page() {
     <tabs.Panel id="screens">
       if desk.screen == :claims {
         <Claims/>
+      } else if desk.screen == :catalog {
+        <Catalog car={if desk.open_form is some(form) { read_car(form) } else { none }}/>
       } else if desk.open_form is some(form) {
         <OpenClaim key={desk.open_id} form={form}/>
       } else {

@@ -11,6 +11,7 @@ pub table Screen | label: Str {
   editor         | "Claim form"
   statement      | "Statement"
   claims         | "All claims"
+  catalog        | "Catalog"
 }
 
 live store = storage.slot("claims", Drawer.holding(Example.shared_work.form()))

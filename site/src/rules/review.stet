@@ -59,7 +59,7 @@ pub fn review(form: Form, today: Date) -> Review {
   }
 }
 
-fn read_car(form: Form) -> Car? {
+pub fn read_car(form: Form) -> Car? {
   if car_gaps(form).any(gap => gap.field != :plate) { return none }
   Car { engine: try form.engine, built_on: try form.built_on }
 }

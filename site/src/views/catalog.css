@@ -1,0 +1,2 @@
+small { display: block }
+.spans { white-space: pre }
