@@ -4,7 +4,8 @@
 
 :root {
   --radius: 8px;
-  --navy: #14263d;
+  --background: var(--card);
+  --navy: light-dark(#14263d, #1a2f4a);
   --signal: #ffc933;
   --desk: light-dark(#eef1f5, #0d1219);
   --good: light-dark(#17794a, #5cc794);
@@ -13,7 +14,7 @@
   --font-code: ui-monospace, "SF Mono", Menlo, Consolas, "Liberation Mono", monospace;
 }
 
-body { background: var(--desk) }
+html, body { background: var(--desk) }
 
 /* Allowed time and each kind of cut have the same color wherever they show. */
 .allowed { --tone: #4fc08d }
@@ -30,9 +31,6 @@ body { background: var(--desk) }
   border-radius: 12px;
   background: var(--card);
 }
-
-/* A table takes its background from this. */
-.panel, .paper { --background: var(--card) }
 
 .panel > header { display: flex; flex-wrap: wrap; align-items: center; gap: 0.5rem 0.75rem }
 .panel h2 { margin: 0; font-size: 1.15rem }
@@ -62,5 +60,9 @@ body { background: var(--desk) }
 }
 
 @media print {
-  body { background: none }
+  html, body { background: none }
 }
+
+/* A field that takes the focus is scrolled clear of the running total. */
+html { scroll-padding-block: 1rem 4.5rem }
+@media (max-width: 68rem) { .toasts { --toasts-inset: auto 1rem 4rem auto } }

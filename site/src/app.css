@@ -34,6 +34,18 @@ main { max-width: 82.5rem; margin: 0 auto; padding: 1.25rem 1.25rem 4rem }
 .new { border-color: transparent; background: var(--signal); color: var(--navy); font-weight: 700 }
 main > .alert { margin-bottom: 1rem }
 
+@media (max-width: 56rem) {
+  .masthead { gap: 0.5rem; padding-inline: 0.75rem }
+  .screens { order: 1; width: 100% }
+  .screens :global([role=tab]) { flex: 1; justify-content: center; padding: 0 0.4rem }
+  main { padding: 1rem 0.6rem 4.5rem }
+}
+
+@media (max-width: 30rem) {
+  .maker img, .maker p { display: none }
+  .starters { gap: 0 }
+}
+
 @media print {
   .masthead { display: none }
   main { padding: 0 }

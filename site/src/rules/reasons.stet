@@ -78,7 +78,7 @@ fn why_shared(visit: Settlement, index: Size) -> Text {
   "Already paid with {payees.join(" and ")}: {listed.join(", ")}. That leaves {account.total()} min."
 }
 
-fn why_refused(repair: Repair, refusal: Refusal) -> Text {
+pub fn why_refused(repair: Repair, refusal: Refusal) -> Text {
   (old_part, new_part) = (repair.old_part, repair.new_part)
   match refusal {
     :too_old => why_too_old(old_part.kind, repair.life)

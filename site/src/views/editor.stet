@@ -4,6 +4,7 @@ import ../desk
 import ../rules/form { Form }
 import ../rules/labor_sheet { accepted }
 import ../rules/review { Review }
+import ../rules/words
 import ./field { field_id }
 import ./labor { LaborTable }
 import ./repair { RepairPanel }
@@ -16,6 +17,10 @@ pub view Editor(form: Form, review: Review) {
     if desk.open_form?.entries.last() is some(entry) { Window.focus(field_id(:old_part, entry.id)) }
   }
 
+  <p class="intro">
+    <strong>"A part that you fitted has failed. "</strong>
+    "Enter the repair, and see what the distributor will pay, with a reason for each reduction."
+  </p>
   <div class="editor">
     <div class="sheets" tabindex="-1">
       <VisitPanel form={form} gaps={review.gaps}/>
@@ -42,4 +47,11 @@ pub view Editor(form: Form, review: Review) {
       </button>
     </Summary>
   </div>
+
+  // In a narrow window the summary comes last, so its total is kept in sight here.
+  <button class="running-total plain" on.click={Window.scroll_into_view("summary")}>
+    <strong>{words.euros(review.settlement.total().paid())}</strong>
+    <span>"of {words.euros(review.settlement.total().asked())}"</span>
+    <span class="more">"Summary" <Icon name={icons.arrow_down}/></span>
+  </button>
 }

@@ -9,3 +9,10 @@ i { height: 0.7rem; border-radius: 3px; background: var(--good); print-color-adj
   background: repeating-linear-gradient(135deg, var(--shared) 0 1.5px, transparent 1.5px 4.5px);
   box-shadow: inset 0 0 0 1px var(--shared);
 }
+
+@media screen and (max-width: 40rem) {
+  .labor :global(:is(th, td)) { min-width: 0; padding-inline: 0.3rem; font-size: 0.78rem; white-space: normal }
+  .labor :global(:is(th, td):nth-child(2)), .badge { display: none }
+  .share { flex-direction: column; align-items: start; gap: 0.1rem }
+  i { height: 0.45rem }
+}

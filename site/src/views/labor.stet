@@ -25,7 +25,7 @@ fn columns_of(visit: Settlement) -> List<data_table.Column> {
 pub view LaborTable(visit: Settlement) {
   live table = data_table.table(rows_of(visit), row => row.label, columns_of(visit))
 
-  <data_table.Table table={@table} label="Labor steps" cards={false} class="labor pin-first">
+  <data_table.Table table={@table} label="Labor steps" cards={false} class="labor">
     view cell(row, field) {
       if field == "label" {
         <span class.total={row.step is none}>{row.label}</span>

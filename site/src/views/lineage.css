@@ -68,5 +68,4 @@
   .head, .candidate { grid-template-columns: 1.1rem minmax(0, 1fr) auto }
   .head .eyebrow, .axis, .track { grid-column: 1 / -1 }
   .track { order: 1 }
-  .axis { display: none }
 }

@@ -29,6 +29,10 @@ label { gap: 0.3rem }
   text-align: center;
 }
 
+@media (max-width: 47.99rem) {
+  .three > label { grid-column: 1 / -1 }
+}
+
 @media (min-width: 48rem) {
   .three { grid-template-columns: minmax(0, 1fr) minmax(0, 1fr) minmax(0, 2fr) }
   .beside { grid-template-columns: minmax(0, 1fr) minmax(0, 1fr) }

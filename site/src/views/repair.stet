@@ -4,6 +4,7 @@ import widgets/combobox { Combobox }
 import ../desk
 import ../rules/catalog { Kind, find_part, search }
 import ../rules/form { Entry }
+import ../rules/reasons { why_refused }
 import ../rules/review { Field, Gap, Review, read_life }
 import ../rules/ruling { Ruling }
 import ./cover_chart { CoverChart }
@@ -44,7 +45,7 @@ pub view RepairPanel(entry: Entry, index: Size, review: Review) {
     </div>
     <div class="part beside">
       <div class="parts">
-        <h3>"Time on the car"</h3>
+        <h3>"The failed part's time on the car"</h3>
         <LifeFields entry={entry} gaps={@gaps}/>
       </div>
       if @kind is some(known) and read_life(entry) is some(life) {
@@ -59,6 +60,14 @@ pub view RepairPanel(entry: Entry, index: Size, review: Review) {
       <h3>"Work done"</h3>
       <Work entry={entry} gaps={@gaps} kind={@kind} car={review.car}/>
     </div>
+    // This comes last, so that no field moves under the pointer when it appears.
+    if review.settlement.rulings[index] is :refused(repair, refusals) {
+      <div class="alert danger refusal">
+        <div>
+          for refusal in refusals { <p>{why_refused(repair, refusal)}</p> }
+        </div>
+      </div>
+    }
   </section>
 }
 

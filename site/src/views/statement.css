@@ -44,6 +44,10 @@ footer span { flex: 1; padding-top: 0.3rem; border-top: 1px solid var(--input); 
   .amounts :global(td) { height: auto; padding-block: 0.35rem }
 }
 
+@media screen and (max-width: 39.99rem) {
+  .amounts :global(td:has(.blank)) { display: none }
+}
+
 @media print {
   .tools { display: none }
   .paper { max-width: none; padding: 0; box-shadow: none }

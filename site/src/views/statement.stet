@@ -95,11 +95,14 @@ view Amounts(visit: Settlement) {
     data_table.column("claimed", "Claimed", sortable: false, numeric: true),
     data_table.column("paid", "Paid", sortable: false, numeric: true),
   ]
-  live table = data_table.table(lines(visit), line => line.item, @columns, is_paged: false)
+  live rows = lines(visit)
+  live one_page = data_table.Query { page_size: @rows.size }
+  live table = data_table.table(@rows, line => line.item, @columns, @one_page)
 
   <data_table.Table table={@table} label="Parts and labor" class="amounts">
     view cell(line, field) {
-      <span class.total={line.item == "Total"}>{@table.cell_text(line, field)}</span>
+      text = @table.cell_text(line, field)
+      <span class.total={line.item == "Total"} class.blank={text.is_empty()}>{text}</span>
     }
   </data_table.Table>
 }

@@ -3,6 +3,10 @@
   .visit > :global(:first-child) { grid-column: span 2 }
 }
 
+@media (max-width: 40rem) {
+  .fields > :global(:has(#field-plate-0, #field-model-0, #field-garage-0)) { grid-column: 1 / -1 }
+}
+
 label { gap: 0.3rem }
 
 /* The registration is typed onto a German number plate. */

@@ -1,0 +1,31 @@
+import test_tabs { css, open_tab }
+
+with test_tabs
+
+test "every screen fits a phone" {
+  tab = open_tab("/")
+  tab.resize(360, 740)
+  tab.click("Examples")
+  tab.click("Three repairs, and one a day too late")
+  for screen in ["Claim form", "Statement", "All claims", "Catalog"] {
+    tab.click(screen)
+    expect not tab.overflows_horizontally(css("html"))
+  }
+}
+
+test "on a phone, the total stays in sight and a refusal is explained at its repair" {
+  tab = open_tab("/")
+  tab.resize(360, 740)
+  expect tab.count(css(".refusal")) == 0
+  tab.type(css("#field-failed_km-1"), "180000")
+  expect tab.texts(css("#repair-1 .refusal p"))
+    == ["The 60,000 km cover ended at 178,400 km, 1,600 km before the part failed."]
+  expect tab.texts(css(".running-total > *")) == ["€188.90", "of €611.00", "Summary"]
+  tab.click(css(".running-total"))
+  expect tab.bounding_box(css("#summary .paid")).y < 680.0
+}
+
+test "random clicking and typing never breaks the page" {
+  set_time_limit(120s)
+  open_tab("/").run_random_steps(80)
+}
