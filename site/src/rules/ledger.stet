@@ -25,9 +25,7 @@ pub spec fn spent_on(step: Step, accounts: [Account]) -> Int {
 
 pub type Ledger { pub readonly accounts: List<Account> }
   // However many repairs share a step, they get no more than its standard time between them.
-  claim every step: Step {
-    @accounts.sum(account => account.paid_for(step)) <= step.minutes
-  }
+  claim every step: Step { spent_on(step, @accounts) <= step.minutes }
   // No repair is paid for more time than it booked, or for a step that it didn't do.
   claim every account in @accounts { paid_to(account) <= account.job.booked }
   claim every account in @accounts {

@@ -38,8 +38,18 @@ pub spec fn is_right(ruling: Ruling, entered: Repair?, earlier: [Ruling]) -> Boo
     :incomplete => entered is none
     :accepted(repair) => entered == repair and is_due(repair, earlier)
     :refused(repair, reasons) =>
-      entered == repair and not is_due(repair, earlier) and reasons.size > 0
+      entered == repair and not is_due(repair, earlier) and are_the_reasons(reasons, repair, earlier)
   }
+}
+
+// A refusal gives every reason that applies, and none that doesn't.
+spec fn are_the_reasons(reasons: [Refusal], repair: Repair, earlier: [Ruling]) -> Bool {
+  kind = repair.old_part.kind
+  reasons.has(:too_old) != is_in_time(kind, repair.life)
+    and reasons.has(:too_far) != is_in_distance(kind, repair.life)
+    and reasons.has(:old_part_misfit) != is_listed(repair.old_part, repair.car)
+    and reasons.has(:new_part_misfit) != is_listed(repair.new_part, repair.car)
+    and reasons.has(:already_claimed) == earlier.any(other => other.accepts(kind))
 }
 
 // A car has one part of each kind, so a visit can't replace it twice.
