@@ -84,7 +84,7 @@ pub action remove_entry(id: Int) {
   change(form => form.entries.retain(entry => entry.id != id))
   if await toasts.show_with_button("Repair {position + 1} was removed.", "Undo") {
     @store.change(
-      drawer => drawer.change(form_id, form => form.put_back(entries[position], position))
+      drawer => drawer.change(form_id, form => form.put_back(entries[position]))
     )
   }
 }

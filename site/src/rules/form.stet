@@ -47,10 +47,11 @@ pub fn Form.change_entry(edit self, id: Int, make_change: pure fn(edit Entry)) {
   make_change(edit @entries[index])
 }
 
-// Other entries may have come or gone since this one was removed from `position`.
-pub fn Form.put_back(edit self, entry: Entry, position: Size) {
+// Ids are given out in order, so sorting by them puts an entry back where it was.
+pub fn Form.put_back(edit self, entry: Entry) {
   if @entries.any(other => other.id == entry.id) { return }
-  @entries.insert(min(position, @entries.size), entry)
+  @entries.push(entry)
+  @entries.sort_by(it => it.id)
 }
 
 pub fn Form.choose_model(edit self, model: Model?) {

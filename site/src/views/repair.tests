@@ -45,3 +45,12 @@ test "a removed repair comes back to its place with Undo" {
   expect tab.texts(css(".repair h2")) == ["Water pump", "Thermostat"]
   expect tab.value(css("#field-minutes-1")) == "225"
 }
+
+test "two removed repairs come back in order, whichever is undone first" {
+  tab = open_tab("/")
+  tab.click("Remove repair 1")
+  tab.click("Remove repair 1")
+  tab.click(css(".toast:nth-of-type({each(1, 2)}) button", text: "Undo"))
+  tab.click("Undo")
+  expect tab.texts(css(".repair h2")) == ["Water pump", "Thermostat"]
+}
