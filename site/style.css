@@ -48,7 +48,7 @@ html, body { background: var(--desk) }
   display: grid;
   align-items: start;
   gap: 0.85rem 1rem;
-  grid-template-columns: repeat(var(--across, 2), minmax(0, 1fr));
+  grid-template-columns: repeat(2, minmax(0, 1fr));
 }
 
 .fields :is(input, select) { width: 100%; min-width: 0 }

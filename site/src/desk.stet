@@ -83,8 +83,6 @@ pub action remove_entry(id: Int) {
   position = entries.find_where(entry => entry.id == id) else return
   change(form => form.entries.retain(entry => entry.id != id))
   if await toasts.show_with_button("Repair {position + 1} was removed.", "Undo") {
-    @store.change(
-      drawer => drawer.change(form_id, form => form.put_back(entries[position]))
-    )
+    @store.change(drawer => drawer.change(form_id, form => form.put_back(entries[position])))
   }
 }

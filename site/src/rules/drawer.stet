@@ -42,9 +42,11 @@ pub fn Drawer.put_back(edit self, filed: Filed) {
 
 // The garage on the newest claim that isn't one of the examples.
 pub fn Drawer.own_garage(self) -> Text {
-  own = @files.last_where(
-    filed => not filed.form.garage.is_blank()
-      and not Example.all.any(example => example.form().garage == filed.form.garage)
-  )
-  own?.form.garage else ""
+  for filed in reverse @files {
+    garage = filed.form.garage
+    is_example = Example.all.any(example => example.form().garage == garage)
+    if not garage.is_blank() and not is_example { return garage }
+  }
+
+  ""
 }

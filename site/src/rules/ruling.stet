@@ -37,8 +37,9 @@ pub spec fn is_right(ruling: Ruling, entered: Repair?, earlier: [Ruling]) -> Boo
   match ruling {
     :incomplete => entered is none
     :accepted(repair) => entered == repair and is_due(repair, earlier)
-    :refused(repair, reasons) =>
-      entered == repair and not is_due(repair, earlier) and are_the_reasons(reasons, repair, earlier)
+    :refused(repair, reasons) => entered == repair
+      and not is_due(repair, earlier)
+      and are_the_reasons(reasons, repair, earlier)
   }
 }
 

@@ -38,22 +38,22 @@ pub table swap_step(kind: Kind) -> Step {
 }
 
 pub fn standard_steps(kind: Kind, timing: Timing) -> List<Step> {
-  Step.all.filter(step => step == swap_step(kind) or goes_with(step, kind, timing))
+  needed = other_steps(kind, timing) + [:lift, swap_step(kind)]
+  Step.all.filter(step => needed.has(step))
 }
 
-// Which jobs need each of the other steps.
-table goes_with(step: Step, kind: Kind, timing: Timing) -> Bool {
-  :lift                               | _                                       | _                   => true
-  :pressure_test or :drain or :refill | :water_pump or :thermostat or :radiator | _                   => true
-  :road_test                          | :water_pump or :thermostat or :radiator or :timing_belt | _   => true
-  :drive_belt                         | :water_pump or :timing_belt or :drive_belt or :alternator | _ => true
-  :engine_mount or :timing_cover or :timing_belt | :timing_belt                 | _                   => true
-  :engine_mount or :timing_cover or :timing_belt | :water_pump                  | :belt               => true
-  :fan                                | :water_pump                             | :chain              => true
-  :fan or :bumper                     | :radiator                               | _                   => true
-  :intake                             | :thermostat or :alternator              | _                   => true
-  :battery or :charging_test          | :alternator                             | _                   => true
-  _                                   | _                                       | _                   => false
+const cooling_work: List<Step> = [:pressure_test, :drain, :refill, :road_test]
+const timing_work: List<Step> = [:drive_belt, :engine_mount, :timing_cover, :timing_belt]
+
+// What a job needs besides raising the car and swapping the part.
+table other_steps(kind: Kind, timing: Timing) -> List<Step> {
+  :water_pump  | :belt  => cooling_work + timing_work
+  :water_pump  | :chain => cooling_work + [:fan, :drive_belt]
+  :thermostat  | _      => cooling_work + [:intake]
+  :radiator    | _      => cooling_work + [:bumper, :fan]
+  :timing_belt | _      => timing_work + [:road_test]
+  :drive_belt  | _      => [:drive_belt]
+  :alternator  | _      => [:battery, :intake, :drive_belt, :charging_test]
 }
 
 pub fn standard_minutes(steps: [Step]) -> Int { steps.sum(step => step.minutes) }

@@ -25,7 +25,14 @@ pub view Editor(form: Form, review: Review) {
     <div class="sheets" tabindex="-1">
       <VisitPanel form={form} gaps={review.gaps}/>
       for index, entry in form.entries {
-        <RepairPanel entry={entry} index={index} review={review}/>
+        // allow(old-index): the number is only shown, and the handlers go by the entry's id.
+        <RepairPanel
+          entry={entry}
+          number={index + 1}
+          gaps={review.entry_gaps[index]}
+          ruling={review.settlement.rulings[index]}
+          car={review.car}
+        />
       }
       <button class="add" on.click={add_repair()}>
         <Icon name={icons.plus}/>

@@ -35,6 +35,7 @@ pub view TextField(
     <div class="with-unit">
       <input
         id={field_id(field, entry_id)}
+        aria-label={field.label}
         autocomplete="off"
         aria-invalid={mistake_in(field, gaps) is not none}
         value={text}
@@ -51,6 +52,7 @@ pub view DateField(field: Field, gaps: [Gap], entry_id: Int = 0, date: Date?, on
     <input
       type="date"
       id={field_id(field, entry_id)}
+      aria-label={field.label}
       max="9999-12-31"
       aria-invalid={mistake_in(field, gaps) is not none}
       value={date}

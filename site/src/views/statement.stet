@@ -93,7 +93,7 @@ view Amounts(visit: Settlement) {
     data_table.column("booked", "Booked", sortable: false, numeric: true),
     data_table.column("allowed", "Allowed", sortable: false, numeric: true),
     data_table.column("claimed", "Claimed", sortable: false, numeric: true),
-    data_table.column("paid", "Paid", sortable: false, numeric: true),
+    data_table.column("paid", "Payable", sortable: false, numeric: true),
   ]
   live rows = lines(visit)
   live one_page = data_table.Query { page_size: @rows.size }

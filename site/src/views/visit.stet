@@ -54,6 +54,7 @@ view ModelFields(form: Form, gaps: [Gap]) {
   <Labeled field={:model} gaps={gaps}>
     <select
       id={field_id(:model)}
+      aria-label="Model"
       value={form.model}
       on.change={desk.change(it => it.choose_model(value))}
     >
@@ -64,6 +65,7 @@ view ModelFields(form: Form, gaps: [Gap]) {
   <Labeled field={:engine} gaps={gaps}>
     <select
       id={field_id(:engine)}
+      aria-label="Engine"
       value={form.engine}
       on.change={desk.change(it => it.engine = value)}
     >
