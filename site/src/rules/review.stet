@@ -130,7 +130,7 @@ fn part_gaps(entry: Entry) -> List<Gap> {
   (old_part, new_part) = (find_part(entry.old_part), find_part(entry.new_part))
   is_other_kind =
     old_part is some(failed) and new_part is some(fitted) and failed.kind != fitted.kind
-  unknown = "The catalog has no such number."
+  unknown = "No such part number."
 
   check(:old_part, entry.old_part.is_blank(), [(old_part is none, unknown)])
     + check(:new_part, entry.new_part.is_blank(), [

@@ -44,7 +44,7 @@ test "a blank time claims the standard time of the steps that were done" {
 
 test "a part has to be in the catalog, and be replaced by its own kind" {
   expect entry_mistakes(Entry { ..pump(), old_part: "WP-9" })
-    == ["Failed part: The catalog has no such number."]
+    == ["Failed part: No such part number."]
   expect entry_mistakes(Entry { ..pump(), new_part: " " }) == ["New part: blank"]
   expect entry_mistakes(Entry { ..pump(), new_part: "TH-3220" })
     == ["New part: That's a different kind of part from the one that failed."]

@@ -16,3 +16,10 @@ i { height: 0.7rem; border-radius: 3px; background: var(--good); print-color-adj
   .share { flex-direction: column; align-items: start; gap: 0.1rem }
   i { height: 0.45rem }
 }
+
+/* Paper can't scroll, so a column for each of six repairs has to fit. */
+@media print {
+  .labor :global(:is(th, td)) { min-width: 0; padding-inline: 0.3rem; font-size: 0.75rem; white-space: normal }
+  .share { flex-direction: column; align-items: start; gap: 0.1rem }
+  i { height: 0.4rem }
+}

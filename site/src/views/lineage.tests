@@ -64,3 +64,12 @@ test "the car's needle is inside a span just when the part fits" {
       == expected
   }
 }
+
+test "leaving a half-typed number doesn't move the parts to choose from" {
+  tab = open_tab("/")
+  tab.type(css("#field-new_part-1"), "WP-2")
+  top = tab.bounding_box(css("#repair-1 .lineage")).y
+  tab.focus(css("#field-old_part-1"))
+  expect tab.texts(css(".mistake")) == ["No such part number."]
+  expect tab.bounding_box(css("#repair-1 .lineage")).y == top
+}

@@ -24,7 +24,7 @@ test "a half-typed part number is a mistake once it's left" {
   tab = open_tab("/")
   tab.type(css("#field-old_part-1"), "WP-20")
   tab.focus("Garage")
-  expect tab.texts(css(".mistake")) == ["The catalog has no such number."]
+  expect tab.texts(css(".mistake")) == ["No such part number."]
   expect tab.texts(css(".ruling")) == ["Incomplete", "Accepted"]
 }
 

@@ -74,3 +74,26 @@ test "a printout has the statement, without the page's controls" {
   expect not tab.is_visible("Print") and not tab.is_visible("Claim form")
   expect tab.is_visible("Signature and stamp")
 }
+
+test "a visit that replaces every kind of part is paid each step once, and fits on paper" {
+  tab = open_tab("/")
+  for index, number in ["TB-5090", "DB-6340", "AL-7400", "RA-8200"] {
+    tab.click("Add another repair from this visit")
+    for (field, text) in [
+      ("fitted_on", "2026-06-01"),
+      ("fitted_km", "140000"),
+      ("old_part", number),
+      ("new_part", number),
+    ] {
+      tab.type(css("#field-{field}-{index + 3}"), text)
+    }
+  }
+
+  tab.click("Statement")
+  expect table_rows(tab, ".labor").last()
+    == "Total | 380 min | 200 min | 30 min | 15 min | 10 min | 45 min | 80 min"
+  tab.resize(700, 1000)
+  tab.set_printing(true)
+  last_column = tab.bounding_box(css(".labor thead th:last-child"))
+  expect last_column.x + last_column.width <= 700.0
+}
