@@ -63,12 +63,7 @@ pub fn Ledger.pay_all(edit self) {
   claim @is_for((old @accounts).map(account => account.job))
   claim every index in 0..@accounts.size { @is_settled(index) }
 
-  for index in 0..@accounts.size {
-    invariant @is_for((old @accounts).map(account => account.job))
-    invariant every earlier in 0..index { @is_settled(earlier) }
-
-    @pay_repair(index)
-  }
+  for index in 0..@accounts.size { @pay_repair(index) }
 }
 
 fn Ledger.pay_repair(edit self, index: Size) {
@@ -78,7 +73,6 @@ fn Ledger.pay_repair(edit self, index: Size) {
 
   steps = copy @accounts[index].job.steps
   for done, step in steps {
-    invariant @only_adds_to(old self, index)
     invariant @is_paid_up(index) or every full in steps[..done] { @is_full(full) }
 
     @pay(index, step)
