@@ -42,3 +42,17 @@ test "the reductions make up the whole difference" (example: Example, minutes: [
   expect reductions(visit).sum(cut => cut.amount) == total.asked() - total.paid()
   expect reductions(visit).sum(cut => cut.minutes) == total.booked - total.allowed
 }
+
+test "a shared step is put down to the repair that's paid for it, and to no other" {
+  var form = Example.big_job.form()
+  form.entries[2].fitted_on = day("2026-01-01")
+  expect reasons(form).last()
+    == "Already paid with the water pump: raise the car (10 min), drive belt off and on (15 min). That leaves 10 min."
+}
+
+test "a part that's claimed twice on one visit is named" {
+  var form = Example.shared_work.form()
+  form.entries[1].old_part = "WP-2186"
+  form.entries[1].new_part = "WP-2186"
+  expect reasons(form).last() == "Another repair on this visit already replaces the water pump."
+}

@@ -47,6 +47,7 @@ test "a refusal gives every reason" {
 test "a refused repair doesn't take shared steps from an accepted one" {
   visit = settle([repair(:wp2041, :wp2186, 200, km: 70_000), repair(:th3105, :th3220, 100)])
   expect visit.figures(0).allowed == 0 and visit.figures(1).allowed == 100
+  expect visit.total().refused == 200
 }
 
 test "a second claim for the same kind of part is refused, unless the first was" {

@@ -45,3 +45,11 @@ test "a refused repair has no column, and a step with no time booked says so" {
   tab.click("Remove repair 2")
   expect tab.count(css(".labor")) == 0
 }
+
+test "a step's bar is as long as the time that's paid for it" {
+  tab = open_tab("/")
+  tab.click("Remove repair 1")
+  tab.type(css("#field-minutes-2"), "80")
+  widths = tab.bounding_boxes(css(".labor .share i")).map(bar => bar.width)
+  expect widths.map(width => 10.0 * width / widths[0]) == [10.0, 10.0, 15.0, 10.0, 20.0, 15.0]
+}

@@ -35,6 +35,8 @@ test "a step that wasn't done comes off the standard time" {
   expect tab.texts(css("#repair-1 summary")) == ["9 of 10 standard steps done, worth 185 min"]
   expect tab.attribute(css("#field-minutes-1"), "placeholder") == "185"
   expect tab.is_disabled("Swap the water pump")
+  tab.click(css("#repair-1 [aria-label='Road test']"))
+  expect tab.texts(css("#repair-1 summary")) == ["10 of 10 standard steps done, worth 200 min"]
 }
 
 test "a removed repair comes back to its place with Undo" {

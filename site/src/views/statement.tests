@@ -97,3 +97,13 @@ test "a visit that replaces every kind of part is paid each step once, and fits 
   last_column = tab.bounding_box(css(".labor thead th:last-child"))
   expect last_column.x + last_column.width <= 700.0
 }
+
+test "the job card and the fault reach the statement" {
+  tab = open_tab("/")
+  tab.click("Remove repair 2")
+  tab.type("Job card (optional)", "B-9")
+  tab.type("Fault (optional)", "Cracked housing")
+  tab.click("Statement")
+  expect tab.texts(css(".paper dd"))[..2] == ["Kfz-Werkstatt Sommer, Köln", "B-9"]
+  expect tab.texts(css(".repairs p"))[0].ends_with("WP-2186. Fault: Cracked housing")
+}
