@@ -42,6 +42,7 @@ These hold for any repairs, once the form has been read into dates, mileages, pa
 
 - Reading the form: part numbers, mileages, the order of the dates, and which steps a job has.
 - That the labor paid is the most that the rules allow, in whichever order the repairs come, and that the search for it ends. It's compared with a brute-force model.
+- Telling that an earlier repair was of the same kind, and reading a step's minutes from an account. The proofs share those two helpers with the code.
 - That the recommended successor is the newest one that fits.
 - How a cut divides between "over the standard time" and "claimed twice", the sums in euros, and the words of each reason.
 - All that the page draws, saves and prints. Page tests read back the figures, tables and charts, and try Undo, two tabs and a phone's screen.
