@@ -27,3 +27,9 @@ pub fn Model.engines(self) -> List<Engine> {
 
 // All that decides whether a part fits.
 pub data Car { engine: Engine, built_on: time.Date }
+
+test "each model has the years and the engines that the catalog gives" {
+  expect Model.all.map(model => (model.first_year, model.last_year, model.engines()))
+    == [(2012, 2023, [:b14, :b16]), (2013, 2025, [:b14, :b16, :d20]), (2014, 2025, [:d20, :k22])]
+  expect Engine.all.filter(engine => engine.timing == :chain) == [:k22]
+}
