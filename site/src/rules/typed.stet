@@ -4,16 +4,18 @@ import ./cover { Km }
 import ./ledger { Minutes }
 
 // Thousands may be set off in the German way or the English one, as in 84.200 or 84,200. Anything
-// that might be a fraction, such as 84.2, isn't guessed at.
+// that might be a fraction, such as 84.2, 0,500 or 1.084,200, isn't guessed at.
 pub fn read_km(typed: Str) -> Km? {
-  spaced = without_unit(typed, "km").replace(".", " ").replace(",", " ")
-  groups = spaced.split(' ').list()
-  if groups.size > 1
-      and (groups[0].size is not 1..=3 or groups[1..].any(group => group.size != 3)) {
-    return none
-  }
+  text = without_unit(typed, "km")
+  separator: u8 = if text.has('.') { '.' } else if text.has(',') { ',' } else { ' ' }
+  groups = text.split(separator).list()
+  if groups.size > 1 and not are_thousands(groups) { return none }
 
   Km.of(try groups.join("").parse_digits(10))
+}
+
+fn are_thousands(groups: [Str]) -> Bool {
+  groups[0].size is 1..=3 and groups[0] != "0" and groups[1..].all(group => group.size == 3)
 }
 
 pub fn read_minutes(typed: Str) -> Minutes? {
@@ -35,6 +37,23 @@ test "a mileage that could be misread is turned down" {
   expect read_km(each("", "km", "84.2", "84,20", "8420.000", ".200", "-5", "84k", "10000000"))
     is none
   expect read_km("99999999999999999999999") is none
+}
+
+test "a fraction with three places isn't taken for thousands" {
+  expect read_km(each("0,500", "0.084", "1.084,200", "8,420.000", "1 084,200")) is none
+}
+
+test "every mileage reads back, however its thousands are set off" (km: Km) {
+  expect read_km(km.with_commas().replace(",", each("", ".", ",", " ")) + each("", " km")) == km
+}
+
+test "an odometer can be copied with its leading zeros, up to its last digit" {
+  expect read_km(each("084200", "084.200")) == 84_200
+  expect read_km("9.999.999") == 9_999_999
+}
+
+test "every time reads back" {
+  for minutes in 0..=9999 { expect read_minutes("{minutes}") == minutes }
 }
 
 test "a time is in whole minutes" {
