@@ -5,6 +5,10 @@ import ./cars { Car }
 import ./catalog { Kind, find_part }
 import ./cover { Life, Reading }
 import ./form { Entry, Form }
+import ./form_terms {
+  is_as_typed, is_entry_as_typed, are_steps_as_typed, parts_make_sense, mileages_make_sense,
+  time_makes_sense, is_life_as_typed, makes_sense, names_a_real_car, names_the_visit,
+}
 import ./ledger { Job }
 import ./ruling { Repair }
 import ./settlement { Settlement, settle }
@@ -43,11 +47,40 @@ pub fn Review.is_complete(self) -> Bool {
 }
 
 pub fn review(form: Form, today: Date) -> Review {
+  spec rulings = result.settlement.rulings
+  claim rulings.size == form.entries.size and result.entry_gaps.size == form.entries.size
+
+  // The repair that's ruled on is the one that was typed in that place on the form.
+  claim every i, entry in form.entries {
+    if rulings[i] is :accepted(repair) | :refused(repair, _) { is_as_typed(repair, entry, form) }
+  }
+
+  // A repair is ruled on just when it and the car make sense, and a field is marked if it doesn't.
+  claim every i, entry in form.entries {
+    (rulings[i] is not :incomplete) == (names_a_real_car(form) and makes_sense(entry, form, today))
+  }
+
+  claim every i, entry in form.entries {
+    result.entry_gaps[i].is_empty() == makes_sense(entry, form, today)
+  }
+
+  claim result.gaps.is_empty() == (names_a_real_car(form) and names_the_visit(form, today))
+
+  // A statement that isn't marked as a draft has a repair, and leaves none out.
+  claim result.is_complete()
+    == (names_the_visit(form, today)
+      and rulings.size > 0
+      and every ruling in rulings { ruling is not :incomplete })
+
   car = read_car(form)
-  entry_gaps =
-    form.entries.map(entry => part_gaps(entry) + life_gaps(entry, form, today) + time_gaps(entry))
+  entry_gaps = form.entries.map(entry => gaps_in(entry, form, today))
   var repairs = List<Repair?>()
   for i, entry in form.entries {
+    invariant repairs.size == i
+    invariant every done in 0..i {
+      is_read_right(repairs[done], form.entries[done], form, today)
+    }
+
     repairs.push(if entry_gaps[i].is_empty() { read_repair(entry, car) } else { none })
   }
 
@@ -60,11 +93,24 @@ pub fn review(form: Form, today: Date) -> Review {
 }
 
 pub fn read_car(form: Form) -> Car? {
+  claim (result is not none) == names_a_real_car(form)
+  claim if result is some(car) { form.engine == car.engine and form.built_on == car.built_on }
+
   if car_gaps(form).any(gap => gap.field != :plate) { return none }
   Car { engine: try form.engine, built_on: try form.built_on }
 }
 
+spec fn is_read_right(found: Repair?, entry: Entry, form: Form, today: Date) -> Bool {
+  (found is not none) == (names_a_real_car(form) and makes_sense(entry, form, today))
+    and if found is some(repair) { is_as_typed(repair, entry, form) }
+}
+
 fn read_repair(entry: Entry, known_car: Car?) -> Repair? {
+  proved require parts_make_sense(entry) and mileages_make_sense(entry) and time_makes_sense(entry)
+  proved require entry.fitted_on is some(from) and entry.failed_on is some(to) and from <= to
+  claim result?.car == known_car
+  claim if result is some(repair) { is_entry_as_typed(repair, entry) }
+
   car = try known_car
   old_part = try find_part(entry.old_part)
   steps = steps_done(entry, old_part.kind, car)
@@ -84,6 +130,8 @@ fn read_repair(entry: Entry, known_car: Car?) -> Repair? {
 }
 
 pub fn read_life(entry: Entry) -> Life? {
+  claim every life: Life { (result == life) == is_life_as_typed(life, entry) }
+
   fitted = Reading { date: try entry.fitted_on, km: try read_km(entry.fitted_km) }
   failed = Reading { date: try entry.failed_on, km: try read_km(entry.failed_km) }
   if failed.date < fitted.date or failed.km < fitted.km { return none }
@@ -91,6 +139,8 @@ pub fn read_life(entry: Entry) -> Life? {
 }
 
 pub fn steps_done(entry: Entry, kind: Kind, car: Car) -> List<Step> {
+  claim are_steps_as_typed(result, entry, kind, car)
+
   standard_steps(kind, car.engine.timing)
     .filter(step => step == swap_step(kind) or not entry.skipped.has(step))
 }
@@ -124,6 +174,12 @@ fn visit_gaps(form: Form, today: Date) -> List<Gap> {
   check(:garage, form.garage.is_blank()) + check(:repaired_on, form.repaired_on is none, [
     (is_after(form.repaired_on, today), "That's in the future."),
   ])
+}
+
+fn gaps_in(entry: Entry, form: Form, today: Date) -> List<Gap> {
+  claim result.is_empty() == makes_sense(entry, form, today)
+
+  part_gaps(entry) + life_gaps(entry, form, today) + time_gaps(entry)
 }
 
 fn part_gaps(entry: Entry) -> List<Gap> {

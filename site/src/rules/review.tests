@@ -62,6 +62,50 @@ test "dates have to come in order" {
   expect reviewed(form_with(Entry { ..pump(), failed_on: day("2026-06-03") })).is_complete()
 }
 
+test "a part can fail on the day and at the mileage that it was fitted" {
+  at_once = Entry { ..pump(), fitted_on: day("2026-06-01"), fitted_km: "120000" }
+  found = reviewed(form_with(at_once))
+  expect found.is_complete() and found.settlement.total().paid() == 384.60
+}
+
+test "a part can be fitted on the day that the car was built" {
+  found = reviewed(form_with(Entry { ..pump(), fitted_on: day("2016-04-12") }))
+  expect found.is_complete() and found.settlement.rulings is [:refused(_, [:too_old])]
+}
+
+test "a part can be fitted, fail and be replaced today, but not tomorrow" {
+  date = day("2027-01-01")
+  form = Form {
+    ..form_with(Entry { ..pump(), fitted_on: date, failed_on: date }),
+    repaired_on: date,
+  }
+
+  expect review(form, date).is_complete()
+
+  early = review(form, day("2026-12-31"))
+  expect (early.gaps + early.entry_gaps[0]).map(gap => (gap.field, gap.mistake)) == [
+    (:repaired_on, "That's in the future."),
+    (:fitted_on, "That's in the future."),
+    (:failed_on, "That's in the future."),
+  ]
+}
+
+test "each blank field is the one that's asked for" {
+  blank = reviewed(Form { entries: [Entry { id: 1 }] })
+  expect blank.gaps.map(gap => gap.field)
+    == [:plate, :model, :engine, :built_on, :garage, :repaired_on]
+  expect blank.entry_gaps[0].map(gap => gap.field)
+    == [:old_part, :new_part, :fitted_on, :fitted_km, :failed_on, :failed_km]
+  expect (blank.gaps + blank.entry_gaps[0]).all(gap => gap.mistake is none)
+}
+
+test "a mileage that can't be read is marked at its own field" {
+  expect entry_mistakes(Entry { ..pump(), fitted_km: "0,500" })
+    == ["Mileage at fitting: Give whole kilometers, such as 84200."]
+  expect entry_mistakes(Entry { ..pump(), failed_km: "120k" })
+    == ["Mileage at failure: Give whole kilometers, such as 84200."]
+}
+
 test "an odometer can't run backward, and a time has to be readable" {
   expect entry_mistakes(Entry { ..pump(), failed_km: "99999" })
     == ["Mileage at failure: That's less than the mileage at fitting."]
@@ -74,6 +118,12 @@ test "the car has to be one that was built" {
     == ["Engine: This model never had that engine."]
   expect mistakes(Form { ..form_with(pump()), built_on: day("2012-12-31") })
     == ["Build date: This model was built from 2013 to 2025."]
+}
+
+test "a model was built from the first day of its first year to the last day of its last" {
+  lerche = Form { model: :lerche, engine: :b14 }
+  expect read_car(Form { ..lerche, built_on: day(each("2012-01-01", "2023-12-31")) }) is not none
+  expect read_car(Form { ..lerche, built_on: day(each("2011-12-31", "2024-01-01")) }) is none
 }
 
 test "a claim is worked out without a garage or a plate, but isn't complete" {
