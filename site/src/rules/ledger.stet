@@ -2,10 +2,19 @@
 // keep its claims, so no way of sharing out the work can pay a step twice.
 import ./steps { Step }
 
+part proofs/ledger
+
 pub type Minutes = Int where 0 <= it <= 9999
 
-// The time that a garage booked to one repair, and the steps that it did for it.
-pub data Job { booked: Minutes, steps: List<Step> }
+// The time that a garage booked to one repair, and the steps that it did for it, each once.
+pub type Job { pub readonly booked: Minutes, pub readonly steps: List<Step> }
+  claim @steps.all_distinct(step => step)
+
+pub fn Job.new(booked: Minutes, take steps: List<Step>) -> Job {
+  proved require steps.all_distinct(step => step)
+
+  Job { booked, steps }
+}
 
 pub data Account { job: Job, paid: Map<Step, Int> = Map() }
 
@@ -45,6 +54,12 @@ pub spec fn Ledger.is_for(self, jobs: [Job]) -> Bool {
 // The part of a step's standard time that no repair has been paid.
 pub fn Ledger.room(self, step: Step) -> Int {
   step.minutes - @accounts.sum(account => account.paid_for(step))
+}
+
+// What other repairs have been paid for the steps that this one did.
+pub spec fn Ledger.paid_elsewhere(self, index: Int) -> Int {
+  account = @accounts[index]
+  account.job.steps.sum(step => spent_on(step, @accounts) - account.paid_for(step))
 }
 
 // A repair is only paid less than it booked if each of its steps has been paid in full.

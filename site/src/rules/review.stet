@@ -125,7 +125,7 @@ fn read_repair(entry: Entry, known_car: Car?) -> Repair? {
     old_part,
     new_part: try find_part(entry.new_part),
     life: try read_life(entry),
-    job: Job { booked, steps },
+    job: Job(booked, steps),
   }
 }
 
@@ -139,7 +139,7 @@ pub fn read_life(entry: Entry) -> Life? {
 }
 
 pub fn steps_done(entry: Entry, kind: Kind, car: Car) -> List<Step> {
-  claim are_steps_as_typed(result, entry, kind, car)
+  claim are_steps_as_typed(result, entry, kind, car) and result.all_distinct(step => step)
 
   standard_steps(kind, car.engine.timing)
     .filter(step => step == swap_step(kind) or not entry.skipped.has(step))

@@ -1,6 +1,6 @@
 // What the distributor pays for one visit, and how that differs from what the garage asked for.
 import ./catalog { Euros }
-import ./ledger { Account, Job, Ledger, paid_to }
+import ./ledger { Account, Job, Ledger, accounts_for_standard_time, paid_to }
 import ./ruling { Repair, Ruling, is_right, meets_terms, rule_on_all }
 import ./sharing { share }
 import ./steps { Step }
@@ -10,10 +10,11 @@ pub const minute_rate: Euros = 1.50
 // There's a ruling and an account for each repair. Only `settle` makes one of these.
 pub type Settlement { pub readonly rulings: List<Ruling>, pub readonly ledger: Ledger }
   claim @ledger.is_for(@rulings.map(job_to_pay))
+  claim every i in 0..@rulings.size { @ledger.is_settled(i) }
 
 // A repair that isn't accepted has no steps, so it can't take a shared one from a repair that is.
 fn job_to_pay(ruling: Ruling) -> Job {
-  if ruling is :accepted(repair) { repair.job } else { Job { booked: 0, steps: [] } }
+  if ruling is :accepted(repair) { repair.job } else { Job(0, []) }
 }
 
 pub fn settle(entered: [Repair?]) -> Settlement {
@@ -48,6 +49,8 @@ pub fn Figures.asked(self) -> Euros { @parts_asked + labor_cost(@booked) }
 
 pub fn Figures.paid(self) -> Euros { @parts_paid + labor_cost(@allowed) }
 
+spec fn standard_time(repair: Repair) -> Int { repair.job.steps.sum(step => step.minutes) }
+
 pub fn Settlement.figures(self, index: Size) -> Figures {
   require index < @rulings.size
 
@@ -57,6 +60,27 @@ pub fn Settlement.figures(self, index: Size) -> Figures {
   claim result.parts_paid
     == if @rulings[index] is :accepted(repair) { repair.new_part.price } else { 0 }
 
+  // Time beyond the standard is cut as that, and the rest of a cut is for shared work.
+  claim match @rulings[index] {
+    :incomplete => result == Figures {}
+    :refused(repair, _) => result == Figures {
+      booked: repair.job.booked,
+      refused: repair.job.booked,
+      parts_asked: repair.new_part.price,
+    }
+    :accepted(repair) => result.booked == repair.job.booked
+      and result.parts_asked == repair.new_part.price
+      and result.refused == 0
+      and result.over_standard == max(0, result.booked - standard_time(repair))
+      and result.shared == min(result.booked, standard_time(repair)) - result.allowed
+  }
+
+  // A garage is only told that it claimed time twice if other repairs were paid that much for the
+  // same steps.
+  claim 0 <= result.shared <= @ledger.paid_elsewhere(index)
+  claim result.allowed >= 0
+
+  proof accounts_for_standard_time(@ledger, index)
   match @rulings[index] {
     :incomplete => Figures {}
     :refused(repair, _) => {
@@ -67,6 +91,7 @@ pub fn Settlement.figures(self, index: Size) -> Figures {
       account = @ledger.accounts[index]
       price = repair.new_part.price
       paid_to_others = repair.job.steps.sum(step => @paid_to_others(index, step))
+      prove paid_to_others == @ledger.paid_elsewhere(index)
       shared = min(account.unpaid(), paid_to_others)
       Figures {
         booked: repair.job.booked,

@@ -15,7 +15,7 @@ fn repair(old_part: Part, new_part: Part, booked: Minutes, km: Int = 20_000) -> 
       fitted: Reading { date: day("2025-06-01"), km: 100_000 },
       failed: Reading { date: day("2026-06-01"), km: 100_000 + km },
     },
-    job: Job { booked, steps: standard_steps(old_part.kind, :belt) },
+    job: Job(booked, standard_steps(old_part.kind, :belt)),
   }
 }
 

@@ -2,7 +2,7 @@ import ./catalog { Kind }
 import ./ledger { Minutes }
 import ./steps { standard_steps }
 
-fn job(kind: Kind, booked: Minutes) -> Job { Job { booked, steps: standard_steps(kind, :belt) } }
+fn job(kind: Kind, booked: Minutes) -> Job { Job(booked, standard_steps(kind, :belt)) }
 
 fn allowed(jobs: [Job]) -> List<Int> { share(jobs).accounts.map(account => account.total()) }
 
@@ -17,11 +17,7 @@ test "a garage that has already left out the shared work isn't cut for it again"
 }
 
 test "room is passed along a chain of repairs" {
-  jobs = [
-    Job { booked: 10, steps: [:lift, :intake] },
-    Job { booked: 10, steps: [:intake, :charging_test] },
-    Job { booked: 10, steps: [:lift] },
-  ]
+  jobs = [Job(10, [:lift, :intake]), Job(10, [:intake, :charging_test]), Job(10, [:lift])]
 
   expect allowed(jobs) == [10, 10, 10]
 }
@@ -57,10 +53,8 @@ test "real jobs are paid the most that the rules allow, in either order" (drawn:
 
 // With only six steps and little time, these jobs get in each other's way far more than real ones.
 test "tangled jobs are paid the most that the rules allow" (drawn: [([Bool; 6], u8); 5]) {
-  jobs = drawn.map(((did, booked)) => Job {
-    booked: booked % 40,
-    steps: Step.all[..6].filter(step => did[Int(step)]),
-  })
+  jobs =
+    drawn.map(((did, booked)) => Job(booked % 40, Step.all[..6].filter(step => did[Int(step)])))
 
   expect allowed(jobs).sum() == most_payable(jobs)
 }

@@ -38,8 +38,16 @@ pub table swap_step(kind: Kind) -> Step {
 }
 
 pub fn standard_steps(kind: Kind, timing: Timing) -> List<Step> {
+  claim result.all_distinct(step => step)
+
   needed = other_steps(kind, timing) + [:lift, swap_step(kind)]
+  proof filter_keeps_distinct(Step.all, step => needed.has(step))
   Step.all.filter(step => needed.has(step))
+}
+
+proof fn filter_keeps_distinct(steps: [Step], is_kept: fn(Step) -> Bool) {
+  require steps.all_distinct(step => step)
+  claim steps.filter(is_kept).all_distinct(step => step)
 }
 
 const cooling_work: List<Step> = [:pressure_test, :drain, :refill, :road_test]
