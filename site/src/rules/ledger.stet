@@ -56,6 +56,8 @@ pub fn Ledger.room(self, step: Step) -> Int {
   step.minutes - @accounts.sum(account => account.paid_for(step))
 }
 
+pub spec fn Ledger.paid_in_all(self) -> Int { @accounts.sum(paid_to) }
+
 // What other repairs have been paid for the steps that this one did.
 pub spec fn Ledger.paid_elsewhere(self, index: Int) -> Int {
   account = @accounts[index]

@@ -28,7 +28,7 @@ pub spec fn meets_terms(repair: Repair) -> Bool {
     and is_listed(repair.new_part, repair.car)
 }
 
-pub fn Ruling.accepts(self, kind: Kind) -> Bool {
+fn Ruling.accepts(self, kind: Kind) -> Bool {
   self is :accepted(repair) and repair.old_part.kind == kind
 }
 
@@ -50,12 +50,16 @@ spec fn are_the_reasons(reasons: [Refusal], repair: Repair, earlier: [Ruling]) -
     and reasons.has(:too_far) != is_in_distance(kind, repair.life)
     and reasons.has(:old_part_misfit) != is_listed(repair.old_part, repair.car)
     and reasons.has(:new_part_misfit) != is_listed(repair.new_part, repair.car)
-    and reasons.has(:already_claimed) == earlier.any(other => other.accepts(kind))
+    and reasons.has(:already_claimed) == was_replaced(kind, earlier)
 }
 
 // A car has one part of each kind, so a visit can't replace it twice.
 spec fn is_due(repair: Repair, earlier: [Ruling]) -> Bool {
-  meets_terms(repair) and not earlier.any(other => other.accepts(repair.old_part.kind))
+  meets_terms(repair) and not was_replaced(repair.old_part.kind, earlier)
+}
+
+spec fn was_replaced(kind: Kind, earlier: [Ruling]) -> Bool {
+  any ruling in earlier { ruling is :accepted(repair) and repair.old_part.kind == kind }
 }
 
 pub fn rule_on_all(entered: [Repair?]) -> List<Ruling> {

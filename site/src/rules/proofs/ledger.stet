@@ -38,3 +38,38 @@ pub proof fn accounts_for_standard_time(ledger: Ledger, index: Size) {
   prove paid_to(account) + elsewhere
     == account.job.steps.sum(step => spent_on(step, ledger.accounts))
 }
+
+// What's paid for some steps is the same, whether it's added up by repair or by step.
+proof fn adds_up_either_way(accounts: [Account], steps: [Step]) {
+  claim accounts.sum(account => paid_for_all(account, steps))
+    == steps.sum(step => spent_on(step, accounts))
+
+  sum_by_rows_or_columns(
+    accounts,
+    steps,
+    (account, step) => account.paid_for(step),
+    account => paid_for_all(account, steps),
+    step => spent_on(step, accounts),
+  )
+}
+
+spec fn paid_for_all(account: Account, steps: [Step]) -> Int {
+  steps.sum(step => account.paid_for(step))
+}
+
+// All that a ledger pays is for steps, and a step that no repair did gets nothing.
+pub proof fn pays_only_for_steps(ledger: Ledger) {
+  claim ledger.paid_in_all() == Step.all.sum(step => spent_on(step, ledger.accounts))
+  claim every step: Step {
+    spent_on(step, ledger.accounts) == 0
+      or any account in ledger.accounts { account.job.steps.has(step) }
+  }
+
+  prove every account in ledger.accounts {
+    paid_to(account) == paid_for_all(account, Step.all)
+  } by {
+    adds_up_by_step(account, Step.all)
+  }
+
+  adds_up_either_way(ledger.accounts, Step.all)
+}
