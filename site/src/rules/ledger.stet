@@ -58,6 +58,14 @@ pub fn Ledger.room(self, step: Step) -> Int {
 
 pub spec fn Ledger.paid_in_all(self) -> Int { @accounts.sum(paid_to) }
 
+// No other way of sharing out the same jobs would pay more. Every ledger keeps the claims above, so
+// this is the most that the rules allow.
+pub spec fn Ledger.pays_the_most(self) -> Bool {
+  every other: Ledger {
+    if other.is_for(@accounts.map(account => account.job)) { other.paid_in_all() <= @paid_in_all() }
+  }
+}
+
 // What other repairs have been paid for the steps that this one did.
 pub spec fn Ledger.paid_elsewhere(self, index: Int) -> Int {
   account = @accounts[index]

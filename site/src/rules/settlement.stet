@@ -17,6 +17,7 @@ pub type Settlement { pub readonly rulings: List<Ruling>, pub readonly ledger: L
   claim @ledger.accounts.size == @rulings.size
   claim every i, ruling in @rulings { is_job_of(@ledger.accounts[i].job, ruling) }
   claim every i in 0..@rulings.size { @ledger.is_settled(i) }
+  claim @ledger.pays_the_most()
 
 // A repair that isn't accepted has no steps, so it can't take a shared one from a repair that is.
 spec fn is_job_of(job: Job, ruling: Ruling) -> Bool {

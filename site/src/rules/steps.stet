@@ -45,7 +45,7 @@ pub fn standard_steps(kind: Kind, timing: Timing) -> List<Step> {
   Step.all.filter(step => needed.has(step))
 }
 
-proof fn filter_keeps_distinct(steps: [Step], is_kept: fn(Step) -> Bool) {
+pub proof fn filter_keeps_distinct(steps: [Step], is_kept: fn(Step) -> Bool) {
   require steps.all_distinct(step => step)
   claim steps.filter(is_kept).all_distinct(step => step)
 }

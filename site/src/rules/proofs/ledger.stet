@@ -73,3 +73,71 @@ pub proof fn pays_only_for_steps(ledger: Ledger) {
 
   adds_up_either_way(ledger.accounts, Step.all)
 }
+
+// These steps are paid in full, and each repair either did no others, or has all its booked time
+// without them. In terms of flows, they're a minimum cut.
+pub spec fn Ledger.is_held_back_by(self, steps: [Step]) -> Bool {
+  steps.all_distinct(step => step)
+    and (every step in steps { @is_full(step) })
+    and every account in @accounts { is_within(account, steps) or does_without(account, steps) }
+}
+
+pub spec fn is_within(account: Account, steps: [Step]) -> Bool {
+  every step in account.job.steps { steps.has(step) }
+}
+
+pub spec fn does_without(account: Account, steps: [Step]) -> Bool {
+  paid_to(account) == account.job.booked and every step in steps { account.paid_for(step) == 0 }
+}
+
+// Another ledger can't pay more for those steps, nor pay any repair more for its other ones.
+pub proof fn held_back_pays_the_most(ledger: Ledger, steps: [Step]) {
+  require ledger.is_held_back_by(steps)
+  claim ledger.pays_the_most()
+
+  prove every other: Ledger {
+    if other.is_for(ledger.accounts.map(account => account.job)) {
+      other.paid_in_all() <= ledger.paid_in_all()
+    }
+  } by {
+    pays_no_more(other, ledger, steps)
+  }
+}
+
+proof fn pays_no_more(other: Ledger, ledger: Ledger, steps: [Step]) {
+  require ledger.is_held_back_by(steps)
+  require other.is_for(ledger.accounts.map(account => account.job))
+  claim other.paid_in_all() <= ledger.paid_in_all()
+
+  prove every i in 0..ledger.accounts.size {
+    paid_apart_from(other.accounts[i], steps) <= paid_apart_from(ledger.accounts[i], steps)
+  } by {
+    if is_within(ledger.accounts[i], steps) {
+      adds_up_by_step(other.accounts[i], steps)
+      adds_up_by_step(ledger.accounts[i], steps)
+    }
+  }
+
+  compare_accounts(other.accounts, ledger.accounts, steps)
+  adds_up_either_way(other.accounts, steps)
+  adds_up_either_way(ledger.accounts, steps)
+  sum_le(steps, step => spent_on(step, other.accounts), step => spent_on(step, ledger.accounts))
+}
+
+spec fn paid_apart_from(account: Account, steps: [Step]) -> Int {
+  paid_to(account) - paid_for_all(account, steps)
+}
+
+proof fn compare_accounts(less: [Account], more: [Account], steps: [Step]) {
+  require less.size == more.size
+  require every i in 0..less.size {
+    paid_apart_from(less[i], steps) <= paid_apart_from(more[i], steps)
+  }
+
+  claim less.sum(paid_to) - less.sum(account => paid_for_all(account, steps))
+    <= more.sum(paid_to) - more.sum(account => paid_for_all(account, steps))
+
+  if less.size > 0 {
+    compare_accounts(less[..less.size - 1], more[..more.size - 1], steps)
+  }
+}
