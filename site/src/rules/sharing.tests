@@ -58,3 +58,49 @@ test "tangled jobs are paid the most that the rules allow" (drawn: [([Bool; 6], 
 
   expect allowed(jobs).sum() == most_payable(jobs)
 }
+
+// What each repair gets for each step if they simply take turns, and nothing is ever moved.
+fn first_come(jobs: [Job]) -> List<List<Int>> {
+  var left = Step.all.map(step => step.minutes), rows = List<List<Int>>()
+  for one in jobs {
+    var time = Int(one.booked), row = List.filled(left.size, 0)
+    for step in one.steps {
+      minutes = min(time, left[Int(step)])
+      row[Int(step)] = minutes
+      left[Int(step)] -= minutes
+      time -= minutes
+    }
+
+    rows.push(row)
+  }
+
+  rows
+}
+
+test "a step stays with the first repair unless moving it pays more, and nobody loses by a move" (
+  drawn: [(Kind, u8); 3],
+) {
+  jobs = drawn.map(((kind, booked)) => job(kind, booked))
+  in_turn = first_come(jobs)
+  shared = share(jobs).accounts.map(account => Step.all.map(step => account.paid_for(step)))
+  expect (shared == in_turn) == (in_turn.sum(row => row.sum()) == most_payable(jobs))
+  for i, row in shared { expect row.sum() >= in_turn[i].sum() }
+}
+
+// That the search ends isn't proved, and a page that never finished it would freeze.
+test "the search ends for every way that three repairs can share three steps" {
+  steps: List<Step> = [:pressure_test, :battery, :drain]
+  var kinds = List<Job>()
+  for choice in 1..8 {
+    done = steps.filter(step => (choice >> (steps.find(step) else 0)) % 2 == 1)
+    for booked in [3, 10, 17, 30] { kinds.push(Job(booked, done)) }
+  }
+
+  for first in kinds {
+    for second in kinds {
+      for third in kinds {
+        expect allowed([first, second, third]).sum() == most_payable([first, second, third])
+      }
+    }
+  }
+}
