@@ -4,8 +4,12 @@ import ./cars { Car }
 import ./catalog { Euros, Kind, Part }
 import ./cover { Life, last_day, last_km }
 import ./fit { lineage, listing }
+import ./ledger { paid_to }
 import ./ruling { Refusal, Repair }
-import ./settlement { Settlement, labor_cost }
+import ./settlement {
+  Settlement, labor_cost, cents_for, time_booked, time_refused, time_over_standard,
+  cents_asked_for_part, cents_paid_for_part,
+}
 import ./steps { standard_minutes }
 import ./words
 
@@ -19,12 +23,45 @@ pub data Reduction { kind: Kind, cause: Cause, minutes: Int, amount: Euros, reas
 
 // Every reduction on a visit, in the order of its repairs.
 pub fn reductions(visit: Settlement) -> List<Reduction> {
+  // Every cent and every minute that isn't paid is in a reduction, and each of those has a reason.
+  claim if visit.total() returns total {
+    result.sum(cut => cut.amount.units) == total.asked().units - total.paid().units
+      and result.sum(cut => cut.minutes) == total.booked - total.allowed
+  }
+
+  claim every cut in result { cut.amount > 0 and cut.reasons.size > 0 }
+
   var found = List<Reduction>()
-  for index in 0..visit.rulings.size { found.append(reductions_of(visit, index)) }
+  for index in 0..visit.rulings.size {
+    invariant found.sum(cut => cut.minutes)
+      == visit.rulings[..index].sum(time_booked) - visit.ledger.accounts[..index].sum(paid_to)
+    invariant found.sum(cut => cut.amount.units)
+      == visit.rulings[..index].sum(cents_asked_for_part)
+        - visit.rulings[..index].sum(cents_paid_for_part)
+        + cents_for(found.sum(cut => cut.minutes))
+
+    found.append(reductions_of(visit, index))
+  }
+
   found
 }
 
 fn reductions_of(visit: Settlement, index: Size) -> List<Reduction> {
+  proved require index < visit.rulings.size
+  spec ruling = visit.rulings[index]
+  spec minutes = time_booked(ruling) - paid_to(visit.ledger.accounts[index])
+  claim result.sum(cut => cut.minutes) == minutes
+  claim result.sum(cut => cut.amount.units)
+    == cents_asked_for_part(ruling) - cents_paid_for_part(ruling) + cents_for(minutes)
+  claim every cut in result { cut.amount > 0 and cut.reasons.size > 0 }
+  claim every cut in result {
+    cut.minutes == match cut.cause {
+      :refused => time_refused(ruling)
+      :over_standard => time_over_standard(ruling)
+      :shared => minutes - time_refused(ruling) - time_over_standard(ruling)
+    }
+  }
+
   figures = visit.figures(index)
   match visit.rulings[index] {
     :incomplete => []

@@ -187,24 +187,24 @@ spec fn Figures.adds_up(self, rulings: [Ruling], accounts: [Account]) -> Bool {
     and @parts_paid.units == rulings.sum(cents_paid_for_part)
 }
 
-spec fn time_booked(ruling: Ruling) -> Int {
+pub spec fn time_booked(ruling: Ruling) -> Int {
   if ruling is :accepted(repair) | :refused(repair, _) { repair.job.booked } else { 0 }
 }
 
-spec fn time_refused(ruling: Ruling) -> Int {
+pub spec fn time_refused(ruling: Ruling) -> Int {
   if ruling is :refused(repair, _) { repair.job.booked } else { 0 }
 }
 
-spec fn time_over_standard(ruling: Ruling) -> Int {
+pub spec fn time_over_standard(ruling: Ruling) -> Int {
   if ruling is :accepted(repair) { max(0, repair.job.booked - standard_time(repair)) } else { 0 }
 }
 
 spec fn standard_time(repair: Repair) -> Int { repair.job.steps.sum(step => step.minutes) }
 
-spec fn cents_asked_for_part(ruling: Ruling) -> Int {
+pub spec fn cents_asked_for_part(ruling: Ruling) -> Int {
   if ruling is :accepted(repair) | :refused(repair, _) { repair.new_part.price.units } else { 0 }
 }
 
-spec fn cents_paid_for_part(ruling: Ruling) -> Int {
+pub spec fn cents_paid_for_part(ruling: Ruling) -> Int {
   if ruling is :accepted(repair) { repair.new_part.price.units } else { 0 }
 }
