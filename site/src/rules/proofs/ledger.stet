@@ -43,14 +43,6 @@ pub proof fn accounts_for_standard_time(ledger: Ledger, index: Size) {
 proof fn adds_up_either_way(accounts: [Account], steps: [Step]) {
   claim accounts.sum(account => paid_for_all(account, steps))
     == steps.sum(step => spent_on(step, accounts))
-
-  sum_by_rows_or_columns(
-    accounts,
-    steps,
-    (account, step) => account.paid_for(step),
-    account => paid_for_all(account, steps),
-    step => spent_on(step, accounts),
-  )
 }
 
 spec fn paid_for_all(account: Account, steps: [Step]) -> Int {

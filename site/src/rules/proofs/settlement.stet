@@ -5,9 +5,6 @@ proof fn pays_each_step_once(visit: Settlement) {
   claim visit.ledger.paid_in_all() <= once_each(visit.rulings)
 
   pays_only_for_steps(visit.ledger)
-  prove every step: Step {
-    spent_on(step, visit.ledger.accounts) <= time_once(step, visit.rulings)
-  }
 
   sum_le(
     Step.all,
