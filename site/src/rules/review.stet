@@ -108,6 +108,7 @@ spec fn is_read_right(found: Repair?, entry: Entry, form: Form, today: Date) -> 
 fn read_repair(entry: Entry, known_car: Car?) -> Repair? {
   proved require parts_make_sense(entry) and mileages_make_sense(entry) and time_makes_sense(entry)
   proved require entry.fitted_on is some(from) and entry.failed_on is some(to) and from <= to
+  claim never panics
   claim result?.car == known_car
   claim if result is some(repair) { is_entry_as_typed(repair, entry) }
 
