@@ -1,5 +1,6 @@
 test "a part number is found however it's spaced or capitalized" {
   expect find_part(each("WP-2041", "wp2041", " Wp 2041 ", "WP.20.41", "WP–2041")) == :wp2041
+  expect find_part(each("WP/2041", "WP\u{a0}2041", "WP-2041\t")) == :wp2041
   expect find_part(each("", "WP-204", "WP-20411", "2041", "WP-2041ä")) is none
 }
 

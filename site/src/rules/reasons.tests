@@ -1,5 +1,5 @@
 import ./examples { Example }
-import ./form { Form }
+import ./form { Entry, Form }
 import ./helpers { day }
 import ./review { review }
 
@@ -55,4 +55,40 @@ test "a part that's claimed twice on one visit is named" {
   form.entries[1].old_part = "WP-2186"
   form.entries[1].new_part = "WP-2186"
   expect reasons(form).last() == "Another repair on this visit already replaces the water pump."
+}
+
+// Each of these is past the radiator's own limits, which aren't the water pump's.
+test "a refusal is worded with every one of its reasons, in the terms of its own kind of part" {
+  var form = Example.high_mileage.form()
+  form.built_on = day("2020-09-01")
+  form.entries = [
+    Entry {
+      ..form.entries[1],
+      new_part: "RA-8030",
+      fitted_on: day("2023-11-29"),
+      fitted_km: "168,000",
+    },
+  ]
+  expect reasons(form) == [
+    "The 36-month cover ended on 29 Nov 2026, 2 days before the part failed.",
+    "The 100,000 km cover ended at 268,000 km, 300 km before the part failed.",
+    "RA-8200 was never right for this car. It's listed for K22 cars built Jan 2014 to Aug 2020, and this one is from Sep 2020.",
+    "RA-8030 doesn't fit this car. It isn't listed for the K22 engine.",
+  ]
+}
+
+test "the standard that a cut names leaves out the steps that weren't done" {
+  var form = Example.shared_work.form()
+  form.entries[0].skipped = [:road_test]
+  expect reasons(form)[0] == "225 min were booked, and the standard for the steps done is 185 min."
+}
+
+// Only the road test is shared. The pump's other steps take 185 minutes, so it needs 5 of that.
+test "a step that's split between two repairs is named with the other repair's share" {
+  var form = Example.shared_work.form()
+  form.entries[0].minutes = "190"
+  form.entries[1].minutes = ""
+  form.entries[1].skipped = [:pressure_test, :lift, :drain, :refill]
+  expect reasons(form)
+    == ["Already paid with the water pump: road test (5 min). That leaves 40 min."]
 }

@@ -29,6 +29,14 @@ test "each example comes to what was worked out by hand" {
   ]
 }
 
+test "a claim with an incomplete repair is listed as a draft" {
+  tab = open_tab("/")
+  tab.type(css("#field-failed_km-2"), "")
+  tab.click("All claims")
+  expect table_rows(tab, ".claims")
+    == ["K-MS 2041 | Water pump, Thermostat | A-4471 | 25 Nov 2026 | Draft | €422.10 | €384.60 | "]
+}
+
 test "a new claim is filled in from nothing, and the next one remembers the garage" {
   tab = open_tab("/")
   tab.click("New claim")

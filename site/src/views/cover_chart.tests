@@ -48,3 +48,17 @@ test "there's no chart for a failure that comes before the fitting" {
   expect fail_at(tab, "2025-06-16", "152900").is_empty()
   expect tab.texts(css(".mistake")) == ["That's before the part was fitted."]
 }
+
+test "each chart goes by its own part's limits, and only a covered failure is drawn as covered" {
+  tab = open_tab("/")
+  tab.click("Examples")
+  tab.click("Out of kilometers, with time to spare")
+  expect tab.texts(css("figcaption")) == [
+    "Distance ran out first, 7,300 km before the failure.",
+    "Within cover, with 671 days and 32,700 km to spare.",
+  ]
+  expect tab.count(css("#repair-1 .covered")) == 0 and tab.count(css("#repair-2 .covered")) == 1
+
+  tab.type(css("#field-fitted_on-2"), "2023-11-30")
+  expect tab.count(css(".covered")) == 0
+}

@@ -53,3 +53,23 @@ test "a step's bar is as long as the time that's paid for it" {
   widths = tab.bounding_boxes(css(".labor .share i")).map(bar => bar.width)
   expect widths.map(width => 10.0 * width / widths[0]) == [10.0, 10.0, 15.0, 10.0, 20.0, 15.0]
 }
+
+test "a shared step that nobody booked time for isn't called paid" {
+  tab = open_tab("/")
+  tab.type(css("#field-minutes-1"), "10")
+  tab.type(css("#field-minutes-2"), "10")
+  expect table_rows(tab, ".labor")[..3] == [
+    "Pressure-test the cooling system shared | 10 min | 10 min | already paid",
+    "Raise the car shared | 10 min | already paid | 10 min",
+    "Drain the coolant shared | 15 min | not booked | not booked",
+  ]
+}
+
+test "a step that three repairs share is paid under one of them" {
+  tab = open_tab("/")
+  tab.click("Examples")
+  tab.click("Three repairs, and one a day too late")
+  tab.type(css("#field-fitted_on-3"), "2025-09-15")
+  expect table_rows(tab, ".labor")[1]
+    == "Raise the car shared | 10 min | 10 min | already paid | already paid"
+}

@@ -56,3 +56,23 @@ test "two removed repairs come back in order, whichever is undone first" {
   tab.click("Undo")
   expect tab.texts(css(".repair h2")) == ["Water pump", "Thermostat"]
 }
+
+test "a refused repair shows every one of its reasons" {
+  tab = open_tab("/")
+  tab.type(css("#field-failed_km-1"), "180000")
+  tab.type(css("#field-new_part-1"), "WP-4415")
+  expect tab.texts(css("#repair-1 .refusal p")) == [
+    "The 60,000 km cover ended at 178,400 km, 1,600 km before the part failed.",
+    "WP-4415 doesn't fit this car. It isn't listed for the D20 engine.",
+  ]
+}
+
+test "a pump on an engine with a chain has its own steps, and each is unticked by itself" {
+  tab = open_tab("/")
+  tab.click("Examples")
+  tab.click("Out of kilometers, with time to spare")
+  tab.click(css("#repair-1 summary", text: "8 of 8 standard steps done, worth 130 min"))
+  tab.click(css("#repair-1 [aria-label='Fan shroud off and on']"))
+  tab.click(css("#repair-1 [aria-label='Raise the car']"))
+  expect tab.texts(css("#repair-1 summary")) == ["6 of 8 standard steps done, worth 105 min"]
+}

@@ -19,6 +19,8 @@ test "the statement gives the visit, each line and each reduction" {
   ]
   expect tab.texts(css(".repairs p"))[0]
     == "WP-2041 was fitted on 17 Jun 2025 at 118,400 km, and failed on 23 Nov 2026 at 152,900 km. It was replaced by WP-2186. Fault: Coolant leaking from the shaft seal"
+  expect tab.texts(css(".repairs p"))[1]
+    == "TH-3105 was fitted on 17 Jun 2025 at 118,400 km, and failed on 23 Nov 2026 at 152,900 km. It was replaced by TH-3220. Fault: Stuck open"
   expect table_rows(tab, ".amounts") == [
     "1. Water pump WP-2186 |  |  | €84.60 | €84.60",
     "1. Labor at €90.00 an hour | 225 min | 200 min | €337.50 | €300.00",
