@@ -73,3 +73,14 @@ test "changing the model keeps the engine only if the new model has it" {
   form.choose_model(:lerche)
   expect form.engine is none
 }
+
+test "a removed repair comes back once and in its place, though another was added meanwhile" {
+  var form = Form {}
+  for _ in 0..2 { form.add_entry() }
+  removed = form.entries.remove(1)
+  form.add_entry()
+  form.change_entry(3, entry => entry.fault = "Added later")
+  for _ in 0..2 { form.put_back(removed) }
+  expect form.entries.map(entry => (entry.id, entry.fault))
+    == [(1, ""), (2, ""), (3, "Added later")]
+}
