@@ -87,18 +87,24 @@ spec fn Ledger.is_full(self, step: Step) -> Bool { spent_on(step, @accounts) == 
 pub fn Ledger.pay_all(edit self) {
   claim @is_for((old @accounts).map(account => account.job))
   claim every index in 0..@accounts.size { @is_settled(index) }
+  claim @pays_more_or_the_same(old self)
 
-  for index in 0..@accounts.size { @pay_repair(index) }
+  for index in 0..@accounts.size {
+    invariant @pays_more_or_the_same(old self)
+
+    @pay_repair(index)
+  }
 }
 
 fn Ledger.pay_repair(edit self, index: Size) {
   proved require index < @accounts.size
-  claim @only_adds_to(old self, index)
+  claim @only_adds_to(old self, index) and @pays_more_or_the_same(old self)
   claim @is_settled(index)
 
   steps = copy @accounts[index].job.steps
   for done, step in steps {
     invariant @is_paid_up(index) or every full in steps[..done] { @is_full(full) }
+    invariant @pays_more_or_the_same(old self)
 
     @pay(index, step)
   }
@@ -106,8 +112,9 @@ fn Ledger.pay_repair(edit self, index: Size) {
 
 fn Ledger.pay(edit self, index: Size, step: Step) {
   proved require index < @accounts.size and @accounts[index].job.steps.has(step)
-  claim @only_adds_to(old self, index)
+  claim @only_adds_to(old self, index) and @pays_more_or_the_same(old self)
   claim @is_paid_up(index) or @is_full(step)
+  claim @differs_by(old self, index, step, (old self).payable(index, step))
 
   minutes = min(@accounts[index].unpaid(), @room(step))
   @accounts[index].paid.get_or_insert(step, 0) += minutes
@@ -125,6 +132,11 @@ spec fn Ledger.only_adds_to(self, before: Ledger, index: Size) -> Bool {
 pub fn Ledger.shift(edit self, index: Size, from: Step, to: Step) {
   proved require index < @accounts.size and @accounts[index].job.steps.has(to)
   claim @is_for((old @accounts).map(account => account.job))
+  claim if (old self).can_free(index, from, to) {
+    spent_on(from, @accounts) < from.minutes
+      and (@paid_in_all() > (old self).paid_in_all()
+        or (@paid_in_all() == (old self).paid_in_all() and @only_moves(old self, from)))
+  }
 
   @take_back(index, from, @room(to))
   @pay(index, to)
@@ -133,6 +145,7 @@ pub fn Ledger.shift(edit self, index: Size, from: Step, to: Step) {
 fn Ledger.take_back(edit self, index: Size, step: Step, at_most: Int) {
   proved require index < @accounts.size and at_most >= 0
   claim @is_for((old @accounts).map(account => account.job))
+  claim @differs_by(old self, index, step, -min((old self).accounts[index].paid_for(step), at_most))
 
   if edit @accounts[index].paid.get(step) is some(minutes) { minutes -= min(minutes, at_most) }
 }

@@ -87,8 +87,7 @@ test "a step stays with the first repair unless moving it pays more, and nobody 
   for i, row in shared { expect row.sum() >= in_turn[i].sum() }
 }
 
-// That the search ends isn't proved, and a page that never finished it would freeze.
-test "the search ends for every way that three repairs can share three steps" {
+test "the most is paid for every way that three repairs can share three steps" {
   steps: List<Step> = [:pressure_test, :battery, :drain]
   var kinds = List<Job>()
   for choice in 1..8 {

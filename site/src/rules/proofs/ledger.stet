@@ -1,4 +1,4 @@
-// Lemmas about the sums in a ledger.
+// Lemmas about the sums in a ledger, and the terms in which the proofs follow a change to one.
 part of ledger
 
 // An account's total can be added up over any list that names each of its steps once.
@@ -132,4 +132,47 @@ proof fn compare_accounts(less: [Account], more: [Account], steps: [Step]) {
   if less.size > 0 {
     compare_accounts(less[..less.size - 1], more[..more.size - 1], steps)
   }
+}
+
+// Either the total has gone up, or no payment has changed.
+pub spec fn Ledger.pays_more_or_the_same(self, before: Ledger) -> Bool {
+  @paid_in_all() > before.paid_in_all()
+    or (@paid_in_all() == before.paid_in_all() and every step: Step {
+      @only_moves(before, step) and spent_on(step, @accounts) == spent_on(step, before.accounts)
+    })
+}
+
+// Each repair is paid as much as it was, and no less for any step but `from`.
+pub spec fn Ledger.only_moves(self, before: Ledger, from: Step) -> Bool {
+  @accounts.size == before.accounts.size and every i in 0..@accounts.size {
+    @accounts[i].job == before.accounts[i].job
+      and paid_to(@accounts[i]) == paid_to(before.accounts[i])
+      and every step: Step {
+        step == from or @accounts[i].paid_for(step) >= before.accounts[i].paid_for(step)
+      }
+  }
+}
+
+// The repair is paid something for `from`, and `to` has room for some of it.
+pub spec fn Ledger.can_free(self, index: Size, from: Step, to: Step) -> Bool {
+  from != to and index < @accounts.size and @accounts[index].paid_for(from) > 0 and not @is_full(to)
+}
+
+// One repair's payment for one step has changed by this many minutes, and no other has.
+spec fn Ledger.differs_by(self, before: Ledger, index: Size, step: Step, minutes: Int) -> Bool {
+  @accounts.size == before.accounts.size
+    and index < @accounts.size
+    and (every i in 0..@accounts.size { i == index or identical(@accounts[i], before.accounts[i]) })
+    and @paid_in_all() == before.paid_in_all() + minutes
+    and paid_to(@accounts[index]) == paid_to(before.accounts[index]) + minutes
+    and every other: Step {
+      change = if other == step { minutes } else { 0 }
+      @accounts[index].paid_for(other) == before.accounts[index].paid_for(other) + change
+        and spent_on(other, @accounts) == spent_on(other, before.accounts) + change
+    }
+}
+
+spec fn Ledger.payable(self, index: Int, step: Step) -> Int {
+  account = @accounts[index]
+  min(account.job.booked - paid_to(account), step.minutes - spent_on(step, @accounts))
 }
