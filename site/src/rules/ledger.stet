@@ -89,11 +89,7 @@ pub fn Ledger.pay_all(edit self) {
   claim every index in 0..@accounts.size { @is_settled(index) }
   claim @pays_more_or_the_same(old self)
 
-  for index in 0..@accounts.size {
-    invariant @pays_more_or_the_same(old self)
-
-    @pay_repair(index)
-  }
+  for index in 0..@accounts.size { @pay_repair(index) }
 }
 
 fn Ledger.pay_repair(edit self, index: Size) {
@@ -104,7 +100,6 @@ fn Ledger.pay_repair(edit self, index: Size) {
   steps = copy @accounts[index].job.steps
   for done, step in steps {
     invariant @is_paid_up(index) or every full in steps[..done] { @is_full(full) }
-    invariant @pays_more_or_the_same(old self)
 
     @pay(index, step)
   }

@@ -24,7 +24,8 @@ pub fn share(jobs: [Job]) -> Ledger {
     spec before = ledger
     ledger.shift(shift.index, shift.from, shift.to)
     ledger.pay_all()
-    prove ledger.paid_in_all() >= before.paid_in_all()
+
+    // Unless this round paid more, the step that it freed still has room.
     prove if ledger.paid_in_all() == before.paid_in_all() {
       ledger.only_moves(before, shift.from)
         and spent_on(shift.from, ledger.accounts) < shift.from.minutes

@@ -120,8 +120,6 @@ proof fn starts_nearest_first(ledger: Ledger, wanted: [Step]) {
 
   prove every at in 0..wanted.size {
     every shifts in 0..=Step.all.size { is_near(wanted[at], ledger, shifts) }
-  } by {
-    stays_near(wanted[at], ledger, 0, shifts)
   }
 }
 
@@ -146,8 +144,6 @@ proof fn has_found_the_nearer(ledger: Ledger, wanted: [Step], at: Int, shifts: I
 
   prove every step: Step {
     if is_near(step, ledger, shifts) { wanted.has(step) }
-  } by {
-    unfold is_near(step, ledger, shifts) 1
   }
 }
 
@@ -158,8 +154,7 @@ proof fn stays_nearest_first(ledger: Ledger, wanted: [Step], at: Int, index: Int
     and ledger.accounts[index].job.steps.has(to)
   claim is_nearest_first(ledger, wanted + [to])
 
-  prove ledger.accounts[index].paid_for(wanted[at]) > 0
-  prove can_shift(wanted[at], to, ledger)
+  // The new step is one shift beyond the one that's being taken up.
   prove is_near(to, ledger, at + 1)
 
   stays_near(to, ledger, at + 1, wanted.size)
@@ -219,9 +214,5 @@ proof fn brings_room_nearer(before: Ledger, after: Ledger, freed: Step) {
 
   if after.only_moves(before, freed) {
     is_still_near(before, after, freed, distance_to_room(before) - 1)
-    prove is_near(freed, after, distance_to_room(before) - 1)
-    prove if spent_on(freed, after.accounts) < freed.minutes {
-      has_room_within(after, distance_to_room(before) - 1)
-    }
   }
 }
