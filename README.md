@@ -24,31 +24,52 @@ The brief leaves the rest open, so these were decided here. A real distributor m
 - A repair is paid no more than it booked, nor more than the standard time of the steps that were done. A blank time claims the standard time.
 - A shared step goes to the first accepted repair, unless giving it to another lets more of the booked time be paid. So a garage that has already left the overlap out of one repair isn't cut for it again.
 - Labor is €90 an hour, and the new part is paid at its catalog price. There's no VAT, and nothing for coolant.
-- A repair with a blank or impossible entry counts for nothing, and the statement is marked as a draft.
+- A repair with a blank or impossible entry counts for nothing, and the statement is marked as a draft. Without a possible car, no repair counts. Without the garage, the registration or a repair date that has come, the figures are still worked out, as a draft.
+- The car is built, the part is fitted, it fails and it's replaced, in that order, and one day can have them all. A model's first and last years are included.
+- A mileage is in whole kilometers, with one kind of separator for thousands. One that might be a fraction, such as 84.2, 0,500 or 1.084,200, is turned down.
 - One claim is one visit. Claims aren't compared with each other.
 
 ## What's proved
 
-These hold for any repairs, once the form has been read into dates, mileages, parts and steps.
+The proofs run from the form's fields to the amount due, for any form. The files are in site/src/rules/.
+
+**Reading the form** (`review.stet`, in the terms of `form_terms.stet`)
+
+- The repair that's ruled on has the car, the parts, the dates, the mileages, the steps and the time that were entered for it.
+- A repair is ruled on just when its entries and the car make sense. Some field of a repair is marked just when its entries don't.
+- A claim is complete just when it has a garage, a registration, a repair date that has come and at least one repair, and every repair was ruled on.
+
+**Cover and fit**
+
+- A failure is covered just when it's within both limits. If it's covered, so is one that came no later and at no higher mileage (`cover.stet`).
+- A part fits just when the catalog lists that very part for the car's engine and build month. A chain of successors is followed to its end (`fit.stet`).
+- The recommended part is the newest in the failed part's line that fits, and there's none only if none fits. The parts on offer are that line, and the others of its kind that fit (`fit.stet`).
+- A complete repair is accepted just when it's covered, both parts fit, and no earlier one of its kind was accepted. A refusal holds every reason that applies, and no other (`ruling.stet`).
+
+**Labor**
 
 - However many repairs share a step, they get no more than its standard time between them. No repair is paid more time than it booked, or for a step that it didn't do (`ledger.stet`).
+- No other way of sharing out the steps within those limits would pay more in all, and the search for it always ends (`sharing.stet`).
 - An accepted repair is paid less than it booked only if each of its steps has been paid in full, to it or to another repair (`settlement.stet`).
-- A failure is covered just when it's within both limits. If it's covered, so is one that came no later and at no higher mileage (`cover.stet`).
-- A part fits just when the catalog lists that very part for the car's engine and build month. The successor that the page recommends is so listed, and a chain of successors is followed to its end (`fit.stet`).
-- A complete repair is accepted just when it's covered, both parts fit, and no earlier one of its kind was accepted. A refusal holds every reason that applies, and no other (`ruling.stet`).
-- Only an accepted repair is paid for its part or its labor (`settlement.stet`).
+- What an accepted repair booked beyond the standard time of its steps is cut as "over the standard time". The rest of its cut is "claimed twice", and is never more than other repairs were paid for those steps (`settlement.stet`).
 
-## What's only tested
+**The amount due**
 
-- Reading the form: part numbers, mileages, the order of the dates, and which steps a job has.
-- That the labor paid is the most that the rules allow, in whichever order the repairs come, and that the search for it ends. It's compared with a brute-force model.
-- Telling that an earlier repair was of the same kind, and reading a step's minutes from an account. The proofs share those two helpers with the code.
-- That the recommended successor is the newest one that fits.
-- How a cut divides between "over the standard time" and "claimed twice", the sums in euros, and the words of each reason.
-- All that the page draws, saves and prints. Page tests read back the figures, tables and charts, and try Undo, two tabs and a phone's screen.
+- It's the price of each accepted repair's new part, and the allowed time at €90 an hour. That time counts a step once at most, and only if an accepted repair did it (`settlement.stet`).
+- It's never negative, never more than was claimed, and never has two parts of one kind (`settlement.stet`).
+- The reductions add up to the whole difference, to the cent and the minute, and each has at least one reason (`reasons.stet`).
+
+## Where the proofs stop, and what's only tested
+
+- **One field's text.** The proofs rely on `find_part`, `read_km` and `read_minutes` to turn it into a part or a number. Tests read back every part number, every time and generated mileages.
+- **The catalog and the labor guide.** The proofs take the listings, successors, prices, warranty limits, models and steps as given. Tests compare them with a second copy, so a real change has to be made in both. Both copies are ours, since the distributor is invented.
+- **Which repair gets a shared step,** and that the order of the accepted repairs doesn't change the time paid. Both are compared with plain models.
+- **Words.** Which field is marked and what it says, the wording of each reason, the statement's lines, and how amounts and dates are written.
+- **All that the page draws, saves and prints,** and that each control changes its own field. Page tests read back the figures, tables and charts, and try Undo, two tabs and a phone's screen. The list of saved claims is compared with a model.
+- **Panics.** The claims are about calls that return. Sums and indexes that the compiler can't show to be safe are checked as the page runs, and only tests say that those checks never fail.
 
 ## The code
 
-site/src/rules/ has the catalog and the rules, with no state or views. site/src/desk.stet has the state, and site/src/views/ draws it.
+site/src/rules/ has the catalog and the rules, with no state or views, and its proofs/ has the longer lemmas. site/src/desk.stet has the state, and site/src/views/ draws it.
 
 The page uses Stet's look, icons, tabs, menus, combobox, toasts and data tables. It has no dialog, since deleting is undone from a toast, and no tooltips, since every figure is written out. The two charts are drawn by hand, because Stet has no part for charts here.
