@@ -49,6 +49,7 @@ pub fn Review.is_complete(self) -> Bool {
 pub fn review(form: Form, today: Date) -> Review {
   spec rulings = result.settlement.rulings
   claim rulings.size == form.entries.size and result.entry_gaps.size == form.entries.size
+  claim result.car == read_car(form)
 
   // The repair that's ruled on is the one that was typed in that place on the form.
   claim every i, entry in form.entries {
