@@ -63,6 +63,7 @@ The proofs run from the form's fields to the amount due, for any form. The files
 
 - **One field's text.** The proofs rely on `find_part`, `read_km` and `read_minutes` to turn it into a part or a number. Tests read back every part number, every time and generated mileages.
 - **The catalog and the labor guide.** The proofs take the listings, successors, prices, warranty limits, models and steps as given. Tests compare them with a second copy, so a real change has to be made in both. Both copies are ours, since the distributor is invented.
+- **Reading a step's minutes from an account.** The claims share `Account.paid_for` with the code. It's proved that its answers add up to the account's total.
 - **Which repair gets a shared step,** and that the order of the accepted repairs doesn't change the time paid. Both are compared with plain models.
 - **Words.** Which field is marked and what it says, the wording of each reason, the statement's lines, and how amounts and dates are written.
 - **All that the page draws, saves and prints,** and that each control changes its own field. Page tests read back the figures, tables and charts, and try Undo, two tabs and a phone's screen. The list of saved claims is compared with a model.
