@@ -26,6 +26,7 @@ The brief leaves the rest open, so these were decided here. A real distributor m
 - Labor is €90 an hour, and the new part is paid at its catalog price. There's no VAT, and nothing for coolant.
 - A repair with a blank or impossible entry counts for nothing, and the statement is marked as a draft. Without a possible car, no repair counts. Without the garage, the registration or a repair date that has come, the figures are still worked out, as a draft.
 - The car is built, the part is fitted, it fails and it's replaced, in that order, and one day can have them all. A model's first and last years are included.
+- A date that's unfinished or doesn't exist, such as 31 November, counts as blank. So does one whose year isn't written in full.
 - A mileage is in whole kilometers, with one kind of separator for thousands. One that might be a fraction, such as 84.2, 0,500 or 1.084,200, is turned down.
 - One claim is one visit. Claims aren't compared with each other.
 

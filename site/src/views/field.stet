@@ -48,6 +48,16 @@ pub view TextField(
 }
 
 pub view DateField(field: Field, gaps: [Gap], entry_id: Int = 0, date: Date?, on.pick: Date?) {
+  // The field is tied to a var, which is none while the text isn't a date. A handler that names
+  // `value` isn't run then, and the claim would keep whichever date the typing last passed through.
+  var entered = date
+
+  task follow_the_claim {
+    restart on date
+
+    @entered = date
+  }
+
   <Labeled field={field} gaps={gaps} entry_id={entry_id}>
     <input
       type="date"
@@ -55,8 +65,8 @@ pub view DateField(field: Field, gaps: [Gap], entry_id: Int = 0, date: Date?, on
       aria-label={field.label}
       max="9999-12-31"
       aria-invalid={mistake_in(field, gaps) is not none}
-      value={date}
-      on.input={on.pick(value)}
+      value={edit @entered}
+      on.input={on.pick(@entered)}
     />
   </Labeled>
 }
