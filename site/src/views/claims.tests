@@ -112,6 +112,16 @@ test "two tabs keep each other's changes" {
   expect first.is_visible("No claim is open")
 }
 
+test "a new claim in each of two tabs makes two claims" {
+  (first, second) = (open_tab("/"), open_tab("/"))
+  first.click("New claim")
+  second.click("New claim")
+  first.type("Registration", "K-AA 1")
+  second.type("Registration", "M-BB 2")
+  expect first.value("Registration") == "K-AA 1"
+  expect plates(first) == ["M-BB 2", "K-AA 1", "K-MS 2041"]
+}
+
 test "the page says so if what was saved can't be read" {
   tab = open_tab("/")
   tab.store(:local, "claims", "damaged")
