@@ -122,6 +122,33 @@ test "a new claim in each of two tabs makes two claims" {
   expect plates(first) == ["M-BB 2", "K-AA 1", "K-MS 2041"]
 }
 
+fn start(tab: BrowserTab, label: Str) {
+  if label == "New claim" { tab.click(label) } else { open_example(tab, label) }
+}
+
+// The page opens on the first of these examples, so that one is saved before either tab starts it.
+const starters = ["New claim", "Two repairs that share work", "A successor that doesn't fit"]
+
+test "whatever two tabs start, each has a claim of its own" {
+  set_time_limit(120s)
+  (first, second) = (open_tab("/"), open_tab("/"))
+  var entered = List<Text>()
+  for one in starters {
+    for other in starters {
+      start(first, one)
+      start(second, other)
+      start(first, one)
+      for tab in [first, second] {
+        plate = "X {entered.size}"
+        tab.type("Registration", plate)
+        entered.push(plate)
+      }
+    }
+  }
+
+  expect plates(first).filter(plate => plate.starts_with("X")).sorted() == entered.sorted()
+}
+
 test "the page says so if what was saved can't be read" {
   tab = open_tab("/")
   tab.store(:local, "claims", "damaged")
