@@ -28,6 +28,7 @@ The brief leaves the rest open, so these were decided here. A real distributor m
 - The car is built, the part is fitted, it fails and it's replaced, in that order, and one day can have them all. A model's first and last years are included.
 - A date that's unfinished or doesn't exist, such as 31 November, counts as blank. So does one whose year isn't written in full.
 - A mileage is in whole kilometers, with one kind of separator for thousands. One that might be a fraction, such as 84.2, 0,500 or 1.084,200, is turned down.
+- A claim that a tab starts is never one that another tab started. Tabs that have the same claim open edit it together.
 - One claim is one visit. Claims aren't compared with each other.
 
 ## What's proved

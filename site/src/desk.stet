@@ -20,6 +20,7 @@ live store = storage.slot("claims", Drawer.holding(Example.shared_work.form()))
 pub var open_id = @store.value.last_opened
 pub var screen = Screen.editor
 pub var today = local_today()
+var started_here = List<Int>()
 
 pub live files = @store.value.files
 pub live is_unreadable = @store.is_unreadable
@@ -46,7 +47,12 @@ pub fn open(id: Int) {
   show(:editor)
 }
 
-pub fn start(form: Form) { open(@store.change(drawer => drawer.file(form))) }
+pub fn start(form: Form) {
+  own = copy @started_here
+  id = @store.change(drawer => drawer.file(form, own: own))
+  @started_here.push(id)
+  open(id)
+}
 
 pub fn start_blank() {
   var form = Form { garage: @store.value.own_garage(), repaired_on: @today }

@@ -20,10 +20,14 @@ pub fn Drawer.change(edit self, id: Int, make_change: pure fn(edit Form)) {
   make_change(edit @files[index].form)
 }
 
-// Files a form, and returns its id. If the same one is there already, as after a double click, that
-// one is used.
-pub fn Drawer.file(edit self, form: Form) -> Int {
-  if @files.first_where(filed => filed.form == form) is some(same) { return same.id }
+// Files a form, and returns its id. If one of the caller's `own` claims is just the same, as after
+// a double click, that one is used. No other is, since another tab may be about to fill it in.
+pub fn Drawer.file(edit self, form: Form, own: [Int] = []) -> Int {
+  claim own.has(result) or result == old @next_id
+
+  if @files.first_where(filed => own.has(filed.id) and filed.form == form) is some(same) {
+    return same.id
+  }
 
   @files.push(Filed { id: @next_id, form })
   @next_id += 1

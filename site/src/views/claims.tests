@@ -69,10 +69,10 @@ test "a new claim is filled in from nothing, and the next one remembers the gara
 test "starting the same claim twice files it once, and never overwrites an edited one" {
   tab = open_tab("/")
   tab.double_click("New claim")
-  open_example(tab, "Two repairs that share work")
+  for _ in 0..2 { open_example(tab, "A successor that doesn't fit") }
   tab.type("Registration", "K-AA 1")
-  open_example(tab, "Two repairs that share work")
-  expect plates(tab) == ["K-MS 2041", "No registration", "K-AA 1"]
+  open_example(tab, "A successor that doesn't fit")
+  expect plates(tab) == ["DO-LE 160", "K-AA 1", "No registration", "K-MS 2041"]
   tab.click("Open K-AA 1")
   expect tab.value("Registration") == "K-AA 1"
 }
