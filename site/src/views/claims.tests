@@ -99,6 +99,26 @@ test "Undo puts a repair back in its own claim, though another is open" {
   expect tab.texts(css(".repair h2")) == ["Water pump", "Thermostat"]
 }
 
+fn undo(tab: BrowserTab, showing: Str) {
+  toasts = tab.texts(css(".toast"))
+  place = toasts.find_where(text => text.contains(showing)) else panic("there's no such toast")
+  tab.click(css(".toast:nth-of-type({place + 1}) button", text: "Undo"))
+}
+
+test "a repair isn't lost by pressing its Undo while its claim is deleted" {
+  tab = open_tab("/")
+  tab.click("Remove repair 2")
+  tab.click("All claims")
+  tab.click("Delete K-MS 2041")
+  undo(tab, "Repair 2")
+  undo(tab, "The claim was deleted.")
+  expect tab.count(css(".toast"), showing: "Repair 2") == 1
+  undo(tab, "Repair 2")
+  expect table_rows(tab, ".claims") == [
+    "K-MS 2041 | Water pump, Thermostat | A-4471 | 25 Nov 2026 | Complete | €611.00 | €468.50 | ",
+  ]
+}
+
 test "two tabs keep each other's changes" {
   (first, second) = (open_tab("/"), open_tab("/"))
   first.type("Garage", "Auto Lenz")
