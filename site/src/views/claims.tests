@@ -119,6 +119,27 @@ test "a repair isn't lost by pressing its Undo while its claim is deleted" {
   ]
 }
 
+test "pressing every Undo that's offered brings everything back, in any order and from any tab" {
+  tab = open_tab("/")
+  deleting = if each(false, true) { open_tab("/") } else { tab }
+  tab.type("Job card (optional)", "B-9")
+  before = tab.stored(:local, "claims")
+
+  for number in [2, 1] { tab.click("Remove repair {number}") }
+  deleting.click("All claims")
+  deleting.click("Delete K-MS 2041")
+
+  var order: List<Text> = ["Repair 1"]
+  order.insert(each(0, 1), "Repair 2")
+  order.insert(each(0, 1, 2), "The claim was deleted.")
+  for showing in order + order {
+    offering = if showing.starts_with("Repair") { tab } else { deleting }
+    if offering.count(css(".toast"), showing: showing) > 0 { undo(offering, showing) }
+  }
+
+  expect tab.count(css(".toast")) == 0 and tab.stored(:local, "claims") == before
+}
+
 test "two tabs keep each other's changes" {
   (first, second) = (open_tab("/"), open_tab("/"))
   first.type("Garage", "Auto Lenz")
