@@ -69,9 +69,10 @@ pub action delete(id: Int) {
   }
 }
 
+// If another tab has just deleted the open claim, the page says so in place of its form.
 pub fn change(make_change: pure fn(edit Form)) {
   id = @open_id
-  @store.change(drawer => drawer.change(id, make_change))
+  _ = @store.change(drawer => drawer.change(id, make_change))
 }
 
 pub fn change_entry(id: Int, make_change: pure fn(edit Entry)) {
@@ -80,7 +81,8 @@ pub fn change_entry(id: Int, make_change: pure fn(edit Entry)) {
 
 pub fn add_entry() { change(form => form.add_entry()) }
 
-// Undo puts the entry back in the claim that it came from, whichever is open by then.
+// Undo puts the entry back in the claim that it came from, whichever is open by then. While that
+// claim is deleted, Undo is offered again.
 pub action remove_entry(id: Int) {
   overlap if running
 
@@ -88,7 +90,11 @@ pub action remove_entry(id: Int) {
   entries = copy (@open_form else return).entries
   position = entries.find_where(entry => entry.id == id) else return
   change(form => form.entries.retain(entry => entry.id != id))
-  if await toasts.show_with_button("Repair {position + 1} was removed.", "Undo") {
-    @store.change(drawer => drawer.change(form_id, form => form.put_back(entries[position])))
+
+  removed = entries[position]
+  var notice = "Repair {position + 1} was removed."
+  while await toasts.show_with_button(notice, "Undo") {
+    if @store.change(drawer => drawer.change(form_id, form => form.put_back(removed))) { return }
+    notice = "Repair {position + 1} can't come back until its claim does."
   }
 }

@@ -14,10 +14,11 @@ pub fn Drawer.holding(form: Form) -> Drawer {
 
 pub fn Drawer.find(self, id: Int) -> Form? { @files.first_where(filed => filed.id == id)?.form }
 
-// Another tab may have deleted the claim, and then there's nothing to change.
-pub fn Drawer.change(edit self, id: Int, make_change: pure fn(edit Form)) {
-  index = @files.find_where(filed => filed.id == id) else return
+// Returns false if the claim has been deleted, so that there's nothing to change.
+pub fn Drawer.change(edit self, id: Int, make_change: pure fn(edit Form)) -> Bool {
+  index = @files.find_where(filed => filed.id == id) else return false
   make_change(edit @files[index].form)
+  true
 }
 
 // Files a form, and returns its id. If one of the caller's `own` claims is just the same, as after

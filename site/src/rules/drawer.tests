@@ -29,7 +29,7 @@ test "no claim is lost, doubled or mixed up with another" (actions: List<Action>
         }
       }
       :retype(place) => if edit model.get(place) is some(row) {
-        drawer.change(row.id, form => form.job_card = job_card)
+        expect drawer.change(row.id, form => form.job_card = job_card) == row.is_kept
         row.job_card = job_card
       }
     }

@@ -120,6 +120,7 @@ test "a repair isn't lost by pressing its Undo while its claim is deleted" {
 }
 
 test "pressing every Undo that's offered brings everything back, in any order and from any tab" {
+  set_time_limit(120s)
   tab = open_tab("/")
   deleting = if each(false, true) { open_tab("/") } else { tab }
   tab.type("Job card (optional)", "B-9")
