@@ -1,4 +1,4 @@
-import test_tabs { BrowserTab, css, open_blank_tab, open_tab }
+import test_tabs { BrowserTab, css, open_blank_tab, open_tab, wait }
 import ./helpers { table_rows }
 
 with test_tabs
@@ -196,4 +196,13 @@ test "the page says so if what was saved can't be read" {
   tab.store(:local, "claims", "damaged")
   tab.reload()
   expect tab.is_visible("The claims that were saved here couldn't be read, so this is an example.")
+}
+
+test "a search for drafts finds them, and no complete claim" {
+  tab = open_tab("/")
+  tab.click("New claim")
+  tab.click("All claims")
+  tab.type(css(".claims input[type=search]"), "draft")
+  wait(1s)
+  expect tab.texts(css(".claims tbody .code")) == ["No registration"]
 }
