@@ -1,5 +1,5 @@
 import test_tabs { css, open_tab, wait }
-import ./helpers { table_rows }
+import ./helpers { cells_not_found, table_rows }
 
 with test_tabs
 
@@ -24,4 +24,12 @@ test "a search for a number finds the part and the one that it replaced" {
     "TH-3105 | Thermostat Insert only | TH-3220 | D20: Jan 2013 – Dec 2019 K22: Jan 2014 – Dec 2019 | 24 months or 60,000 km | €31.20",
     "TH-3220 | Thermostat With its housing |  | D20: Jan 2013 – Dec 2025 K22: Jan 2018 – Dec 2025 | 24 months or 60,000 km | €38.90",
   ]
+}
+
+// Whether a part fits isn't searched, and has a filter. That column goes when there's no car.
+test "a part is found by whatever its row shows" {
+  tab = open_tab("/")
+  tab.click("New claim")
+  tab.click("Catalog")
+  expect cells_not_found(tab, ".catalog") == []
 }

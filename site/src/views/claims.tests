@@ -1,5 +1,5 @@
 import test_tabs { BrowserTab, css, open_blank_tab, open_tab, wait }
-import ./helpers { table_rows }
+import ./helpers { cells_not_found, table_rows }
 
 with test_tabs
 
@@ -205,4 +205,15 @@ test "a search for drafts finds them, and no complete claim" {
   tab.type(css(".claims input[type=search]"), "draft")
   wait(1s)
   expect tab.texts(css(".claims tbody .code")) == ["No registration"]
+}
+
+// German writes October and an amount of over €1,000 differently from the page.
+test "a claim is found by whatever its row shows, in any browser's language" {
+  tab = open_blank_tab()
+  tab.set_language(each("en-US", "de-DE"))
+  tab.visit("/")
+  open_example(tab, "A successor that doesn't fit")
+  tab.type("Time booked", "900")
+  tab.click("All claims")
+  expect cells_not_found(tab, ".claims") == []
 }
