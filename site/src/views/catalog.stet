@@ -14,6 +14,7 @@ data Row {
   listed_for: Text,
   cover: Text,
   price: Euros,
+  price_text: Text,
   fit: Text,
 }
 
@@ -31,6 +32,7 @@ fn row_of(part: Part, car: Car?) -> Row {
     listed_for: spans.join("\n"),
     cover: "{part.kind.months} months or {words.km(part.kind.km)}",
     price: part.price,
+    price_text: words.euros(part.price),
     fit: if car is some(it) and fits(part, it) { "Fits" } else { "Doesn't fit" },
   }
 }
@@ -42,7 +44,7 @@ fn columns_for(car: Car?) -> List<data_table.Column> {
     data_table.column("successor", "Replaced by"),
     data_table.column("listed_for", "Engine and build date", sortable: false),
     data_table.column("cover", "Warranty"),
-    data_table.column("price", "Price"),
+    data_table.column("price", "Price", also_shows: ["price_text"]),
   ]
   if car is not none {
     columns.push(data_table.column("fit", "This car", filter: true, searchable: false))
@@ -79,7 +81,7 @@ view Cell(row: Row, field: Str) {
     "successor" => <span class="code">{row.successor}</span>
     "listed_for" => <span class="spans">{row.listed_for}</span>
     "cover" => "{row.cover}"
-    "price" => "{words.euros(row.price)}"
+    "price" => "{row.price_text}"
     else => <span class="badge" class.success={row.fit == "Fits"}>{row.fit}</span>
   }
 }

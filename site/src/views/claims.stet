@@ -10,15 +10,20 @@ import ../rules/drawer { Filed }
 import ../rules/review { review }
 import ../rules/words
 
+type State = draft | complete
+
+// The table sorts an amount by its value, and its search needs the text that's drawn.
 data Row {
   id: Int,
   plate: Text,
   repairs: Text,
   job_card: Text,
   repaired_on: Date?,
-  is_complete: Bool,
+  state: State,
   claimed: Euros,
+  claimed_text: Text,
   paid: Euros,
+  paid_text: Text,
 }
 
 Row is fields.Fields
@@ -36,9 +41,11 @@ fn row_of(filed: Filed, today: Date) -> Row {
       .join(", "),
     job_card: form.job_card,
     repaired_on: form.repaired_on,
-    is_complete: reviewed.is_complete(),
+    state: if reviewed.is_complete() { :complete } else { :draft },
     claimed: total.asked(),
+    claimed_text: words.euros(total.asked()),
     paid: total.paid(),
+    paid_text: words.euros(total.paid()),
   }
 }
 
@@ -48,9 +55,9 @@ pub view Claims() {
     data_table.column("repairs", "Repairs", cell_class: "wrap"),
     data_table.column("job_card", "Job card"),
     data_table.column("repaired_on", "Repair date"),
-    data_table.column("is_complete", "State"),
-    data_table.column("claimed", "Claimed"),
-    data_table.column("paid", "Allowed"),
+    data_table.column("state", "State"),
+    data_table.column("claimed", "Claimed", also_shows: ["claimed_text"]),
+    data_table.column("paid", "Allowed", also_shows: ["paid_text"]),
     data_table.actions_column("Delete"),
   ]
   live rows = desk.files.reversed().map(filed => row_of(filed, desk.today))
@@ -79,11 +86,11 @@ view Cell(row: Row, field: Str) {
     "repairs" => "{row.repairs}"
     "job_card" => "{row.job_card}"
     "repaired_on" => if row.repaired_on is some(day) { "{words.date(day)}" }
-    "is_complete" => <span class="badge" class.success={row.is_complete}>
-      if row.is_complete { "Complete" } else { "Draft" }
+    "state" => <span class="badge" class.success={row.state == :complete}>
+      if row.state == :complete { "Complete" } else { "Draft" }
     </span>
-    "claimed" => "{words.euros(row.claimed)}"
-    "paid" => <strong>{words.euros(row.paid)}</strong>
+    "claimed" => "{row.claimed_text}"
+    "paid" => <strong>{row.paid_text}</strong>
     else => <button
       class="ghost icon small"
       aria-label="Delete {row.plate}"
