@@ -11,6 +11,16 @@ It's written in Stet, whose pages are experimental. It has only been tried in Ch
     stet test           # runs the tests, some of them in Chromium
     stet release        # writes the site to site/dist
 
+## Open questions for the owner
+
+The brief doesn't settle these. The figures are from the first example.
+
+1. **Should a visit that's split into two claims be caught?** Claims aren't compared. With the pump on one and the thermostat on another, they come to €573.50 and not €468.50, since the shared steps are paid in both. A second copy of a claim is paid again too. The page could warn when two claims have one registration and one repair date.
+2. **Should a claim's repairs have to agree about the odometer?** The pump can fail at 252,900 km and the thermostat at 152,900 km on the same day, and the thermostat is then paid. A new repair copies the last one's failure date and mileage, so correcting only the first leads to this. The page could mark such readings, but that would hold up a car whose odometer was replaced.
+3. **Should there be a deadline?** A pump that failed within its cover in January 2018 and was replaced in November 2026 is paid in full.
+4. **Should a draft show an amount?** With no repair date, or one in the future, it shows the whole €468.50, marked as a draft.
+5. **Do the saved claims need more protection?** A browser that crashes can lose its last minute of typing. If any of what's saved is damaged, none of it is shown, and the warning goes at the next change. The damaged text is kept under `claims.unread`, but the page can't open it. `storage.records` would mend both, once the saved claims had been moved there.
+
 ## The rules
 
 - **A step that repairs share on one visit is paid once.**
@@ -28,12 +38,12 @@ The brief leaves the rest open, so these were decided here. A real distributor m
 - The car is built, the part is fitted, it fails and it's replaced, in that order, and one day can have them all. A model's first and last years are included.
 - A date that's unfinished or doesn't exist, such as 31 November, counts as blank. So does one whose year isn't written in full.
 - A mileage is in whole kilometers, with one kind of separator for thousands. One that might be a fraction, such as 84.2, 0,500 or 1.084,200, is turned down.
-- A claim that a tab starts is never one that another tab started. Tabs that have the same claim open edit it together.
-- One claim is one visit. Claims aren't compared with each other.
+- One claim is one visit. Claims aren't compared with each other, and nor are the mileages of different repairs.
+- Each tab starts its own claims. Tabs that have the same claim open edit it together, and a tab that's opened or reloaded shows the claim that was last opened in any of them.
 
 ## What's proved
 
-The proofs run from the form's fields to the amount due, for any form. The files are in site/src/rules/.
+The proofs run from what a claim has saved to its amount due, for any one claim. That it saves what was typed is only tested. The files are in site/src/rules/.
 
 **Reading the form** (`review.stet`, in the terms of `form_terms.stet`)
 
@@ -66,9 +76,9 @@ The proofs run from the form's fields to the amount due, for any form. The files
 - **One field's text.** The proofs rely on `find_part`, `read_km` and `read_minutes` to turn it into a part or a number. Tests read back every part number, every time and generated mileages.
 - **The catalog and the labor guide.** The proofs take the listings, successors, prices, warranty limits, models and steps as given. Tests compare them with a second copy, so a real change has to be made in both. Both copies are ours, since the distributor is invented.
 - **Reading a step's minutes from an account.** The claims share `Account.paid_for` with the code. It's proved that its answers add up to the account's total.
-- **Which repair gets a shared step,** and that the order of the accepted repairs doesn't change the time paid. Both are compared with plain models.
+- **Which repair gets a shared step,** and that the order of the accepted repairs doesn't change the time paid. Both are compared with plain models. Where repairs book less than the standard, the table of steps can say "already paid" of a step that another repair got only part of.
 - **Words.** Which field is marked and what it says, the wording of each reason, the statement's lines, and how amounts and dates are written.
-- **All that the page draws, saves and prints,** and that each control changes its own field. Page tests read back the figures, tables and charts, and try Undo, two tabs and a phone's screen. The list of saved claims is compared with a model.
+- **All that the page draws, saves and prints,** and that each control changes its own field. Page tests read back the figures, tables and charts, and try unfinished dates, Undo, two tabs and a phone's screen. The list of saved claims is compared with a model.
 - **Panics.** The claims are about calls that return. Sums and indexes that the compiler can't show to be safe are checked as the page runs, and only tests say that those checks never fail.
 
 ## The code
