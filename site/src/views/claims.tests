@@ -217,3 +217,36 @@ test "a claim is found by whatever its row shows, in any browser's language" {
   tab.click("All claims")
   expect cells_not_found(tab, ".claims") == []
 }
+
+// The first example's visit, with the pump on the first claim and the thermostat on a second.
+fn split_the_visit(tab: BrowserTab) {
+  tab.click("Remove repair 2")
+  tab.click("New claim")
+  for (label, text) in [
+    ("Registration", "k ms2041"),
+    ("Model", "Havelwerk Kranich estate"),
+    ("Engine", "D20 · 2.0 diesel"),
+    ("Build date", "2016-04-12"),
+    ("Garage", "Kfz-Werkstatt Sommer, Köln"),
+    ("Repair date", "2026-11-25"),
+    ("Failed part", "TH-3105"),
+    ("New part", "TH-3220"),
+    ("Fitted on", "2025-06-17"),
+    ("Mileage at fitting", "118,400"),
+    ("Failed on", "2026-11-23"),
+    ("Mileage at failure", "152,900"),
+    ("Time booked", "100"),
+  ] {
+    tab.type(label, text)
+  }
+}
+
+test "a visit that's split into two claims isn't paid its shared labor twice" {
+  tab = open_tab("/")
+  split_the_visit(tab)
+  tab.click("All claims")
+  expect table_rows(tab, ".claims") == [
+    "K MS2041 | Thermostat |  | 25 Nov 2026 | Draft | €0.00 | €0.00 | ",
+    "K-MS 2041 | Water pump | A-4471 | 25 Nov 2026 | Complete | €422.10 | €384.60 | ",
+  ]
+}
