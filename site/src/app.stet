@@ -4,9 +4,10 @@ import widgets/menus
 import widgets/tabs
 import widgets/toasts
 import ./desk { Screen }
+import ./rules/drawer { Filed }
 import ./rules/examples { Example }
 import ./rules/form { Form }
-import ./rules/review { read_car, review }
+import ./rules/review { read_car }
 import ./views/catalog { Catalog }
 import ./views/claims { Claims }
 import ./views/editor { Editor }
@@ -69,7 +70,7 @@ view Starters() {
 }
 
 view OpenClaim(form: Form) {
-  live reviewed = review(form, desk.today)
+  live reviewed = desk.visits.review(Filed { id: desk.open_id, form }, desk.today)
 
   if desk.screen == :statement {
     <Statement form={form} review={@reviewed}/>

@@ -6,6 +6,7 @@ import widgets/toasts
 import ./rules/drawer { Drawer }
 import ./rules/examples { Example }
 import ./rules/form { Entry, Form }
+import ./rules/visits { Visits }
 
 pub table Screen | label: Str {
   editor         | "Claim form"
@@ -23,6 +24,7 @@ pub var today = local_today()
 var started_here = List<Int>()
 
 pub live files = @store.value.files
+pub live visits = Visits(@files)
 pub live is_unreadable = @store.is_unreadable
 pub live open_form = @store.value.find(@open_id)
 

@@ -3,7 +3,7 @@ import ./form { Entry, Form }
 import ./helpers { day }
 import ./review { review }
 
-fn settled(form: Form) -> Settlement { review(form, day("2027-01-01")).settlement }
+fn settled(form: Form) -> Settlement { review(form, day("2027-01-01"), none).settlement }
 
 fn reasons(form: Form) -> List<Text> { reductions(settled(form)).flat_map(cut => cut.reasons) }
 

@@ -35,6 +35,8 @@ pub table Field | label: Str {
 pub data Gap { field: Field, mistake: Text? = none }
 
 pub data Review {
+  // The id of the claim that this visit already has, if this is a later one.
+  earlier_claim: Int?,
   car: Car?,
   gaps: List<Gap>,
   // These are in the order of the form's entries, as the settlement's rulings are.
@@ -43,22 +45,28 @@ pub data Review {
 }
 
 pub fn Review.is_complete(self) -> Bool {
-  @gaps.is_empty() and not @entry_gaps.is_empty() and @entry_gaps.all(gaps => gaps.is_empty())
+  @earlier_claim is none
+    and @gaps.is_empty()
+    and not @entry_gaps.is_empty()
+    and @entry_gaps.all(gaps => gaps.is_empty())
 }
 
-pub fn review(form: Form, today: Date) -> Review {
+// For a saved claim, `Visits.review` finds the earlier one.
+pub fn review(form: Form, today: Date, earlier_claim: Int?) -> Review {
   spec rulings = result.settlement.rulings
   claim rulings.size == form.entries.size and result.entry_gaps.size == form.entries.size
-  claim result.car == read_car(form)
+  claim result.car == read_car(form) and result.earlier_claim == earlier_claim
 
   // The repair that's ruled on is the one that was typed in that place on the form.
   claim every i, entry in form.entries {
     if rulings[i] is :accepted(repair) | :refused(repair, _) { is_as_typed(repair, entry, form) }
   }
 
-  // A repair is ruled on just when it and the car make sense, and a field is marked if it doesn't.
+  // A repair is ruled on just when it and the car make sense, and the visit has no earlier claim. A
+  // field is marked if the repair doesn't make sense.
   claim every i, entry in form.entries {
-    (rulings[i] is not :incomplete) == (names_a_real_car(form) and makes_sense(entry, form, today))
+    (rulings[i] is not :incomplete)
+      == (earlier_claim is none and names_a_real_car(form) and makes_sense(entry, form, today))
   }
 
   claim every i, entry in form.entries {
@@ -79,13 +87,19 @@ pub fn review(form: Form, today: Date) -> Review {
   for i, entry in form.entries {
     invariant repairs.size == i
     invariant every done in 0..i {
-      is_read_right(repairs[done], form.entries[done], form, today)
+      if earlier_claim is none {
+        is_read_right(repairs[done], form.entries[done], form, today)
+      } else {
+        repairs[done] is none
+      }
     }
 
-    repairs.push(if entry_gaps[i].is_empty() { read_repair(entry, car) } else { none })
+    counts = earlier_claim is none and entry_gaps[i].is_empty()
+    repairs.push(if counts { read_repair(entry, car) } else { none })
   }
 
   Review {
+    earlier_claim,
     car,
     gaps: car_gaps(form) + visit_gaps(form, today),
     entry_gaps,

@@ -24,7 +24,7 @@ fn form_with(entry: Entry) -> Form {
   }
 }
 
-fn reviewed(form: Form) -> Review { review(form, day("2027-01-01")) }
+fn reviewed(form: Form) -> Review { review(form, day("2027-01-01"), none) }
 
 // Each mistake also has to keep the repair from being paid.
 fn mistakes(form: Form) -> List<Text> {
@@ -80,9 +80,9 @@ test "a part can be fitted, fail and be replaced today, but not tomorrow" {
     repaired_on: date,
   }
 
-  expect review(form, date).is_complete()
+  expect review(form, date, none).is_complete()
 
-  early = review(form, day("2026-12-31"))
+  early = review(form, day("2026-12-31"), none)
   expect (early.gaps + early.entry_gaps[0]).map(gap => (gap.field, gap.mistake)) == [
     (:repaired_on, "That's in the future."),
     (:fitted_on, "That's in the future."),

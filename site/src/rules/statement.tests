@@ -3,7 +3,7 @@ import ./helpers { day }
 import ./review { review }
 
 fn text_of(form: Form) -> List<Text> {
-  as_text(form, review(form, day("2027-01-01"))).lines().map(line => Text(line))
+  as_text(form, review(form, day("2027-01-01"), none)).lines().map(line => Text(line))
 }
 
 test "a complete claim's text gives each repair its own history, and isn't marked as a draft" {
@@ -41,7 +41,7 @@ test "each column of the statement adds up to its total" (minutes: [u8; 3], is_b
     if is_blank[i] { form.entries[i].new_part = "" }
   }
 
-  var items = lines(review(form, day("2027-01-01")).settlement)
+  var items = lines(review(form, day("2027-01-01"), none).settlement)
   total = items.pop() else panic("there's no total")
   expect items.sum(line => number_in(line.booked)) == number_in(total.booked)
   expect items.sum(line => number_in(line.allowed)) == number_in(total.allowed)

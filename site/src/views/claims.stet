@@ -7,7 +7,7 @@ import extra/data_table { DataTable }
 import ../desk
 import ../rules/catalog { Euros, find_part }
 import ../rules/drawer { Filed }
-import ../rules/review { review }
+import ../rules/review { Review }
 import ../rules/words
 
 type State = draft | complete
@@ -28,9 +28,8 @@ data Row {
 
 Row is fields.Fields
 
-fn row_of(filed: Filed, today: Date) -> Row {
+fn row_of(filed: Filed, reviewed: Review) -> Row {
   form = filed.form
-  reviewed = review(form, today)
   total = reviewed.settlement.total()
   Row {
     id: filed.id,
@@ -60,7 +59,8 @@ pub view Claims() {
     data_table.column("paid", "Allowed", also_shows: ["paid_text"]),
     data_table.actions_column("Delete"),
   ]
-  live rows = desk.files.reversed().map(filed => row_of(filed, desk.today))
+  live rows =
+    desk.files.reversed().map(filed => row_of(filed, desk.visits.review(filed, desk.today)))
   live table = data_table.table(@rows, row => "{row.id}", @columns)
 
   <section class="panel claims" aria-label="All claims">
