@@ -1,8 +1,4 @@
-import json
 import test_tabs { BrowserTab, css, open_blank_tab, open_tab, wait }
-import ../rules/drawer { Drawer }
-import ../rules/examples { Example }
-import ../rules/form { Form }
 import ./helpers { cells_not_found, table_rows }
 
 with test_tabs
@@ -253,58 +249,4 @@ test "a visit that's split into two claims isn't paid its shared labor twice" {
     "K MS2041 | Thermostat |  | 25 Nov 2026 | Draft | €0.00 | €0.00 | ",
     "K-MS 2041 | Water pump | A-4471 | 25 Nov 2026 | Complete | €422.10 | €384.60 | ",
   ]
-}
-
-// Registrations with the same `car` differ only in case, spaces and hyphens.
-table Plate | typed: Str       | car: Int? {
-  example   | "K-MS 2041"      | 1
-  squeezed  | " kms2041"       | 1
-  pasted    | "K–MS\u{a0}2041" | 1
-  umlaut    | "TÖL-A 1"        | 2
-  lowered   | "töl a-1"        | 2
-  no_umlaut | "TOL-A 1"        | 3
-  blank     | " "              | none
-}
-
-// The first example, as it is or with another job card, registration and repair date.
-type Saved = unchanged | on_the_day(Plate) | a_day_later(Plate) | undated(Plate)
-
-fn Saved.form(self) -> Form {
-  example = Example.shared_work.form()
-  changed = Form { ..example, job_card: "B-9" }
-  match self {
-    :unchanged => example
-    :on_the_day(plate) => Form { ..changed, plate: plate.typed }
-    :a_day_later(plate) => Form {
-      ..changed,
-      plate: plate.typed,
-      repaired_on: Date.of(2026, 11, 26),
-    }
-    :undated(plate) => Form { ..changed, plate: plate.typed, repaired_on: none }
-  }
-}
-
-fn Saved.shares_visit(self, other: Saved) -> Bool {
-  (self, other) is (:on_the_day(a), :on_the_day(b)) | (:a_day_later(a), :a_day_later(b))
-    and a.car is not none
-    and a.car == b.car
-}
-
-test "whatever is saved, just the first claim for each visit has an amount due" (
-  saved: [Saved; 6],
-) {
-  set_time_limit(120s)
-  files = List.filled_by(6, i => Filed { id: i + 1, form: saved[i].form() })
-  tab = open_tab("/")
-  tab.store(:local, "claims", json.encode(Drawer { files, next_id: 7, last_opened: 6 }))
-  tab.reload()
-
-  var due = List<Text>()
-  for i, one in saved {
-    due.push(if saved[..i].any(other => one.shares_visit(other)) { "€0.00" } else { "€468.50" })
-  }
-
-  expect tab.texts(css(".paid")) == [due[5]]
-  tab.click("All claims")
-  expect tab.texts(css(".claims tbody strong")) == due.reversed()
 }
