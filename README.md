@@ -25,7 +25,7 @@ The brief doesn't settle these. The figures are from the first example.
 - **A step that repairs share on one visit is paid once.**
 - **Cover ends at the time limit or the distance limit, whichever comes first.**
 - **A successor is never assumed to fit.** Each part has its own listing of engines and build months.
-- **A visit has one claim.** Saved claims are for the same visit if they have the same repair date and the same registration, ignoring case, spaces and hyphens. The one that was started first stands, even while it's a draft. Each later one keeps what was typed, but is a draft in which no repair counts.
+- **A visit has one claim.** Saved claims are for the same visit if they have the same repair date and the same registration, ignoring case, spaces and hyphens. The one that was started first stands, even while it's a draft. Each later one keeps what was typed, but is a draft in which no repair counts. Its form and its statement say why, and the form offers to open the first.
 
 The brief leaves the rest open, so these were decided here. A real distributor might choose otherwise.
 

@@ -8,6 +8,9 @@ import ./ruling { Ruling }
 import ./settlement { Figures, Settlement, minute_rate }
 import ./words
 
+pub const visit_has_a_claim =
+  "This visit already has a claim, and these repairs belong on that one."
+
 pub data Fact { key label: Text, value: Text }
 
 fn or_dash(text: Str) -> Text {
@@ -26,8 +29,9 @@ pub fn visit_facts(form: Form) -> List<Fact> {
   ]
 }
 
-pub fn heading(index: Size, ruling: Ruling) -> Text {
-  match ruling {
+pub fn heading(index: Size, review: Review) -> Text {
+  match review.settlement.rulings[index] {
+    :incomplete if review.earlier_claim is not none => "{index + 1}. Not counted"
     :incomplete => "{index + 1}. Incomplete, and not counted"
     :accepted(repair) => "{index + 1}. {repair.old_part.kind.label}: accepted"
     :refused(repair, _) => "{index + 1}. {repair.old_part.kind.label}: refused"
@@ -80,10 +84,11 @@ pub fn as_text(form: Form, review: Review) -> Text {
   visit = review.settlement
   draft = if review.is_complete() { "" } else { " (draft, not complete)" }
   var out: List<Text> = ["Warranty claim to Falkenrath Autoteile GmbH{draft}", ""]
+  if review.earlier_claim is not none { out.extend([visit_has_a_claim, ""]) }
   for fact in visit_facts(form) { out.push("{fact.label}: {fact.value}") }
 
   for index, ruling in visit.rulings {
-    out.extend(["", heading(index, ruling)])
+    out.extend(["", heading(index, review)])
     if history(form.entries[index], ruling) is some(text) { out.push(text) }
   }
 

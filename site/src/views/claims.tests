@@ -250,3 +250,109 @@ test "a visit that's split into two claims isn't paid its shared labor twice" {
     "K-MS 2041 | Water pump | A-4471 | 25 Nov 2026 | Complete | €422.10 | €384.60 | ",
   ]
 }
+
+const notice = "This visit already has a claim, and these repairs belong on that one."
+
+// What the form says is due, and whether that's final.
+fn due(tab: BrowserTab) -> Text {
+  tab.texts(css("#summary .top :is(.eyebrow, .paid)")).join(" ")
+}
+
+const nothing_due = "So far, Falkenrath pays €0.00"
+
+test "a later claim's form says that the visit has a claim, and opens that one" {
+  tab = open_tab("/")
+  split_the_visit(tab)
+  tab.reload()
+  expect due(tab) == nothing_due and tab.is_visible(notice)
+  expect tab.texts(css(".ruling")) == ["Not counted"]
+  expect tab.texts(css(".to-do li")) == ["Enter these repairs on the visit's first claim"]
+  expect tab.value("Registration") == "k ms2041" and tab.value("New part") == "TH-3220"
+
+  tab.click("Open that claim")
+  expect due(tab) == "Falkenrath pays €384.60" and not tab.is_visible(notice)
+}
+
+test "a later claim's statement says so too, on the screen, on paper and as text" {
+  tab = open_tab("/")
+  split_the_visit(tab)
+  tab.click("Statement")
+  tab.click("Copy as text")
+  expect tab.copied() == """
+    Warranty claim to Falkenrath Autoteile GmbH (draft, not complete)
+
+    {notice}
+
+    Garage: Kfz-Werkstatt Sommer, Köln
+    Job card: —
+    Repair date: 25 Nov 2026
+    Registration: K MS2041
+    Model: Havelwerk Kranich estate
+    Engine: D20, 2.0 diesel
+    Build date: 12 Apr 2016
+
+    1. Not counted
+
+    Total: €0.00 of €0.00 (0 min allowed of 0 min)
+    """
+
+  tab.set_printing(each(false, true))
+  expect tab.is_visible("This is a draft. {notice}")
+  expect tab.texts(css(".amount, .repairs h4")) == ["€0.00", "1. Not counted"]
+}
+
+test "a claim for another day or another car stands by itself" {
+  tab = open_tab("/")
+  split_the_visit(tab)
+  tab.type("Repair date", "2026-11-26")
+  expect due(tab) == "Falkenrath pays €188.90"
+  tab.type("Repair date", "2026-11-25")
+  expect due(tab) == nothing_due
+  tab.type("Registration", "K-MS 2042")
+  expect due(tab) == "Falkenrath pays €188.90"
+}
+
+test "a later claim follows at once when another tab deletes, brings back or changes the first" {
+  tab = open_tab("/")
+  split_the_visit(tab)
+  other = open_tab("/")
+  tab.click("All claims")
+  tab.click("Delete K-MS 2041")
+  expect due(other) == "Falkenrath pays €188.90"
+  expect table_rows(tab, ".claims")
+    == ["K MS2041 | Thermostat |  | 25 Nov 2026 | Complete | €188.90 | €188.90 | "]
+
+  undo(tab, "The claim was deleted.")
+  expect due(other) == nothing_due
+  expect tab.texts(css(".claims tbody :is(.badge, strong)"))
+    == ["Draft", "€0.00", "Complete", "€384.60"]
+
+  tab.click("Open K-MS 2041")
+  tab.type("Registration", "K-MS 2042")
+  expect due(other) == "Falkenrath pays €188.90"
+}
+
+test "an example shows its own figures until it's changed" {
+  tab = open_tab("/")
+  tab.type(css("#field-minutes-1"), "200")
+  open_example(tab, "Two repairs that share work")
+  expect due(tab) == "Falkenrath pays €468.50"
+  tab.click("All claims")
+  states = css(".claims tbody :is(.badge, strong)")
+  expect tab.texts(states) == ["Complete", "€468.50", "Complete", "€468.50"]
+
+  tab.click("Claim form")
+  tab.type("Job card (optional)", "B-9")
+  expect due(tab) == nothing_due
+  tab.click("All claims")
+  expect tab.texts(states) == ["Draft", "€0.00", "Complete", "€468.50"]
+}
+
+test "of three tabs on one visit, the one that started first stands, though it typed last" {
+  tabs = [open_tab("/"), open_tab("/"), open_tab("/")]
+  for tab in tabs { open_example(tab, "Two repairs that share work") }
+  for index, tab in reverse tabs { tab.type("Job card (optional)", "Tab {index + 1}") }
+  expect tabs.map(tab => due(tab)) == ["Falkenrath pays €468.50", nothing_due, nothing_due]
+  tabs[2].click("Open that claim")
+  expect tabs[2].value("Job card (optional)") == "Tab 1"
+}

@@ -23,7 +23,7 @@ pub view Editor(form: Form, review: Review) {
   </p>
   <div class="editor">
     <div class="sheets" tabindex="-1">
-      <VisitPanel form={form} gaps={review.gaps}/>
+      <VisitPanel form={form} gaps={review.gaps} earlier_claim={review.earlier_claim}/>
       for index, entry in form.entries {
         // allow(old-index): the number is only shown, and the handlers go by the entry's id.
         <RepairPanel
@@ -32,6 +32,7 @@ pub view Editor(form: Form, review: Review) {
           gaps={review.entry_gaps[index]}
           ruling={review.settlement.rulings[index]}
           car={review.car}
+          is_later_claim={review.earlier_claim is not none}
         />
       }
       <button class="add" on.click={add_repair()}>

@@ -11,7 +11,14 @@ import ./life { Life }
 import ./parts { Parts }
 import ./work { Work }
 
-pub view RepairPanel(entry: Entry, number: Int, gaps: [Gap], ruling: Ruling, car: Car?) {
+pub view RepairPanel(
+  entry: Entry,
+  number: Int,
+  gaps: [Gap],
+  ruling: Ruling,
+  car: Car?,
+  is_later_claim: Bool,
+) {
   live kind = find_part(entry.old_part)?.kind
 
   <section class="panel repair" id="repair-{number}" aria-label="Repair {number}">
@@ -20,7 +27,7 @@ pub view RepairPanel(entry: Entry, number: Int, gaps: [Gap], ruling: Ruling, car
       <div>
         <p class="eyebrow">"Repair {number}"</p><h2>{@kind?.label else "Which part failed?"}</h2>
       </div>
-      <RulingBadge ruling={ruling}/>
+      <RulingBadge ruling={ruling} is_later_claim={is_later_claim}/>
       <button
         class="ghost icon"
         aria-label="Remove repair {number}"
@@ -57,8 +64,9 @@ fn icon_for(kind: Kind?) -> icons.Drawing {
   }
 }
 
-view RulingBadge(ruling: Ruling) {
+view RulingBadge(ruling: Ruling, is_later_claim: Bool) {
   match ruling {
+    :incomplete if is_later_claim => <span class="badge ruling">"Not counted"</span>
     :incomplete => <span class="badge ruling">"Incomplete"</span>
     :accepted(_) => <span class="badge ruling success">"Accepted"</span>
     :refused(_, _) => <span class="badge ruling danger">"Refused"</span>

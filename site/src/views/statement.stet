@@ -8,7 +8,7 @@ import ../rules/labor_sheet { accepted }
 import ../rules/reasons { reductions }
 import ../rules/review { Review }
 import ../rules/settlement { Settlement }
-import ../rules/statement { as_text, heading, history, lines, visit_facts }
+import ../rules/statement { as_text, heading, history, lines, visit_facts, visit_has_a_claim }
 import ../rules/words
 import ./cuts { Cuts }
 import ./labor { LaborTable }
@@ -48,7 +48,9 @@ pub view Statement(form: Form, review: Review) {
         <p class="muted">"Before VAT. Time allowed: {words.hours(@visit.total().allowed)}"</p>
       </div>
     </header>
-    if not review.is_complete() {
+    if review.earlier_claim is not none {
+      <p class="alert warning">"This is a draft. {visit_has_a_claim}"</p>
+    } else if not review.is_complete() {
       <p class="alert warning">
         "This is a draft. The form isn't complete, so these figures may change."
       </p>
@@ -56,19 +58,19 @@ pub view Statement(form: Form, review: Review) {
     <dl>
       for fact in visit_facts(form) { <div><dt>{fact.label}</dt><dd>{fact.value}</dd></div> }
     </dl>
-    <Repairs form={form} visit={@visit}/>
+    <Repairs form={form} review={review}/>
     <Workings visit={@visit}/>
     <footer><span>"Place and date"</span><span>"Signature and stamp"</span></footer>
   </article>
 }
 
-view Repairs(form: Form, visit: Settlement) {
+view Repairs(form: Form, review: Review) {
   <section class="repairs">
     <h3>"Repairs"</h3>
     for index, entry in form.entries {
       <div>
-        <h4>{heading(index, visit.rulings[index])}</h4>
-        if history(entry, visit.rulings[index]) is some(text) { <p>{text}</p> }
+        <h4>{heading(index, review)}</h4>
+        if history(entry, review.settlement.rulings[index]) is some(text) { <p>{text}</p> }
       </div>
     }
     if form.entries.is_empty() { <p class="muted">"No repair has been entered."</p> }

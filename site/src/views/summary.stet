@@ -59,6 +59,9 @@ view TimeBar(total: Figures) {
 view ToDo(form: Form, review: Review) {
   <h2 class="eyebrow">"Still needed"</h2>
   <ul class="to-do">
+    if review.earlier_claim is not none {
+      <li>"Enter these repairs on the visit's first claim"</li>
+    }
     <Gaps title="Vehicle and visit" gaps={review.gaps} entry_id={0}/>
     for index, entry in form.entries {
       <Gaps title="Repair {index + 1}" gaps={review.entry_gaps[index]} entry_id={entry.id}/>

@@ -8,6 +8,7 @@
 }
 
 label { gap: 0.3rem }
+.earlier { flex-wrap: wrap; align-items: center; justify-content: space-between }
 
 /* The registration is typed onto a German number plate. */
 .plate {

@@ -3,9 +3,10 @@ import ../desk
 import ../rules/cars { Engine, Model }
 import ../rules/form { Form }
 import ../rules/review { Gap }
+import ../rules/statement { visit_has_a_claim }
 import ./field { DateField, Labeled, TextField, field_id }
 
-pub view VisitPanel(form: Form, gaps: [Gap]) {
+pub view VisitPanel(form: Form, gaps: [Gap], earlier_claim: Int?) {
   <section class="panel" aria-label="Vehicle and visit">
     <header><h2>"Vehicle and visit"</h2></header>
     <div class="fields">
@@ -47,6 +48,12 @@ pub view VisitPanel(form: Form, gaps: [Gap]) {
         on.pick={desk.change(it => it.repaired_on = value)}
       />
     </div>
+    if earlier_claim is some(id) {
+      <div class="alert warning earlier">
+        <p role="alert">{visit_has_a_claim}</p>
+        <button on.click={desk.open(id)}>"Open that claim"</button>
+      </div>
+    }
   </section>
 }
 
