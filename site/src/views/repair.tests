@@ -76,3 +76,16 @@ test "a pump on an engine with a chain has its own steps, and each is unticked b
   tab.click(css("#repair-1 [aria-label='Raise the car']"))
   expect tab.texts(css("#repair-1 summary")) == ["6 of 8 standard steps done, worth 105 min"]
 }
+
+test "correcting one repair's mileage doesn't leave the other paid at the old one" {
+  tab = open_tab("/")
+  tab.type(css("#field-failed_km-1"), "252,900")
+  expect tab.texts(css(".paid")) == ["€0.00"] and tab.is_visible("So far, Falkenrath pays")
+  expect tab.texts(css(".ruling")) == ["Incomplete", "Incomplete"]
+
+  tab.type(css("#field-failed_km-2"), "252,900")
+  expect tab.texts(css(".paid, .asked")) == ["€0.00", "of €611.00 claimed"]
+  expect tab.is_visible("Falkenrath pays") and tab.count(css(".mistake")) == 0
+  refusal = "The 60,000 km cover ended at 178,400 km, 74,500 km before the part failed."
+  expect tab.texts(css(".refusal p")) == [refusal, refusal]
+}
