@@ -63,6 +63,31 @@ pub spec fn time_makes_sense(entry: Entry) -> Bool {
   entry.minutes.is_blank() or read_minutes(entry.minutes) is not none
 }
 
+// One of a repair's readings disagrees with one from another repair that's otherwise complete.
+pub spec fn is_disputed(index: Int, form: Form, today: Date) -> Bool {
+  entry = form.entries[index]
+  is_contradicted(entry.fitted_on, entry.fitted_km, index, form, today)
+    or is_contradicted(entry.failed_on, entry.failed_km, index, form, today)
+}
+
+pub spec fn is_contradicted(date: Date?, km: Str, index: Int, form: Form, today: Date) -> Bool {
+  any i, other in form.entries {
+    i != index
+      and makes_sense(other, form, today)
+      and (disagree(date, km, other.fitted_on, other.fitted_km)
+        or disagree(date, km, other.failed_on, other.failed_km))
+  }
+}
+
+// The later day has the lower mileage, or they differ by more than 2,000 km for each day, counting
+// both days.
+spec fn disagree(date: Date?, km: Str, other_date: Date?, other_km: Str) -> Bool {
+  (some(a), some(a_km), some(b), some(b_km)) =
+    (date, read_km(km), other_date, read_km(other_km)) else return false
+  days = (a.day_number() - b.day_number()).abs() + 1
+  (a > b and a_km < b_km) or (b > a and b_km < a_km) or (a_km - b_km).abs() > 2000 * days
+}
+
 // Everything about the repair comes from its own field of the form.
 pub spec fn is_as_typed(repair: Repair, entry: Entry, form: Form) -> Bool {
   form.engine == repair.car.engine

@@ -7,7 +7,7 @@ import ./cover { Life, Reading }
 import ./form { Entry, Form }
 import ./form_terms {
   is_as_typed, is_entry_as_typed, are_steps_as_typed, parts_make_sense, mileages_make_sense,
-  time_makes_sense, is_life_as_typed, makes_sense, names_a_real_car, names_the_visit,
+  time_makes_sense, is_life_as_typed, makes_sense, names_a_real_car, names_the_visit, is_disputed,
 }
 import ./ledger { Job }
 import ./ruling { Repair }
@@ -74,6 +74,11 @@ pub fn review(form: Form, today: Date, earlier_claim: Int?) -> Review {
   }
 
   claim result.gaps.is_empty() == (names_a_real_car(form) and names_the_visit(form, today))
+
+  // Nothing is paid for a repair while another disagrees with it about the odometer.
+  claim every i in 0..form.entries.size {
+    if is_disputed(i, form, today) { result.settlement.figures(i).paid() == 0 }
+  }
 
   // A statement that isn't marked as a draft has a repair, and leaves none out.
   claim result.is_complete()
