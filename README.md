@@ -15,10 +15,9 @@ It's written in Stet, whose pages are experimental. It has only been tried in Ch
 
 The brief doesn't settle these. The figures are from the first example.
 
-1. **Should a claim's repairs have to agree about the odometer?** The pump can fail at 252,900 km and the thermostat at 152,900 km on the same day, and the thermostat is then paid. A new repair copies the last one's failure date and mileage, so correcting only the first leads to this. The page could mark such readings, but that would hold up a car whose odometer was replaced.
-2. **Should there be a deadline?** A pump that failed within its cover in January 2018 and was replaced in November 2026 is paid in full.
-3. **Should a draft show an amount?** With no repair date, or one in the future, it shows the whole €468.50, marked as a draft.
-4. **Do the saved claims need more protection?** A browser that crashes can lose its last minute of typing. If any of what's saved is damaged, none of it is shown, and the warning goes at the next change. The damaged text is kept under `claims.unread`, but the page can't open it. `storage.records` would mend both, once the saved claims had been moved there.
+1. **Should there be a deadline?** A pump that failed within its cover in January 2018 and was replaced in November 2026 is paid in full.
+2. **Should a draft show an amount?** With no repair date, or one in the future, it shows the whole €468.50, marked as a draft.
+3. **Do the saved claims need more protection?** A browser that crashes can lose its last minute of typing. If any of what's saved is damaged, none of it is shown, and the warning goes at the next change. The damaged text is kept under `claims.unread`, but the page can't open it. `storage.records` would mend both, once the saved claims had been moved there.
 
 ## The rules
 
@@ -26,6 +25,7 @@ The brief doesn't settle these. The figures are from the first example.
 - **Cover ends at the time limit or the distance limit, whichever comes first.**
 - **A successor is never assumed to fit.** Each part has its own listing of engines and build months.
 - **A visit has one claim.** Saved claims are for the same visit if they have the same repair date and the same registration, ignoring case, spaces and hyphens. The one that was started first stands, even while it's a draft. Each later one keeps what was typed, but is a draft in which no repair counts. Its form and its statement say why, and the form offers to open the first.
+- **A car has one odometer.** A reading is a date with its mileage, at fitting or at failure. Two readings from different repairs on a claim disagree if the later day has the lower mileage, or if they differ by more than 2,000 km for each day, counting both days. Both mileages are marked, and both repairs count for nothing.
 
 The brief leaves the rest open, so these were decided here. A real distributor might choose otherwise.
 
@@ -40,7 +40,7 @@ The brief leaves the rest open, so these were decided here. A real distributor m
 - A mileage is in whole kilometers, with one kind of separator for thousands. One that might be a fraction, such as 84.2, 0,500 or 1.084,200, is turned down.
 - A blank repair date or registration matches no other claim's, and nor does a registration that's only hyphens.
 - An example that nobody has changed is left out of the comparison, so picking one always shows its own figures. One whose fields are typed back to just what they were counts as unchanged.
-- The mileages of different repairs aren't compared.
+- Readings are only compared between repairs that have no blank or impossible entry of their own. That includes a repair that would be refused. A mileage that disagrees with several names the first.
 - Each tab starts its own claims. Tabs that have the same claim open edit it together, and a tab that's opened or reloaded shows the claim that was last opened in any of them.
 
 ## What's proved

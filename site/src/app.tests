@@ -18,6 +18,7 @@ test "on a phone, the total stays in sight and a refusal is explained at its rep
   tab.resize(360, 740)
   expect tab.count(css(".refusal")) == 0
   tab.type(css("#field-failed_km-1"), "180000")
+  tab.type(css("#field-failed_km-2"), "178400")
   expect tab.texts(css("#repair-1 .refusal p"))
     == ["The 60,000 km cover ended at 178,400 km, 1,600 km before the part failed."]
   expect tab.texts(css(".running-total > *")) == ["€188.90", "of €611.00", "Summary"]

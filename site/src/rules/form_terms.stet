@@ -63,6 +63,11 @@ pub spec fn time_makes_sense(entry: Entry) -> Bool {
   entry.minutes.is_blank() or read_minutes(entry.minutes) is not none
 }
 
+// The repair makes sense by itself, and agrees with the others.
+pub spec fn is_in_order(index: Int, form: Form, today: Date) -> Bool {
+  makes_sense(form.entries[index], form, today) and not is_disputed(index, form, today)
+}
+
 // One of a repair's readings disagrees with one from another repair that's otherwise complete.
 pub spec fn is_disputed(index: Int, form: Form, today: Date) -> Bool {
   entry = form.entries[index]

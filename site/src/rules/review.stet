@@ -8,12 +8,15 @@ import ./form { Entry, Form }
 import ./form_terms {
   is_as_typed, is_entry_as_typed, are_steps_as_typed, parts_make_sense, mileages_make_sense,
   time_makes_sense, is_life_as_typed, makes_sense, names_a_real_car, names_the_visit, is_disputed,
+  is_in_order,
 }
 import ./ledger { Job }
+import ./odometer { witness_against }
 import ./ruling { Repair }
 import ./settlement { Settlement, settle }
 import ./steps { Step, standard_minutes, standard_steps, swap_step }
 import ./typed { read_km, read_minutes }
+import ./words
 
 pub table Field | label: Str {
   garage        | "Garage"
@@ -62,15 +65,15 @@ pub fn review(form: Form, today: Date, earlier_claim: Int?) -> Review {
     if rulings[i] is :accepted(repair) | :refused(repair, _) { is_as_typed(repair, entry, form) }
   }
 
-  // A repair is ruled on just when it and the car make sense, and the visit has no earlier claim. A
-  // field is marked if the repair doesn't make sense.
-  claim every i, entry in form.entries {
+  // A repair is ruled on just when it's in order, the car makes sense and the visit has no earlier
+  // claim. A field is marked just when the repair isn't in order.
+  claim every i in 0..form.entries.size {
     (rulings[i] is not :incomplete)
-      == (earlier_claim is none and names_a_real_car(form) and makes_sense(entry, form, today))
+      == (earlier_claim is none and names_a_real_car(form) and is_in_order(i, form, today))
   }
 
-  claim every i, entry in form.entries {
-    result.entry_gaps[i].is_empty() == makes_sense(entry, form, today)
+  claim every i in 0..form.entries.size {
+    result.entry_gaps[i].is_empty() == is_in_order(i, form, today)
   }
 
   claim result.gaps.is_empty() == (names_a_real_car(form) and names_the_visit(form, today))
@@ -87,13 +90,13 @@ pub fn review(form: Form, today: Date, earlier_claim: Int?) -> Review {
       and every ruling in rulings { ruling is not :incomplete })
 
   car = read_car(form)
-  entry_gaps = form.entries.map(entry => gaps_in(entry, form, today))
+  entry_gaps = gaps_in_entries(form, today)
   var repairs = List<Repair?>()
   for i, entry in form.entries {
     invariant repairs.size == i
     invariant every done in 0..i {
       if earlier_claim is none {
-        is_read_right(repairs[done], form.entries[done], form, today)
+        is_read_right(repairs[done], done, form, today)
       } else {
         repairs[done] is none
       }
@@ -120,9 +123,9 @@ pub fn read_car(form: Form) -> Car? {
   Car { engine: try form.engine, built_on: try form.built_on }
 }
 
-spec fn is_read_right(found: Repair?, entry: Entry, form: Form, today: Date) -> Bool {
-  (found is not none) == (names_a_real_car(form) and makes_sense(entry, form, today))
-    and if found is some(repair) { is_as_typed(repair, entry, form) }
+spec fn is_read_right(found: Repair?, index: Int, form: Form, today: Date) -> Bool {
+  (found is not none) == (names_a_real_car(form) and is_in_order(index, form, today))
+    and if found is some(repair) { is_as_typed(repair, form.entries[index], form) }
 }
 
 fn read_repair(entry: Entry, known_car: Car?) -> Repair? {
@@ -195,6 +198,38 @@ fn visit_gaps(form: Form, today: Date) -> List<Gap> {
   check(:garage, form.garage.is_blank()) + check(:repaired_on, form.repaired_on is none, [
     (is_after(form.repaired_on, today), "That's in the future."),
   ])
+}
+
+// Only the repairs that have no gaps of their own are compared with each other.
+fn gaps_in_entries(form: Form, today: Date) -> List<List<Gap>> {
+  claim result.size == form.entries.size
+  claim every i in 0..result.size { result[i].is_empty() == is_in_order(i, form, today) }
+
+  own_gaps = form.entries.map(entry => gaps_in(entry, form, today))
+  lives = List.filled_by(own_gaps.size, i => if own_gaps[i].is_empty() {
+    read_life(form.entries[i])
+  } else {
+    none
+  })
+
+  List.filled_by(own_gaps.size, i => own_gaps[i] + odometer_gaps(i, lives))
+}
+
+fn odometer_gaps(index: Size, lives: [Life?]) -> List<Gap> {
+  life = lives[index] else return []
+  check_reading(:fitted_km, life.fitted, index, lives)
+    + check_reading(:failed_km, life.failed, index, lives)
+}
+
+fn check_reading(field: Field, reading: Reading, index: Size, lives: [Life?]) -> List<Gap> {
+  witness = witness_against(reading, index, lives) else return []
+  (km, date) = (words.km(witness.reading.km), words.date(witness.reading.date))
+  [
+    Gap {
+      field,
+      mistake: "That disagrees with repair {witness.index + 1}, which has {km} on {date}.",
+    },
+  ]
 }
 
 fn gaps_in(entry: Entry, form: Form, today: Date) -> List<Gap> {

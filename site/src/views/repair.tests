@@ -1,4 +1,4 @@
-import test_tabs { css, open_tab }
+import test_tabs { BrowserTab, css, open_tab }
 
 with test_tabs
 
@@ -60,6 +60,7 @@ test "two removed repairs come back in order, whichever is undone first" {
 test "a refused repair shows every one of its reasons" {
   tab = open_tab("/")
   tab.type(css("#field-failed_km-1"), "180000")
+  tab.type(css("#field-failed_km-2"), "178400")
   tab.type(css("#field-new_part-1"), "WP-4415")
   expect tab.texts(css("#repair-1 .refusal p")) == [
     "The 60,000 km cover ended at 178,400 km, 1,600 km before the part failed.",
@@ -77,15 +78,53 @@ test "a pump on an engine with a chain has its own steps, and each is unticked b
   expect tab.texts(css("#repair-1 summary")) == ["6 of 8 standard steps done, worth 105 min"]
 }
 
+// The mileage fields that are marked, in a claim of up to three repairs.
+fn marked(tab: BrowserTab) -> List<Text> {
+  fields: List<Text> = [
+    "fitted_km-1", "failed_km-1", "fitted_km-2", "failed_km-2", "fitted_km-3", "failed_km-3",
+  ]
+  fields.filter(field => tab.count(css("#field-{field}[aria-invalid=true]")) > 0)
+}
+
 test "correcting one repair's mileage doesn't leave the other paid at the old one" {
   tab = open_tab("/")
   tab.type(css("#field-failed_km-1"), "252,900")
   expect tab.texts(css(".paid")) == ["€0.00"] and tab.is_visible("So far, Falkenrath pays")
   expect tab.texts(css(".ruling")) == ["Incomplete", "Incomplete"]
+  expect marked(tab) == ["failed_km-1", "failed_km-2"]
+  expect tab.texts(css(".mistake")) == [
+    "That disagrees with repair 2, which has 152,900 km on 23 Nov 2026.",
+    "That disagrees with repair 1, which has 252,900 km on 23 Nov 2026.",
+  ]
 
   tab.type(css("#field-failed_km-2"), "252,900")
   expect tab.texts(css(".paid, .asked")) == ["€0.00", "of €611.00 claimed"]
   expect tab.is_visible("Falkenrath pays") and tab.count(css(".mistake")) == 0
   refusal = "The 60,000 km cover ended at 178,400 km, 74,500 km before the part failed."
   expect tab.texts(css(".refusal p")) == [refusal, refusal]
+}
+
+test "a repair that agrees with two that disagree still counts, on a draft" {
+  tab = open_tab("/")
+  tab.click("Examples")
+  tab.click("Three repairs, and one a day too late")
+  tab.type(css("#field-failed_km-2"), "116,000")
+  tab.type(css("#field-failed_km-3"), "119,000")
+  expect marked(tab) == ["failed_km-2", "failed_km-3"]
+  expect tab.texts(css(".ruling")) == ["Accepted", "Incomplete", "Incomplete"]
+  tab.click("Statement")
+  expect tab.texts(css(".amount")) == ["€418.00"] and tab.count(css(".paper .alert")) == 1
+}
+
+test "a mark names a repair by its number on the form, after another is removed" {
+  tab = open_tab("/")
+  tab.click("Examples")
+  tab.click("Three repairs, and one a day too late")
+  tab.click("Remove repair 1")
+  tab.type(css("#field-fitted_km-3"), "99,000")
+  expect marked(tab) == ["fitted_km-2", "fitted_km-3"]
+  expect tab.texts(css(".mistake")) == [
+    "That disagrees with repair 2, which has 99,000 km on 14 Sep 2025.",
+    "That disagrees with repair 1, which has 96,000 km on 14 Sep 2025.",
+  ]
 }

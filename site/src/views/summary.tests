@@ -22,6 +22,7 @@ test "the first claim is cut for time over the standard, and for shared steps" {
 test "the thermostat is paid in full when the pump is out of cover" {
   tab = open_tab("/")
   tab.type(css("#field-failed_km-1"), "178400")
+  tab.type(css("#field-failed_km-2"), "178400")
   expect tab.texts(css(".ruling")) == ["Accepted", "Accepted"]
   tab.type(css("#field-failed_km-1"), "178401")
   expect figures(tab) == ["€188.90", "of €611.00 claimed", "5 h 25 min", "1 h 40 min", "€38.90"]
