@@ -73,3 +73,15 @@ test "a step that three repairs share is paid under one of them" {
   expect table_rows(tab, ".labor")[1]
     == "Raise the car shared | 10 min | 10 min | already paid | already paid"
 }
+
+test "a step that another repair was paid only part of isn't called paid" {
+  tab = open_tab("/")
+  tab.type(css("#field-minutes-1"), "15")
+  tab.type(css("#field-minutes-2"), "10")
+  expect table_rows(tab, ".labor")[..3] == [
+    "Pressure-test the cooling system shared | 10 min | 10 min | already paid",
+    "Raise the car shared | 10 min | 5 min | 5 min",
+    "Drain the coolant shared | 15 min | not booked | 5 min",
+  ]
+  expect tab.texts(css(".paid")) == ["€161.00"]
+}
