@@ -1,5 +1,6 @@
 // The steps of a visit, set against the accepted repairs that did them.
 import ./catalog { Kind }
+import ./ledger { spent_on }
 import ./settlement { Settlement }
 import ./steps { Step }
 
@@ -26,6 +27,14 @@ pub fn steps_of(visit: Settlement) -> List<Step> {
 }
 
 pub fn share_of(visit: Settlement, index: Size, step: Step) -> Share {
+  require index < visit.ledger.accounts.size
+
+  spec own = visit.ledger.accounts[index]
+  spec to_others = spent_on(step, visit.ledger.accounts) - own.paid_for(step)
+
+  // A repair is told that its step is already paid just when other repairs were paid all of it.
+  claim (result is :paid_elsewhere) == (own.job.steps.has(step) and to_others == step.minutes)
+
   account = visit.ledger.accounts[index]
   if not account.job.steps.has(step) { return :not_done }
   if account.paid_for(step) > 0 { return :paid(account.paid_for(step)) }
