@@ -33,6 +33,7 @@ The brief leaves the rest open, so these were decided here. A real distributor m
 - A repair is refused, part and labor, if its cover had ended, if the failed part or the new one isn't listed for the car, or if an earlier repair of the same kind on the visit was accepted. The new part needn't be a successor, so long as it's of the same kind and is listed.
 - A repair is paid no more than it booked, nor more than the standard time of the steps that were done. A blank time claims the standard time.
 - A shared step goes to the first accepted repair, unless giving it to another lets more of the booked time be paid. So a garage that has already left the overlap out of one repair isn't cut for it again.
+- Where a repair gets nothing for a step that it did, the table of steps says "already paid" if other repairs were paid the whole step, and otherwise "not booked".
 - Labor is €90 an hour, and the new part is paid at its catalog price. There's no VAT, and nothing for coolant.
 - A repair with a blank or impossible entry counts for nothing, and the statement is marked as a draft. Without a possible car, no repair counts. Without the garage, the registration or a repair date that has come, the figures are still worked out, as a draft.
 - The car is built, the part is fitted, it fails and it's replaced, in that order, and one day can have them all. A model's first and last years are included.
@@ -78,7 +79,7 @@ The proofs run from what a claim has saved to its amount due, for any one claim.
 - **One field's text.** The proofs rely on `find_part`, `read_km` and `read_minutes` to turn it into a part or a number. Tests read back every part number, every time and generated mileages.
 - **The catalog and the labor guide.** The proofs take the listings, successors, prices, warranty limits, models and steps as given. Tests compare them with a second copy, so a real change has to be made in both. Both copies are ours, since the distributor is invented.
 - **Reading a step's minutes from an account.** The claims share `Account.paid_for` with the code. It's proved that its answers add up to the account's total.
-- **Which repair gets a shared step,** and that the order of the accepted repairs doesn't change the time paid. Both are compared with plain models. Where repairs book less than the standard, the table of steps can say "already paid" of a step that another repair got only part of.
+- **Which repair gets a shared step,** and that the order of the accepted repairs doesn't change the time paid. Both are compared with plain models.
 - **Words.** Which field is marked and what it says, the wording of each reason, the statement's lines, and how amounts and dates are written.
 - **All that the page draws, saves and prints,** and that each control changes its own field. Page tests read back the figures, tables and charts, and try unfinished dates, Undo, two tabs and a phone's screen. The list of saved claims is compared with a model.
 - **Panics.** The claims are about calls that return. Sums and indexes that the compiler can't show to be safe are checked as the page runs, and only tests say that those checks never fail.

@@ -38,5 +38,5 @@ pub fn share_of(visit: Settlement, index: Size, step: Step) -> Share {
   account = visit.ledger.accounts[index]
   if not account.job.steps.has(step) { return :not_done }
   if account.paid_for(step) > 0 { return :paid(account.paid_for(step)) }
-  if visit.paid_to_others(index, step) > 0 { :paid_elsewhere } else { :not_booked }
+  if visit.paid_to_others(index, step) == step.minutes { :paid_elsewhere } else { :not_booked }
 }
