@@ -10,11 +10,12 @@ data Visit { plate: Text, repaired_on: Date }
 
 const example_forms: List<Form> = Example.all.map(example => example.form())
 
-// A registration without its case, spaces and hyphens. One that's pasted may have any kind of each.
+// A registration without its case, spaces and hyphens. One that's pasted may have unusual ones.
 fn bare(plate: Str) -> Text {
   var kept = ""
   for char in unicode.name_key(plate).chars {
-    if not char.is_space() and unicode.category(char) != :dash_punctuation { kept.push_char(char) }
+    is_hyphen = char is '-' | '\u{ad}' | '\u{2010}'..='\u{2015}' | '\u{2212}'
+    if not char.is_space() and not is_hyphen { kept.push_char(char) }
   }
 
   kept

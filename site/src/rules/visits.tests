@@ -68,3 +68,8 @@ test "every example is left out until it's changed" {
   files = List.filled_by(4, i => Filed { id: i + 1, form: [example, changed][i % 2] })
   expect files.map(filed => Visits(files).earlier_claim(filed)) == [none, none, none, 2]
 }
+
+test "a pasted registration may have another hyphen or space, or an umlaut in two characters" {
+  expect bare(each("TÖL\u{2011}A\u{202f}1", "TÖL\u{2212}A\t1", "TO\u{308}L\u{ad}A1"))
+    == bare("töla1")
+}
