@@ -3,9 +3,10 @@
 import time { Date }
 import ./cars { Car }
 import ./catalog { Kind, find_part }
-import ./cover { Life }
+import ./cover { Life, Reading }
 import ./form { Entry, Form }
 import ./ledger { Job }
+import ./odometer { disagree }
 import ./ruling { Repair }
 import ./steps { Step, standard_steps, swap_step }
 import ./typed { read_km, read_minutes }
@@ -70,27 +71,21 @@ pub spec fn is_in_order(index: Int, form: Form, today: Date) -> Bool {
 
 // One of a repair's readings disagrees with one from another repair that's otherwise complete.
 pub spec fn is_disputed(index: Int, form: Form, today: Date) -> Bool {
-  entry = form.entries[index]
-  is_contradicted(entry.fitted_on, entry.fitted_km, index, form, today)
-    or is_contradicted(entry.failed_on, entry.failed_km, index, form, today)
-}
-
-pub spec fn is_contradicted(date: Date?, km: Str, index: Int, form: Form, today: Date) -> Bool {
   any i, other in form.entries {
-    i != index
-      and makes_sense(other, form, today)
-      and (disagree(date, km, other.fitted_on, other.fitted_km)
-        or disagree(date, km, other.failed_on, other.failed_km))
+    i != index and makes_sense(other, form, today) and entries_disagree(form.entries[index], other)
   }
 }
 
-// The later day has the lower mileage, or they differ by more than 2,000 km for each day, counting
-// both days.
-spec fn disagree(date: Date?, km: Str, other_date: Date?, other_km: Str) -> Bool {
-  (some(a), some(a_km), some(b), some(b_km)) =
-    (date, read_km(km), other_date, read_km(other_km)) else return false
-  days = (a.day_number() - b.day_number()).abs() + 1
-  (a > b and a_km < b_km) or (b > a and b_km < a_km) or (a_km - b_km).abs() > 2000 * days
+spec fn entries_disagree(one: Entry, other: Entry) -> Bool {
+  (some(a), some(b)) = (readings(one), readings(other)) else return false
+  disagree(a.0, b.0) or disagree(a.0, b.1) or disagree(a.1, b.0) or disagree(a.1, b.1)
+}
+
+pub spec fn readings(entry: Entry) -> (Reading, Reading)? {
+  (
+    Reading { date: try entry.fitted_on, km: try read_km(entry.fitted_km) },
+    Reading { date: try entry.failed_on, km: try read_km(entry.failed_km) },
+  )
 }
 
 // Everything about the repair comes from its own field of the form.

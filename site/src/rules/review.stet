@@ -8,10 +8,10 @@ import ./form { Entry, Form }
 import ./form_terms {
   is_as_typed, is_entry_as_typed, are_steps_as_typed, parts_make_sense, mileages_make_sense,
   time_makes_sense, is_life_as_typed, makes_sense, names_a_real_car, names_the_visit, is_disputed,
-  is_in_order,
+  is_in_order, readings,
 }
 import ./ledger { Job }
-import ./odometer { witness_against }
+import ./odometer { is_contradicted, witness_against }
 import ./ruling { Repair }
 import ./settlement { Settlement, settle }
 import ./steps { Step, standard_minutes, standard_steps, swap_step }
@@ -77,6 +77,9 @@ pub fn review(form: Form, today: Date, earlier_claim: Int?) -> Review {
   }
 
   claim result.gaps.is_empty() == (names_a_real_car(form) and names_the_visit(form, today))
+
+  // Nothing is due on a visit's later claim.
+  claim earlier_claim is none or result.settlement.total().paid() == 0
 
   // Nothing is paid for a repair while another disagrees with it about the odometer.
   claim every i in 0..form.entries.size {
@@ -206,30 +209,41 @@ fn gaps_in_entries(form: Form, today: Date) -> List<List<Gap>> {
   claim every i in 0..result.size { result[i].is_empty() == is_in_order(i, form, today) }
 
   own_gaps = form.entries.map(entry => gaps_in(entry, form, today))
-  lives = List.filled_by(own_gaps.size, i => if own_gaps[i].is_empty() {
-    read_life(form.entries[i])
-  } else {
-    none
-  })
+  lives = List.filled_by(own_gaps.size, i => life_to_compare(form.entries[i], own_gaps[i]))
+  prove every i, entry in form.entries { (lives[i] is not none) == makes_sense(entry, form, today) }
+  prove every i, entry in form.entries {
+    if lives[i] is some(life) { readings(entry) == (life.fitted, life.failed) }
+  }
 
   List.filled_by(own_gaps.size, i => own_gaps[i] + odometer_gaps(i, lives))
 }
 
+fn life_to_compare(entry: Entry, own_gaps: [Gap]) -> Life? {
+  if own_gaps.is_empty() { read_life(entry) } else { none }
+}
+
 fn odometer_gaps(index: Size, lives: [Life?]) -> List<Gap> {
+  require index < lives.size
+  claim result.is_empty()
+    == if lives[index] is some(life) {
+      not is_contradicted(life.fitted, index, lives)
+        and not is_contradicted(life.failed, index, lives)
+    } else {
+      true
+    }
+
   life = lives[index] else return []
   check_reading(:fitted_km, life.fitted, index, lives)
     + check_reading(:failed_km, life.failed, index, lives)
 }
 
 fn check_reading(field: Field, reading: Reading, index: Size, lives: [Life?]) -> List<Gap> {
+  claim result.is_empty() == not is_contradicted(reading, index, lives)
+
   witness = witness_against(reading, index, lives) else return []
   (km, date) = (words.km(witness.reading.km), words.date(witness.reading.date))
-  [
-    Gap {
-      field,
-      mistake: "That disagrees with repair {witness.index + 1}, which has {km} on {date}.",
-    },
-  ]
+  mistake = "That disagrees with repair {witness.index + 1}, which has {km} on {date}."
+  [Gap { field, mistake }]
 }
 
 fn gaps_in(entry: Entry, form: Form, today: Date) -> List<Gap> {
