@@ -356,3 +356,16 @@ test "of three tabs on one visit, the one that started first stands, though it t
   tabs[2].click("Open that claim")
   expect tabs[2].value("Job card (optional)") == "Tab 1"
 }
+
+test "a new claim doesn't get ahead of a visit's claim by reusing one that was left blank" {
+  tab = open_tab("/")
+  tab.click("New claim")
+  open_example(tab, "A successor that doesn't fit")
+  tab.type("Job card (optional)", "B-9")
+  tab.click("New claim")
+  tab.type("Registration", "DO-LE 160")
+  tab.type("Repair date", "2026-10-07")
+  expect tab.is_visible(notice)
+  tab.click("Open that claim")
+  expect tab.value("Job card (optional)") == "B-9"
+}
