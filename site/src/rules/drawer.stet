@@ -26,6 +26,10 @@ pub fn Drawer.change(edit self, id: Int, make_change: pure fn(edit Form)) -> Boo
 pub fn Drawer.file(edit self, form: Form, own: [Int] = []) -> Int {
   claim own.has(result) or result == old @next_id
 
+  // A visit's first claim is the one with the lowest id, so what's just been started has the
+  // highest.
+  claim result == @next_id - 1
+
   if @files.first_where(filed => own.has(filed.id) and filed.form == form) is some(same) {
     return same.id
   }
