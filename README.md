@@ -42,7 +42,7 @@ The brief leaves the rest open, so these were decided here. A real distributor m
 - A blank repair date or registration matches no other claim's, and nor does a registration that's only hyphens.
 - An example that nobody has changed is left out of the comparison, so picking one always shows its own figures. One whose fields are typed back to just what they were counts as unchanged.
 - Readings are only compared between repairs that have no blank or impossible entry of their own. That includes a repair that would be refused. A mileage that disagrees with several names the first.
-- Each tab starts its own claims. Tabs that have the same claim open edit it together, and a tab that's opened or reloaded shows the claim that was last opened in any of them.
+- Each tab starts its own claims. Starting the same one twice in a row files it once. Tabs that have the same claim open edit it together, and a tab that's opened or reloaded shows the claim that was last opened in any of them.
 
 ## What's proved
 

@@ -21,8 +21,9 @@ pub fn Drawer.change(edit self, id: Int, make_change: pure fn(edit Form)) -> Boo
   true
 }
 
-// Files a form, and returns its id. If one of the caller's `own` claims is just the same, as after
-// a double click, that one is used. No other is, since another tab may be about to fill it in.
+// Files a form, and returns its id. If the newest claim is the caller's `own` and is just the same,
+// as after a double click, that one is used. Another tab's isn't, since it may be about to fill it
+// in.
 pub fn Drawer.file(edit self, form: Form, own: [Int] = []) -> Int {
   claim own.has(result) or result == old @next_id
 
@@ -30,9 +31,8 @@ pub fn Drawer.file(edit self, form: Form, own: [Int] = []) -> Int {
   // highest.
   claim result == @next_id - 1
 
-  if @files.first_where(filed => own.has(filed.id) and filed.form == form) is some(same) {
-    return same.id
-  }
+  newest = @next_id - 1
+  if own.has(newest) and @find(newest) == form { return newest }
 
   @files.push(Filed { id: @next_id, form })
   @next_id += 1

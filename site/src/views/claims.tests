@@ -188,6 +188,10 @@ test "whatever two tabs start, each has a claim of its own" {
     }
   }
 
+  // With the claims that were left unchanged, there are more than fit on one page of the list.
+  first.click("All claims")
+  first.type(css(".claims input[type=search]"), "X")
+  wait(1s)
   expect plates(first).filter(plate => plate.starts_with("X")).sorted() == entered.sorted()
 }
 
