@@ -373,3 +373,19 @@ test "a new claim doesn't get ahead of a visit's claim by reusing one that was l
   tab.click("Open that claim")
   expect tab.value("Job card (optional)") == "B-9"
 }
+
+// One visit on two claims, in the layout that's already in people's browsers.
+const saved_earlier = `{"files":[`
+  + `{"id":1,"form":{"garage":"Auto Lenz","job_card":"A-1","repaired_on":"2026-11-25","plate":"K-MS 2041","model":"kranich","engine":"d20","built_on":"2016-04-12","entries":[{"id":1,"old_part":"WP-2041","new_part":"WP-2186","fault":"","fitted_on":"2025-06-17","fitted_km":"118,400","failed_on":"2026-11-23","failed_km":"152,900","minutes":"225","skipped":[]}],"next_id":3}},`
+  + `{"id":2,"form":{"garage":"Auto Lenz","job_card":"A-2","repaired_on":"2026-11-25","plate":"k ms2041","model":"kranich","engine":"d20","built_on":"2016-04-12","entries":[{"id":1,"old_part":"TH-3105","new_part":"TH-3220","fault":"","fitted_on":"2025-06-17","fitted_km":"118,400","failed_on":"2026-11-23","failed_km":"152,900","minutes":"100","skipped":[]}],"next_id":2}}`
+  + `],"next_id":3,"last_opened":2}`
+
+test "claims that were saved earlier still open, and are compared without being rewritten" {
+  tab = open_tab("/")
+  tab.store(:local, "claims", saved_earlier)
+  tab.reload()
+  expect tab.value("Job card (optional)") == "A-2" and due(tab) == nothing_due
+  expect tab.stored(:local, "claims") == saved_earlier
+  tab.click("Open that claim")
+  expect due(tab) == "Falkenrath pays €384.60"
+}
