@@ -11,14 +11,6 @@ It's written in Stet, whose pages are experimental. It has only been tried in Ch
     stet test           # runs the tests, some of them in Chromium
     stet release        # writes the site to site/dist
 
-## Open questions for the owner
-
-The brief doesn't settle these. The figures are from the first example.
-
-1. **Should there be a deadline?** A pump that failed within its cover in January 2018 and was replaced in November 2026 is paid in full.
-2. **Should a draft show an amount?** With no repair date, or one in the future, it shows the whole €468.50, marked as a draft.
-3. **Do the saved claims need more protection?** A browser that crashes can lose its last minute of typing. If any of what's saved is damaged, none of it is shown, and the warning goes at the next change. The damaged text is kept under `claims.unread`, but the page can't open it. `storage.records` would mend both, once the saved claims had been moved there.
-
 ## The rules
 
 - **A step that repairs share on one visit is paid once.**
@@ -36,6 +28,7 @@ The brief leaves the rest open, so these were decided here. A real distributor m
 - Where a repair gets nothing for a step that it did, the table of steps says "already paid" if other repairs were paid the whole step, and otherwise "not booked".
 - Labor is €90 an hour, and the new part is paid at its catalog price. There's no VAT, and nothing for coolant.
 - A repair with a blank or impossible entry counts for nothing, and the statement is marked as a draft. Without a possible car, no repair counts. Without the garage, the registration or a repair date that has come, the figures are still worked out, as a draft.
+- Unticked steps stay unticked when the failed part is changed.
 - The car is built, the part is fitted, it fails and it's replaced, in that order, and one day can have them all. A model's first and last years are included.
 - A date that's unfinished or doesn't exist, such as 31 November, counts as blank. So does one whose year isn't written in full.
 - A mileage is in whole kilometers, with one kind of separator for thousands. One that might be a fraction, such as 84.2, 0,500 or 1.084,200, is turned down.
@@ -44,15 +37,28 @@ The brief leaves the rest open, so these were decided here. A real distributor m
 - Readings are only compared between repairs that have no blank or impossible entry of their own. That includes a repair that would be refused. A mileage that disagrees with several names the first.
 - Each tab starts its own claims. Starting the same one twice in a row files it once. Tabs that have the same claim open edit it together, and a tab that's opened or reloaded shows the claim that was last opened in any of them.
 
+## Limits
+
+- **Only the claims in this browser can be compared.** A second claim for a visit isn't caught if the first is in another browser, or has been deleted.
+- **For a replaced odometer, enter the car's true total distance,** and not what the new one shows. Otherwise its readings may disagree.
+- **The saved claims are one value in the browser's storage.** A browser that crashes can lose its last minute of typing. If any of what's saved is damaged, none of it is shown, and the warning goes at the next change. The damaged text is kept under `claims.unread`, but the page can't open it.
+
 ## What's proved
 
-The proofs run from what a claim has saved to its amount due, for any one claim. That it saves what was typed is only tested. The files are in site/src/rules/.
+The proofs run from the saved claims to each one's amount due. That a claim saves what was typed is only tested. The files are in site/src/rules/.
 
 **Reading the form** (`review.stet`, in the terms of `form_terms.stet`)
 
 - The repair that's ruled on has the car, the parts, the dates, the mileages, the steps and the time that were entered for it.
-- A repair is ruled on just when its entries and the car make sense. Some field of a repair is marked just when its entries don't.
+- Some field of a repair is marked just when its entries don't make sense, or one of its readings disagrees with one from a repair whose entries do. Nothing is paid for a repair with such a reading (`odometer.stet` says when two disagree).
+- A repair is ruled on just when none of its fields is marked, the car makes sense, and the visit has no earlier claim.
 - A claim is complete just when it has a garage, a registration, a repair date that has come and at least one repair, and every repair was ruled on.
+
+**One claim for a visit** (`visits.stet`)
+
+- Of the saved claims for one visit, unchanged examples aside, at most one has an amount due.
+- Each later one is a draft with nothing due, and points to the first.
+- Any other claim gets just the figures that it would if nothing else were saved.
 
 **Cover and fit**
 
@@ -67,6 +73,7 @@ The proofs run from what a claim has saved to its amount due, for any one claim.
 - No other way of sharing out the steps within those limits would pay more in all, and the search for it always ends (`sharing.stet`).
 - An accepted repair is paid less than it booked only if each of its steps has been paid in full, to it or to another repair (`settlement.stet`).
 - What an accepted repair booked beyond the standard time of its steps is cut as "over the standard time". The rest of its cut is "claimed twice", and is never more than other repairs were paid for those steps (`settlement.stet`).
+- A repair's step counts as "already paid" just when other repairs were paid all of it (`labor_sheet.stet`).
 
 **The amount due**
 
@@ -77,10 +84,11 @@ The proofs run from what a claim has saved to its amount due, for any one claim.
 ## Where the proofs stop, and what's only tested
 
 - **One field's text.** The proofs rely on `find_part`, `read_km` and `read_minutes` to turn it into a part or a number. Tests read back every part number, every time and generated mileages.
+- **Which claims are for one visit, and which came first.** The claims share with the code the list of examples, and `bare`, which takes the case, spaces and hyphens out of a registration. They take the lowest id for the first. It's proved that a claim has the latest id when it's started, but only tested that no two have the same one. Drawn lists of claims are compared with a plain model.
 - **The catalog and the labor guide.** The proofs take the listings, successors, prices, warranty limits, models and steps as given. Tests compare them with a second copy, so a real change has to be made in both. Both copies are ours, since the distributor is invented.
 - **Reading a step's minutes from an account.** The claims share `Account.paid_for` with the code. It's proved that its answers add up to the account's total.
 - **Which repair gets a shared step,** and that the order of the accepted repairs doesn't change the time paid. Both are compared with plain models.
-- **Words.** Which field is marked and what it says, the wording of each reason, the statement's lines, and how amounts and dates are written.
+- **Words.** Which field is marked and what it says, including the reading that it names, the wording of each reason, the statement's lines, and how amounts and dates are written.
 - **All that the page draws, saves and prints,** and that each control changes its own field. Page tests read back the figures, tables and charts, and try unfinished dates, Undo, two tabs and a phone's screen. The list of saved claims is compared with a model.
 - **Panics.** The claims are about calls that return. Sums and indexes that the compiler can't show to be safe are checked as the page runs, and only tests say that those checks never fail.
 
