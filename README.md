@@ -16,8 +16,13 @@ It's written in Stet, whose pages are experimental. It has only been tried in Ch
 - **A step that repairs share on one visit is paid once.**
 - **Cover ends at the time limit or the distance limit, whichever comes first.**
 - **A successor is never assumed to fit.** Each part has its own listing of engines and build months.
-- **A visit has one claim.** Saved claims are for the same visit if they have the same repair date and the same registration, ignoring case, spaces and hyphens. The one that was started first stands, even while it's a draft. Each later one keeps what was typed, but is a draft in which no repair counts. Its form and its statement say why, and the form offers to open the first.
-- **A car has one odometer.** A reading is a date with its mileage, at fitting or at failure. Two readings from different repairs on a claim disagree if the later day has the lower mileage, or if they differ by more than 2,000 km for each day, counting both days. Both mileages are marked, and both repairs count for nothing.
+- **A visit has one claim.** Saved claims are for the same visit if they have the same repair date and the same registration, ignoring case, spaces and hyphens. A sent one stands, and otherwise the one that was started first, even while it's a draft. Each of the others keeps what was typed, but is a draft in which no repair counts. Its form and its statement say why, and the form offers to open the one that stands.
+- **A car has one odometer.** A reading is a date with its mileage, at fitting or at failure. Two readings from different repairs on a claim disagree if the later day has the lower mileage, or if they differ by more than 2,000 km for each day, counting both days. Both mileages are marked, and both repairs count for nothing. There's no chart of cover beside a marked mileage.
+- **A sent claim is fixed.** A complete claim with an amount due can be marked as sent, unless it's an unchanged example. It gets today's date and that year's next number, such as 2027-001, and no number is given twice. It can't then be changed or deleted, and its statement stays word for word, whatever happens to other claims, the catalog or the labor rate.
+- **A sent claim can be withdrawn** while it has no credit note or write-off. It's then an ordinary unsent claim. Sent again, it gets a new number, and its statement names the one that it replaces.
+- **A failed part is paid once.** A repair is refused, part and labor, if a sent claim for that registration accepted one of the same kind, and each failed part was fitted before the other's repair date. The reason gives that claim's number. Registrations match as they do for visits, and without a repair date nothing is compared.
+- **What's credited, written off and outstanding adds up to the amount due,** and none is negative. A credit note has a number that isn't blank or already on the claim, a date from the day of sending to today, and an amount above zero and no more than is outstanding. That's in euros before VAT, with at most two decimals after a comma or a point, and no thousands separator. A credit note can be removed, and a write-off taken back.
+- **A claim's state is the first that applies.** A sent one is "Paid" if it's wholly credited, "Written off", "Overdue" once more than 30 days have passed since sending, or "Sent". An unsent one is "Draft", "Nothing due" or "Complete".
 
 The brief leaves the rest open, so these were decided here. A real distributor might choose otherwise.
 
