@@ -10,7 +10,16 @@ import ../rules/drawer { Filed }
 import ../rules/review { Review }
 import ../rules/words
 
-type State = draft | complete
+table State   | label: Str    | tone: Literal {
+  draft       | "Draft"       | ""
+  nothing_due | "Nothing due" | ""
+  complete    | "Complete"    | "success"
+}
+
+fn state_of(reviewed: Review) -> State {
+  if not reviewed.is_complete() { return :draft }
+  if reviewed.settlement.total().paid() > 0 { :complete } else { :nothing_due }
+}
 
 // The table sorts an amount by its value, and its search needs the text that's drawn.
 data Row {
@@ -20,6 +29,7 @@ data Row {
   job_card: Text,
   repaired_on: Date?,
   state: State,
+  state_text: Text,
   claimed: Euros,
   claimed_text: Text,
   paid: Euros,
@@ -31,6 +41,7 @@ Row is fields.Fields
 fn row_of(filed: Filed, reviewed: Review) -> Row {
   form = filed.form
   total = reviewed.settlement.total()
+  state = state_of(reviewed)
   Row {
     id: filed.id,
     plate: if form.plate.is_blank() { "No registration" } else { unicode.upper(form.plate.trim()) },
@@ -40,7 +51,8 @@ fn row_of(filed: Filed, reviewed: Review) -> Row {
       .join(", "),
     job_card: form.job_card,
     repaired_on: form.repaired_on,
-    state: if reviewed.is_complete() { :complete } else { :draft },
+    state,
+    state_text: state.label,
     claimed: total.asked(),
     claimed_text: words.euros(total.asked()),
     paid: total.paid(),
@@ -54,7 +66,7 @@ pub view Claims() {
     data_table.column("repairs", "Repairs", cell_class: "wrap"),
     data_table.column("job_card", "Job card"),
     data_table.column("repaired_on", "Repair date"),
-    data_table.column("state", "State"),
+    data_table.column("state", "State", also_shows: ["state_text"]),
     data_table.column("claimed", "Claimed", also_shows: ["claimed_text"]),
     data_table.column("paid", "Allowed", also_shows: ["paid_text"]),
     data_table.actions_column("Delete"),
@@ -86,9 +98,7 @@ view Cell(row: Row, field: Str) {
     "repairs" => "{row.repairs}"
     "job_card" => "{row.job_card}"
     "repaired_on" => if row.repaired_on is some(day) { "{words.date(day)}" }
-    "state" => <span class="badge" class.success={row.state == :complete}>
-      if row.state == :complete { "Complete" } else { "Draft" }
-    </span>
+    "state" => <span class="badge {row.state.tone}">{row.state_text}</span>
     "claimed" => "{row.claimed_text}"
     "paid" => <strong>{row.paid_text}</strong>
     else => <button

@@ -24,9 +24,17 @@ test "each example comes to what was worked out by hand" {
     "No registration |  |  | 1 Mar 2027 | Draft | €0.00 | €0.00 | ",
     "L-NW 318 | Water pump, Timing belt kit, Drive belt kit | 0915-3 | 18 Sep 2026 | Complete | €849.70 | €566.90 | ",
     "HH-PK 884 | Water pump, Radiator | N-7720 | 2 Dec 2026 | Complete | €675.80 | €381.50 | ",
-    "DO-LE 160 | Water pump | 26-1093 | 7 Oct 2026 | Complete | €361.50 | €0.00 | ",
+    "DO-LE 160 | Water pump | 26-1093 | 7 Oct 2026 | Nothing due | €361.50 | €0.00 | ",
     "K-MS 2041 | Water pump, Thermostat | A-4471 | 25 Nov 2026 | Complete | €611.00 | €468.50 | ",
   ]
+}
+
+test "a complete claim with nothing due isn't green" {
+  tab = open_tab("/")
+  open_example(tab, "A successor that doesn't fit")
+  tab.click("All claims")
+  expect tab.texts(css(".claims .badge")) == ["Nothing due", "Complete"]
+  expect tab.texts(css(".claims .badge.success")) == ["Complete"]
 }
 
 test "a claim with an incomplete repair is listed as a draft" {
