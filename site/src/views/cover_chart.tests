@@ -22,6 +22,7 @@ fn fail_at(tab: BrowserTab, date: Str, km: Str) -> List<Text> {
 
 test "the chart gives both limits, and puts the failure between them" {
   tab = open_tab("/")
+  tab.click("Remove repair 2")
   expect tab.texts(css("#repair-1 figure text"))
     == ["118,400 km", "178,400 km", "17 Jun 2025", "17 Jun 2027", "Failed"]
   expect tab.texts(css("#repair-1 .terms"))
@@ -34,6 +35,7 @@ test "the chart gives both limits, and puts the failure between them" {
 
 test "the chart says which limit ran out" {
   tab = open_tab("/")
+  tab.click("Remove repair 2")
   tab.type(css("#field-fitted_on-1"), "2024-06-17")
   expect fail_at(tab, "2026-06-17", "178400") == ["Within cover, with 0 days and 0 km to spare."]
   expect fail_at(tab, "2026-06-18", "120000") == ["Time ran out first, 1 day before the failure."]
@@ -61,4 +63,20 @@ test "each chart goes by its own part's limits, and only a covered failure is dr
 
   tab.type(css("#field-fitted_on-2"), "2023-11-30")
   expect tab.count(css(".covered")) == 0
+}
+
+test "there's no verdict beside a marked mileage, and the other repairs keep theirs" {
+  tab = open_tab("/")
+  tab.click("Examples")
+  tab.click("Three repairs, and one a day too late")
+  (field, lower, higher) =
+    each(("fitted_km", "94,500", "97,500"), ("failed_km", "116,000", "119,000"))
+  tab.type(css("#field-{field}-2"), lower)
+  tab.type(css("#field-{field}-3"), higher)
+  advice = "Correct the marked mileage to see where its cover ends."
+  expect tab.texts(css(".no-chart")) == [advice, advice]
+  expect tab.count(css("figure")) == 1 and tab.count(css("#repair-1 figure")) == 1
+
+  tab.type(css("#field-{field}-3"), lower)
+  expect tab.count(css("figure")) == 3
 }

@@ -4,7 +4,7 @@ import ../rules/catalog { Kind }
 import ../rules/form { Entry }
 import ../rules/review { Gap, read_life }
 import ./cover_chart { CoverChart }
-import ./field { DateField, TextField }
+import ./field { DateField, TextField, mistake_in }
 
 pub view Life(entry: Entry, gaps: [Gap], kind: Kind?) {
   <div class="life">
@@ -13,7 +13,11 @@ pub view Life(entry: Entry, gaps: [Gap], kind: Kind?) {
       <LifeFields entry={entry} gaps={gaps}/>
     </div>
     if kind is some(known) and read_life(entry) is some(life) {
-      <CoverChart kind={known} life={life}/>
+      if mistake_in(:fitted_km, gaps) is none and mistake_in(:failed_km, gaps) is none {
+        <CoverChart kind={known} life={life}/>
+      } else {
+        <p class="no-chart muted">"Correct the marked mileage to see where its cover ends."</p>
+      }
     } else {
       <p class="no-chart muted">
         "Give the failed part, both dates and both mileages to see where its cover ends."
