@@ -1,6 +1,7 @@
 // A claim's reductions, each with its reasons.
 import ../rules/reasons { Reduction }
 import ../rules/words
+import ./prose { Prose }
 
 pub view Cuts(cuts: [Reduction]) {
   <ul>
@@ -14,6 +15,6 @@ view Cut(cut: Reduction) {
       <strong>{cut.cause.label}</strong><strong>"−{words.euros(cut.amount)}"</strong>
     </p>
     <p class="cause muted"><span>{cut.kind.label}</span><span>"−{cut.minutes} min"</span></p>
-    for reason in cut.reasons { <p class="reason">{reason}</p> }
+    for reason in cut.reasons { <p class="reason"><Prose text={reason}/></p> }
   </li>
 }

@@ -4,6 +4,7 @@ import ../rules/cars { Car }
 import ../rules/catalog { Part }
 import ../rules/fit { candidates, fits, lineage, listing, newest_that_fits }
 import ../rules/words
+import ./prose { Prose }
 
 // The time line runs from the first year of any model to the end of the last.
 const first_month = YearMonth { year: 2012, month: 1 }
@@ -60,7 +61,7 @@ pub view Lineage(failed: Part, chosen: Part?, car: Car, entry_id: Int, on.choose
       </label>
     }
   </div>
-  if advice(failed, car) is some(text) { <p class="advice">{text}</p> }
+  if advice(failed, car) is some(text) { <p class="advice"><Prose text={text}/></p> }
 }
 
 view Track(part: Part, car: Car) {

@@ -9,6 +9,7 @@ import ../rules/review { Gap }
 import ../rules/ruling { Ruling }
 import ./life { Life }
 import ./parts { Parts }
+import ./prose { Prose }
 import ./work { Work }
 
 pub view RepairPanel(
@@ -46,7 +47,7 @@ pub view RepairPanel(
     if ruling is :refused(repair, refusals) {
       <div class="alert danger refusal">
         <div>
-          for refusal in refusals { <p>{why_refused(repair, refusal)}</p> }
+          for refusal in refusals { <p><Prose text={why_refused(repair, refusal)}/></p> }
         </div>
       </div>
     }

@@ -12,6 +12,7 @@ import ../rules/statement { as_text, heading, history, lines, visit_facts, visit
 import ../rules/words
 import ./cuts { Cuts }
 import ./labor { LaborTable }
+import ./prose { Prose }
 
 action copy_text(text: Text) {
   skip if running
@@ -70,7 +71,9 @@ view Repairs(form: Form, review: Review) {
     for index, entry in form.entries {
       <div>
         <h4>{heading(index, review)}</h4>
-        if history(entry, review.settlement.rulings[index]) is some(text) { <p>{text}</p> }
+        if history(entry, review.settlement.rulings[index]) is some(text) {
+          <p><Prose text={text}/></p>
+        }
       </div>
     }
     if form.entries.is_empty() { <p class="muted">"No repair has been entered."</p> }
@@ -104,7 +107,9 @@ view Amounts(visit: Settlement) {
   <data_table.Table table={@table} label="Parts and labor" class="amounts">
     view cell(line, field) {
       text = @table.cell_text(line, field)
-      <span class.total={line.item == "Total"} class.blank={text.is_empty()}>{text}</span>
+      <span class.total={line.item == "Total"} class.blank={text.is_empty()}>
+        <Prose text={text}/>
+      </span>
     }
   </data_table.Table>
 }
