@@ -8,6 +8,7 @@ import ./rules/drawer { Filed }
 import ./rules/examples { Example }
 import ./rules/form { Form }
 import ./rules/review { read_car }
+import ./rules/statement as wording { sheet_of }
 import ./views/catalog { Catalog }
 import ./views/claims { Claims }
 import ./views/editor { Editor }
@@ -73,7 +74,7 @@ view OpenClaim(form: Form) {
   live reviewed = desk.visits.review(Filed { id: desk.open_id, form }, desk.today)
 
   if desk.screen == :statement {
-    <Statement form={form} review={@reviewed}/>
+    <Statement sheet={sheet_of(form, @reviewed)}/>
   } else {
     <Editor form={form} review={@reviewed}/>
   }

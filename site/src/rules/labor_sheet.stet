@@ -2,7 +2,7 @@
 import ./catalog { Kind }
 import ./ledger { spent_on }
 import ./settlement { Settlement }
-import ./steps { Step }
+import ./steps { Step, standard_minutes }
 
 // What one repair gets for one step.
 pub type Share = not_done | paid(Int) | paid_elsewhere | not_booked
@@ -18,15 +18,34 @@ pub fn accepted(visit: Settlement) -> List<(Size, Kind)> {
 }
 
 // How many of the accepted repairs did a step.
-pub fn times_done(visit: Settlement, step: Step) -> Int {
+fn times_done(visit: Settlement, step: Step) -> Int {
   visit.ledger.accounts.count(account => account.job.steps.has(step))
 }
 
-pub fn steps_of(visit: Settlement) -> List<Step> {
-  Step.all.filter(step => times_done(visit, step) > 0)
+// A step has a share for each of the payees, who are the accepted repairs.
+pub data LaborSheet { payees: List<Payee>, steps: List<StepLine>, standard: Int }
+pub data Payee { part: Text, allowed: Int }
+pub data StepLine { label: Text, standard: Int, is_shared: Bool, shares: List<Share> }
+
+pub fn labor_sheet(visit: Settlement) -> LaborSheet {
+  repairs = accepted(visit)
+  steps = Step.all.filter(step => times_done(visit, step) > 0)
+  LaborSheet {
+    payees: repairs.map(((index, kind)) => Payee {
+      part: kind.label,
+      allowed: visit.figures(index).allowed,
+    }),
+    steps: steps.map(step => StepLine {
+      label: step.label,
+      standard: step.minutes,
+      is_shared: times_done(visit, step) > 1,
+      shares: repairs.map(((index, _)) => share_of(visit, index, step)),
+    }),
+    standard: standard_minutes(steps),
+  }
 }
 
-pub fn share_of(visit: Settlement, index: Size, step: Step) -> Share {
+fn share_of(visit: Settlement, index: Size, step: Step) -> Share {
   require index < visit.ledger.accounts.size
 
   spec own = visit.ledger.accounts[index]

@@ -19,7 +19,7 @@ pub table Cause | label: Str {
   shared        | "Labor claimed twice"
 }
 
-pub data Reduction { kind: Kind, cause: Cause, minutes: Int, amount: Euros, reasons: List<Text> }
+pub data Reduction { part: Text, cause: Cause, minutes: Int, amount: Euros, reasons: List<Text> }
 
 // Every reduction on a visit, in the order of its repairs.
 pub fn reductions(visit: Settlement) -> List<Reduction> {
@@ -67,7 +67,7 @@ fn reductions_of(visit: Settlement, index: Size) -> List<Reduction> {
     :incomplete => []
     :refused(repair, refusals) => [
       Reduction {
-        kind: repair.old_part.kind,
+        part: repair.old_part.kind.label,
         cause: :refused,
         minutes: figures.refused,
         amount: figures.asked(),
@@ -85,7 +85,7 @@ fn labor_cut(repair: Repair, cause: Cause, minutes: Int, reason: Text) -> List<R
   if minutes == 0 { return [] }
   [
     Reduction {
-      kind: repair.old_part.kind,
+      part: repair.old_part.kind.label,
       cause,
       minutes,
       amount: labor_cost(minutes),

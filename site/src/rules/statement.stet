@@ -1,8 +1,10 @@
 // The finished claim, in the words that go to the distributor.
 import fields
 import unicode
+import ./catalog { Euros }
 import ./form { Entry, Form }
-import ./reasons { reductions }
+import ./labor_sheet { LaborSheet, labor_sheet }
+import ./reasons { Reduction, reductions }
 import ./review { Review }
 import ./ruling { Ruling }
 import ./settlement { Figures, Settlement, minute_rate }
@@ -11,13 +13,53 @@ import ./words
 pub const visit_has_a_claim =
   "This visit already has a claim, and these repairs belong on that one."
 
+// All that a statement says. It holds its own words and figures, so that showing it needs neither
+// the catalog nor the labor guide.
+pub data Sheet {
+  draft: Draft?,
+  asked: Euros,
+  due: Euros,
+  minutes_allowed: Int,
+  facts: List<Fact>,
+  repairs: List<Paragraph>,
+  lines: List<Line>,
+  cuts: List<Reduction>,
+  labor: LaborSheet,
+}
+
+pub type Draft = incomplete | later_claim
 pub data Fact { key label: Text, value: Text }
+pub data Paragraph { key heading: Text, history: Text? }
+
+pub fn sheet_of(form: Form, review: Review) -> Sheet {
+  visit = review.settlement
+  total = visit.total()
+  Sheet {
+    draft: why_a_draft(review),
+    asked: total.asked(),
+    due: total.paid(),
+    minutes_allowed: total.allowed,
+    facts: visit_facts(form),
+    repairs: List.filled_by(visit.rulings.size, i => Paragraph {
+      heading: heading(i, review),
+      history: history(form.entries[i], visit.rulings[i]),
+    }),
+    lines: lines(visit),
+    cuts: reductions(visit),
+    labor: labor_sheet(visit),
+  }
+}
+
+fn why_a_draft(review: Review) -> Draft? {
+  if review.is_complete() { return none }
+  if review.earlier_claim is none { :incomplete } else { :later_claim }
+}
 
 fn or_dash(text: Str) -> Text {
   if text.is_blank() { "—" } else { text.trim() }
 }
 
-pub fn visit_facts(form: Form) -> List<Fact> {
+fn visit_facts(form: Form) -> List<Fact> {
   [
     Fact { label: "Garage", value: or_dash(form.garage) },
     Fact { label: "Job card", value: or_dash(form.job_card) },
@@ -29,7 +71,7 @@ pub fn visit_facts(form: Form) -> List<Fact> {
   ]
 }
 
-pub fn heading(index: Size, review: Review) -> Text {
+fn heading(index: Size, review: Review) -> Text {
   match review.settlement.rulings[index] {
     :incomplete if review.earlier_claim is not none => "{index + 1}. Not counted"
     :incomplete => "{index + 1}. Incomplete, and not counted"
@@ -38,7 +80,7 @@ pub fn heading(index: Size, review: Review) -> Text {
   }
 }
 
-pub fn history(entry: Entry, ruling: Ruling) -> Text? {
+fn history(entry: Entry, ruling: Ruling) -> Text? {
   repair = try ruling.repair()
   (fitted, failed) = (repair.life.fitted, repair.life.failed)
   fault = if entry.fault.is_blank() { "" } else { " Fault: {entry.fault.trim()}" }
@@ -51,7 +93,7 @@ pub data Line { item: Text, booked: Text = "", allowed: Text = "", claimed: Text
 pub Line is fields.Fields
 
 // A line for each repair's part and one for its labor, and then the total.
-pub fn lines(visit: Settlement) -> List<Line> {
+fn lines(visit: Settlement) -> List<Line> {
   var found = List<Line>()
   for index, ruling in visit.rulings {
     part = ruling.repair()?.new_part else continue
@@ -80,28 +122,27 @@ fn timed_line(item: Text, figures: Figures) -> Line {
 }
 
 // The claim as plain text, for an e-mail.
-pub fn as_text(form: Form, review: Review) -> Text {
-  visit = review.settlement
-  draft = if review.is_complete() { "" } else { " (draft, not complete)" }
+pub fn as_text(sheet: Sheet) -> Text {
+  draft = if sheet.draft is none { "" } else { " (draft, not complete)" }
   var out: List<Text> = ["Warranty claim to Falkenrath Autoteile GmbH{draft}", ""]
-  if review.earlier_claim is not none { out.extend([visit_has_a_claim, ""]) }
-  for fact in visit_facts(form) { out.push("{fact.label}: {fact.value}") }
+  if sheet.draft == :later_claim { out.extend([visit_has_a_claim, ""]) }
+  for fact in sheet.facts { out.push("{fact.label}: {fact.value}") }
 
-  for index, ruling in visit.rulings {
-    out.extend(["", heading(index, review)])
-    if history(form.entries[index], ruling) is some(text) { out.push(text) }
+  for repair in sheet.repairs {
+    out.extend(["", repair.heading])
+    if repair.history is some(text) { out.push(text) }
   }
 
   out.push("")
-  for line in lines(visit) {
+  for line in sheet.lines {
     time = if line.booked.is_empty() { "" } else { " ({line.allowed} allowed of {line.booked})" }
     out.push("{line.item}: {line.paid} of {line.claimed}{time}")
   }
 
-  for cut in reductions(visit) {
+  for cut in sheet.cuts {
     out.extend([
       "",
-      "{cut.kind.label}: {cut.cause.label}, −{cut.minutes} min, −{words.euros(cut.amount)}",
+      "{cut.part}: {cut.cause.label}, −{cut.minutes} min, −{words.euros(cut.amount)}",
     ])
     out.extend(cut.reasons)
   }

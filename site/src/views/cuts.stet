@@ -14,7 +14,7 @@ view Cut(cut: Reduction) {
     <p class="cause">
       <strong>{cut.cause.label}</strong><strong>"−{words.euros(cut.amount)}"</strong>
     </p>
-    <p class="cause muted"><span>{cut.kind.label}</span><span>"−{cut.minutes} min"</span></p>
+    <p class="cause muted"><span>{cut.part}</span><span>"−{cut.minutes} min"</span></p>
     for reason in cut.reasons { <p class="reason"><Prose text={reason}/></p> }
   </li>
 }

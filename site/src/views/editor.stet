@@ -2,7 +2,7 @@
 import icons { Icon }
 import ../desk
 import ../rules/form { Form }
-import ../rules/labor_sheet { accepted }
+import ../rules/labor_sheet { accepted, labor_sheet }
 import ../rules/review { Review }
 import ../rules/words
 import ./field { field_id }
@@ -45,7 +45,7 @@ pub view Editor(form: Form, review: Review) {
           <p class="muted">
             "Each repair's booked time is matched to its standard steps. A step that repairs share is paid once."
           </p>
-          <LaborTable visit={review.settlement}/>
+          <LaborTable labor={labor_sheet(review.settlement)}/>
         </section>
       }
     </div>

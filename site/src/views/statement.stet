@@ -3,12 +3,7 @@ import icons { Icon }
 import extra/data_table
 import widgets/toasts
 import ../desk
-import ../rules/form { Form }
-import ../rules/labor_sheet { accepted }
-import ../rules/reasons { reductions }
-import ../rules/review { Review }
-import ../rules/settlement { Settlement }
-import ../rules/statement { as_text, heading, history, lines, visit_facts, visit_has_a_claim }
+import ../rules/statement { Line, Paragraph, Sheet, as_text, visit_has_a_claim }
 import ../rules/words
 import ./cuts { Cuts }
 import ./labor { LaborTable }
@@ -24,14 +19,12 @@ action copy_text(text: Text) {
   }
 }
 
-pub view Statement(form: Form, review: Review) {
-  live visit = review.settlement
-
+pub view Statement(sheet: Sheet) {
   <div class="tools">
     <button class="ghost" on.click={desk.show(:editor)}>
       <Icon name={icons.arrow_left}/>"Back to the form"
     </button>
-    <button class="end" on.click={copy_text(as_text(form, review))}>
+    <button class="end" on.click={copy_text(as_text(sheet))}>
       <Icon name={icons.copy_icon}/>"Copy as text"
     </button>
     <button class="primary" on.click={Window.print()}><Icon name={icons.printer}/>"Print"</button>
@@ -45,54 +38,50 @@ pub view Statement(form: Form, review: Review) {
       </div>
       <div class="due">
         <p class="eyebrow">"Amount due"</p>
-        <p class="amount">{words.euros(@visit.total().paid())}</p>
-        <p class="muted">"Before VAT. Time allowed: {words.hours(@visit.total().allowed)}"</p>
+        <p class="amount">{words.euros(sheet.due)}</p>
+        <p class="muted">"Before VAT. Time allowed: {words.hours(sheet.minutes_allowed)}"</p>
       </div>
     </header>
-    if review.earlier_claim is not none {
+    if sheet.draft == :later_claim {
       <p class="alert warning">"This is a draft. {visit_has_a_claim}"</p>
-    } else if not review.is_complete() {
+    } else if sheet.draft == :incomplete {
       <p class="alert warning">
         "This is a draft. The form isn't complete, so these figures may change."
       </p>
     }
     <dl>
-      for fact in visit_facts(form) { <div><dt>{fact.label}</dt><dd>{fact.value}</dd></div> }
+      for fact in sheet.facts { <div><dt>{fact.label}</dt><dd>{fact.value}</dd></div> }
     </dl>
-    <Repairs form={form} review={review}/>
-    <Workings visit={@visit}/>
+    <Repairs repairs={sheet.repairs}/>
+    <Workings sheet={sheet}/>
     <footer><span>"Place and date"</span><span>"Signature and stamp"</span></footer>
   </article>
 }
 
-view Repairs(form: Form, review: Review) {
+view Repairs(repairs: [Paragraph]) {
   <section class="repairs">
     <h3>"Repairs"</h3>
-    for index, entry in form.entries {
+    for repair in repairs {
       <div>
-        <h4>{heading(index, review)}</h4>
-        if history(entry, review.settlement.rulings[index]) is some(text) {
-          <p><Prose text={text}/></p>
-        }
+        <h4>{repair.heading}</h4>
+        if repair.history is some(text) { <p><Prose text={text}/></p> }
       </div>
     }
-    if form.entries.is_empty() { <p class="muted">"No repair has been entered."</p> }
+    if repairs.is_empty() { <p class="muted">"No repair has been entered."</p> }
   </section>
 }
 
-view Workings(visit: Settlement) {
-  live cuts = reductions(visit)
-
-  <section><h3>"Parts and labor"</h3><Amounts visit={visit}/></section>
-  if not @cuts.is_empty() {
-    <section><h3>"Reductions, and why"</h3><Cuts cuts={@cuts}/></section>
+view Workings(sheet: Sheet) {
+  <section><h3>"Parts and labor"</h3><Amounts lines={sheet.lines}/></section>
+  if not sheet.cuts.is_empty() {
+    <section><h3>"Reductions, and why"</h3><Cuts cuts={sheet.cuts}/></section>
   }
-  if not accepted(visit).is_empty() {
-    <section><h3>"Allowed time, step by step"</h3><LaborTable visit={visit}/></section>
+  if not sheet.labor.payees.is_empty() {
+    <section><h3>"Allowed time, step by step"</h3><LaborTable labor={sheet.labor}/></section>
   }
 }
 
-view Amounts(visit: Settlement) {
+view Amounts(lines: List<Line>) {
   live columns = [
     data_table.column("item", "Item", sortable: false, width: 260),
     data_table.column("booked", "Booked", sortable: false, numeric: true),
@@ -100,9 +89,8 @@ view Amounts(visit: Settlement) {
     data_table.column("claimed", "Claimed", sortable: false, numeric: true),
     data_table.column("paid", "Payable", sortable: false, numeric: true),
   ]
-  live rows = lines(visit)
-  live one_page = data_table.Query { page_size: @rows.size }
-  live table = data_table.table(@rows, line => line.item, @columns, @one_page)
+  live one_page = data_table.Query { page_size: lines.size }
+  live table = data_table.table(lines, line => line.item, @columns, @one_page)
 
   <data_table.Table table={@table} label="Parts and labor" class="amounts">
     view cell(line, field) {
