@@ -6,12 +6,13 @@ import widgets/toasts
 import ./desk { Screen }
 import ./rules/drawer { Filed }
 import ./rules/examples { Example }
-import ./rules/form { Form }
 import ./rules/review { read_car }
+import ./rules/sent { obstacle_to_sending }
 import ./rules/statement as wording { sheet_of }
 import ./views/catalog { Catalog }
 import ./views/claims { Claims }
 import ./views/editor { Editor }
+import ./views/sending { FollowUp, Locked, Sending }
 import ./views/statement { Statement }
 
 view Page() {
@@ -43,8 +44,8 @@ view Page() {
         <Claims/>
       } else if desk.screen == :catalog {
         <Catalog car={if desk.open_form is some(form) { read_car(form) } else { none }}/>
-      } else if desk.open_form is some(form) {
-        <OpenClaim key={desk.open_id} form={form}/>
+      } else if desk.open_claim is some(filed) {
+        <OpenClaim key={filed.id} filed={filed}/>
       } else {
         <div class="panel empty">
           <h2>"No claim is open"</h2>
@@ -70,12 +71,24 @@ view Starters() {
   </div>
 }
 
-view OpenClaim(form: Form) {
-  live reviewed = desk.visits.review(Filed { id: desk.open_id, form }, desk.today)
+view OpenClaim(filed: Filed) {
+  match filed.sent {
+    none => <Unsent filed={filed}/>
+    some(sent) if desk.screen == :statement => <Statement sheet={sent.sheet} stamp={sent.stamp}>
+      <FollowUp sent={sent}/>
+    </Statement>
+    some(sent) => <Locked sent={sent}/>
+  }
+}
+
+view Unsent(filed: Filed) {
+  live reviewed = desk.visits.review(filed, desk.today)
 
   if desk.screen == :statement {
-    <Statement sheet={sheet_of(form, @reviewed)}/>
+    <Statement sheet={sheet_of(filed.form, @reviewed)}>
+      <Sending obstacle={obstacle_to_sending(filed.form, @reviewed)}/>
+    </Statement>
   } else {
-    <Editor form={form} review={@reviewed}/>
+    <Editor form={filed.form} review={@reviewed}/>
   }
 }

@@ -26,7 +26,8 @@ var started_here = List<Int>()
 pub live files = @store.value.files
 pub live visits = Visits(@files)
 pub live is_unreadable = @store.is_unreadable
-pub live open_form = @store.value.find(@open_id)
+pub live open_claim = @store.value.find(@open_id)
+pub live open_form = @open_claim?.form
 
 fn local_today() -> time.Date { locale.local_date(Clock.now()) else time.date(Clock.now()) }
 
@@ -43,10 +44,12 @@ pub fn show(next: Screen) {
   Window.scroll_into_view("top")
 }
 
+fn is_sent(id: Int) -> Bool { @store.value.find(id)?.sent is not none }
+
 pub fn open(id: Int) {
   @open_id = id
   @store.change(drawer => drawer.last_opened = id)
-  show(:editor)
+  show(if is_sent(id) { :statement } else { :editor })
 }
 
 pub fn start(form: Form) {
@@ -71,7 +74,7 @@ pub action delete(id: Int) {
   }
 }
 
-// If another tab has just deleted the open claim, the page says so in place of its form.
+// If another tab has just deleted or sent the open claim, the page says so in place of its form.
 pub fn change(make_change: pure fn(edit Form)) {
   id = @open_id
   _ = @store.change(drawer => drawer.change(id, make_change))
@@ -84,7 +87,7 @@ pub fn change_entry(id: Int, make_change: pure fn(edit Entry)) {
 pub fn add_entry() { change(form => form.add_entry()) }
 
 // Undo puts the entry back in the claim that it came from, whichever is open by then. While that
-// claim is deleted, Undo is offered again.
+// claim is deleted or sent, Undo is offered again.
 pub action remove_entry(id: Int) {
   overlap if running
 
@@ -97,6 +100,18 @@ pub action remove_entry(id: Int) {
   var notice = "Repair {position + 1} was removed."
   while await toasts.show_with_button(notice, "Undo") {
     if @store.change(drawer => drawer.change(form_id, form => form.put_back(removed))) { return }
-    notice = "Repair {position + 1} can't come back until its claim does."
+    until = if is_sent(form_id) { "is withdrawn" } else { "does" }
+    notice = "Repair {position + 1} can't come back until its claim {until}."
   }
+}
+
+// `today` can be a minute behind, which won't do for a date that's kept.
+fn refresh_today() -> time.Date {
+  @today = local_today()
+  @today
+}
+
+pub fn send() {
+  (id, date) = (@open_id, refresh_today())
+  _ = @store.change(drawer => drawer.send(id, date))
 }

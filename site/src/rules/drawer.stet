@@ -1,22 +1,38 @@
 // All the claims that are kept in this browser.
 import json { Json }
+import time { Date }
 import ./examples { Example }
 import ./form { Form }
+import ./numbers { Number, Numbers }
+import ./sent { Sent, obstacle_to_sending }
+import ./statement { Stamp, sheet_of }
+import ./visits { Visits }
 
-pub data Filed { key id: Int, form: Form }
+pub data Filed { key id: Int, form: Form, sent: Sent? = none }
 
-pub data Drawer { files: List<Filed> = [], next_id: Int = 1, last_opened: Int = 1 }
+// Only this file can change the claims, so no other can go around a sent one's lock.
+pub type Drawer {
+  pub readonly files: List<Filed> = [],
+  next_id: Int = 1,
+  pub last_opened: Int = 1,
+  numbers: Numbers = Numbers(),
+}
+
 pub Drawer is Json
 
 pub fn Drawer.holding(form: Form) -> Drawer {
   Drawer { files: [Filed { id: 1, form }], next_id: 2 }
 }
 
-pub fn Drawer.find(self, id: Int) -> Form? { @files.first_where(filed => filed.id == id)?.form }
+pub fn Drawer.find(self, id: Int) -> Filed? { @files.first_where(filed => filed.id == id) }
 
-// Returns false if the claim has been deleted, so that there's nothing to change.
+fn Drawer.place_of_unsent(self, id: Int) -> Size? {
+  @files.find_where(filed => filed.id == id and filed.sent is none)
+}
+
+// Returns false, and changes nothing, if the claim has been deleted or sent.
 pub fn Drawer.change(edit self, id: Int, make_change: pure fn(edit Form)) -> Bool {
-  index = @files.find_where(filed => filed.id == id) else return false
+  index = @place_of_unsent(id) else return false
   make_change(edit @files[index].form)
   true
 }
@@ -32,21 +48,36 @@ pub fn Drawer.file(edit self, form: Form, own: [Int] = []) -> Int {
   claim result == @next_id - 1
 
   newest = @next_id - 1
-  if own.has(newest) and @find(newest) == form { return newest }
+  if own.has(newest) and @find(newest) == Filed { id: newest, form } { return newest }
 
   @files.push(Filed { id: @next_id, form })
   @next_id += 1
   @next_id - 1
 }
 
-pub fn Drawer.remove(edit self, id: Int) -> Filed? {
-  @files.remove(try @files.find_where(filed => filed.id == id))
-}
+pub fn Drawer.remove(edit self, id: Int) -> Filed? { @files.remove(try @place_of_unsent(id)) }
 
 pub fn Drawer.put_back(edit self, filed: Filed) {
   if @find(filed.id) is not none { return }
   @files.push(filed)
   @files.sort_by(it => it.id)
+}
+
+// The claim is reviewed here, since another tab may have just changed it or sent another. Returns
+// none if it can't be sent.
+pub fn Drawer.send(edit self, id: Int, today: Date) -> Number? {
+  index = try @place_of_unsent(id)
+  filed = @files[index]
+  reviewed = Visits(@files).review(filed, today)
+  if obstacle_to_sending(filed.form, reviewed) is not none { return none }
+
+  number = @numbers.give(today.year)
+  @files[index].sent = Sent {
+    stamp: Stamp { number, sent_on: today },
+    sheet: sheet_of(filed.form, reviewed),
+  }
+
+  number
 }
 
 // The garage on the newest claim that isn't one of the examples.

@@ -18,6 +18,10 @@ pub fn Example.form(self) -> Form {
   }
 }
 
+const example_forms: List<Form> = Example.all.map(example => example.form())
+
+pub fn is_unchanged_example(form: Form) -> Bool { example_forms.has(form) }
+
 fn on(text: Str) -> Date { Date.parse(text) else panic("an example has a bad date") }
 
 fn shared_work() -> Form {

@@ -1,9 +1,11 @@
 // The finished claim, in the words that go to the distributor.
 import fields
+import time { Date }
 import unicode
 import ./catalog { Euros }
 import ./form { Entry, Form }
 import ./labor_sheet { LaborSheet, labor_sheet }
+import ./numbers { Number }
 import ./reasons { Reduction, reductions }
 import ./review { Review }
 import ./ruling { Ruling }
@@ -30,6 +32,16 @@ pub data Sheet {
 pub type Draft = incomplete | later_claim
 pub data Fact { key label: Text, value: Text }
 pub data Paragraph { key heading: Text, history: Text? }
+
+// What sending adds to a statement.
+pub data Stamp { number: Number, sent_on: Date }
+
+pub fn Stamp.facts(self) -> List<Fact> {
+  [
+    Fact { label: "Claim number", value: @number.label() },
+    Fact { label: "Sent on", value: words.date(@sent_on) },
+  ]
+}
 
 pub fn sheet_of(form: Form, review: Review) -> Sheet {
   visit = review.settlement
@@ -122,11 +134,11 @@ fn timed_line(item: Text, figures: Figures) -> Line {
 }
 
 // The claim as plain text, for an e-mail.
-pub fn as_text(sheet: Sheet) -> Text {
+pub fn as_text(sheet: Sheet, stamp: Stamp? = none) -> Text {
   draft = if sheet.draft is none { "" } else { " (draft, not complete)" }
   var out: List<Text> = ["Warranty claim to Falkenrath Autoteile GmbH{draft}", ""]
   if sheet.draft == :later_claim { out.extend([visit_has_a_claim, ""]) }
-  for fact in sheet.facts { out.push("{fact.label}: {fact.value}") }
+  for fact in (stamp?.facts() else []) + sheet.facts { out.push("{fact.label}: {fact.value}") }
 
   for repair in sheet.repairs {
     out.extend(["", repair.heading])
@@ -135,8 +147,8 @@ pub fn as_text(sheet: Sheet) -> Text {
 
   out.push("")
   for line in sheet.lines {
-    time = if line.booked.is_empty() { "" } else { " ({line.allowed} allowed of {line.booked})" }
-    out.push("{line.item}: {line.paid} of {line.claimed}{time}")
+    minutes = if line.booked.is_empty() { "" } else { " ({line.allowed} allowed of {line.booked})" }
+    out.push("{line.item}: {line.paid} of {line.claimed}{minutes}")
   }
 
   for cut in sheet.cuts {

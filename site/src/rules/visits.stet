@@ -2,13 +2,11 @@
 import time { Date }
 import unicode
 import ./drawer { Filed }
-import ./examples { Example }
+import ./examples { is_unchanged_example }
 import ./form { Form }
 import ./review { Review, review }
 
 data Visit { plate: Text, repaired_on: Date }
-
-const example_forms: List<Form> = Example.all.map(example => example.form())
 
 // A registration without its case, spaces and hyphens. One that's pasted may have unusual ones.
 fn bare(plate: Str) -> Text {
@@ -24,7 +22,7 @@ fn bare(plate: Str) -> Text {
 // This is none for a claim that isn't compared with any other.
 fn visit_of(form: Form) -> Visit? {
   plate = bare(form.plate)
-  if plate.is_empty() or example_forms.has(form) { return none }
+  if plate.is_empty() or is_unchanged_example(form) { return none }
   Visit { plate, repaired_on: try form.repaired_on }
 }
 
@@ -71,8 +69,8 @@ spec fn share_a_visit(one: Form, other: Form) -> Bool {
     and one.repaired_on == other.repaired_on
     and not bare(one.plate).is_empty()
     and bare(one.plate) == bare(other.plate)
-    and not example_forms.has(one)
-    and not example_forms.has(other)
+    and not is_unchanged_example(one)
+    and not is_unchanged_example(other)
 }
 
 spec fn is_first(filed: Filed, files: [Filed]) -> Bool {

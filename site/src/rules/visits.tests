@@ -1,3 +1,4 @@
+import ./examples { Example }
 import ./helpers { day }
 
 // Registrations with the same `car` differ only in case, spaces and hyphens.

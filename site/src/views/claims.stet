@@ -8,12 +8,14 @@ import ../desk
 import ../rules/catalog { Euros, find_part }
 import ../rules/drawer { Filed }
 import ../rules/review { Review }
+import ../rules/visits { Visits }
 import ../rules/words
 
 table State   | label: Str    | tone: Literal {
   draft       | "Draft"       | ""
   nothing_due | "Nothing due" | ""
   complete    | "Complete"    | "success"
+  sent        | "Sent"        | "primary"
 }
 
 fn state_of(reviewed: Review) -> State {
@@ -38,10 +40,19 @@ data Row {
 
 Row is fields.Fields
 
-fn row_of(filed: Filed, reviewed: Review) -> Row {
-  form = filed.form
+// A sent claim isn't reviewed again, so it keeps the figures that it was sent with.
+fn row_of(filed: Filed, visits: Visits, today: Date) -> Row {
+  if filed.sent is some(sent) {
+    return row_with(filed, :sent, sent.sheet.asked, sent.sheet.due)
+  }
+
+  reviewed = visits.review(filed, today)
   total = reviewed.settlement.total()
-  state = state_of(reviewed)
+  row_with(filed, state_of(reviewed), total.asked(), total.paid())
+}
+
+fn row_with(filed: Filed, state: State, claimed: Euros, paid: Euros) -> Row {
+  form = filed.form
   Row {
     id: filed.id,
     plate: if form.plate.is_blank() { "No registration" } else { unicode.upper(form.plate.trim()) },
@@ -53,10 +64,10 @@ fn row_of(filed: Filed, reviewed: Review) -> Row {
     repaired_on: form.repaired_on,
     state,
     state_text: state.label,
-    claimed: total.asked(),
-    claimed_text: words.euros(total.asked()),
-    paid: total.paid(),
-    paid_text: words.euros(total.paid()),
+    claimed,
+    claimed_text: words.euros(claimed),
+    paid,
+    paid_text: words.euros(paid),
   }
 }
 
@@ -71,14 +82,13 @@ pub view Claims() {
     data_table.column("paid", "Allowed", also_shows: ["paid_text"]),
     data_table.actions_column("Delete"),
   ]
-  live rows =
-    desk.files.reversed().map(filed => row_of(filed, desk.visits.review(filed, desk.today)))
+  live rows = desk.files.reversed().map(filed => row_of(filed, desk.visits, desk.today))
   live table = data_table.table(@rows, row => "{row.id}", @columns)
 
   <section class="panel claims" aria-label="All claims">
     <header>
       <h2>"All claims"</h2>
-      <p class="muted">"They're kept in this browser, and are sent nowhere."</p>
+      <p class="muted">"They're kept in this browser, and the page transmits nothing."</p>
     </header>
     <DataTable
       table={@table}
@@ -101,12 +111,12 @@ view Cell(row: Row, field: Str) {
     "state" => <span class="badge {row.state.tone}">{row.state_text}</span>
     "claimed" => "{row.claimed_text}"
     "paid" => <strong>{row.paid_text}</strong>
-    else => <button
-      class="ghost icon small"
-      aria-label="Delete {row.plate}"
-      on.click={desk.delete(row.id)}
-    >
-      <Icon name={icons.trash_2}/>
-    </button>
+    else => if row.state != :sent { <Delete row={row}/> }
   }
+}
+
+view Delete(row: Row) {
+  <button class="ghost icon small" aria-label="Delete {row.plate}" on.click={desk.delete(row.id)}>
+    <Icon name={icons.trash_2}/>
+  </button>
 }

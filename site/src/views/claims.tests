@@ -1,12 +1,7 @@
 import test_tabs { BrowserTab, css, open_blank_tab, open_tab, wait }
-import ./helpers { cells_not_found, table_rows }
+import ./helpers { cells_not_found, open_example, table_rows }
 
 with test_tabs
-
-fn open_example(tab: BrowserTab, label: Str) {
-  tab.click("Examples")
-  tab.click(label)
-}
 
 fn plates(tab: BrowserTab) -> List<Text> {
   tab.click("All claims")

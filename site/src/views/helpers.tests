@@ -1,4 +1,4 @@
-import test_tabs { BrowserTab, css, wait }
+import test_tabs { BrowserTab, css, open_tab, wait }
 
 // The rows of the table that `selector` finds, each with bars between its cells.
 pub fn table_rows(tab: BrowserTab, selector: Str) -> List<Text> {
@@ -17,4 +17,35 @@ pub fn cells_not_found(tab: BrowserTab, selector: Str) -> List<Text> {
   }
 
   missed
+}
+
+pub fn open_example(tab: BrowserTab, label: Str) {
+  tab.click("Examples")
+  tab.click(label)
+}
+
+// Turns the open example into a claim of the garage's own.
+pub fn change_job_card(tab: BrowserTab) { tab.type("Job card (optional)", "B-1") }
+
+pub fn send(tab: BrowserTab) {
+  tab.click("Statement")
+  tab.click("Mark as sent")
+}
+
+// Opens the page, and sends the first example under another job card, for €468.50.
+pub fn tab_with_a_sent_claim() -> BrowserTab {
+  tab = open_tab("/")
+  change_job_card(tab)
+  send(tab)
+  tab
+}
+
+// The statement's number, date and amount due.
+pub fn stamp(tab: BrowserTab) -> List<Text> { tab.texts(css(".paper :is(.stamp strong, .amount)")) }
+
+// All that the statement says, on the screen and as text.
+pub fn wording(tab: BrowserTab) -> List<Text> {
+  tab.click("Statement")
+  tab.click("Copy as text")
+  tab.texts(css(".paper")) + [tab.copied() else panic("nothing was copied")]
 }

@@ -1,5 +1,6 @@
-.tools, .paper { max-width: 54rem; margin-inline: auto }
+.tools, .beside, .paper { max-width: 54rem; margin-inline: auto }
 .tools { display: flex; flex-wrap: wrap; gap: 0.5rem; margin-bottom: 1rem }
+.beside { margin-bottom: 1rem }
 
 .paper {
   display: grid;
@@ -26,6 +27,9 @@ header {
   border-bottom: 3px solid var(--foreground);
 }
 
+.stamp { margin: 0.6rem 0 0; padding: 0; list-style: none }
+.stamp li { margin: 0 }
+
 dl { display: grid; gap: 0.75rem 1.25rem; grid-template-columns: repeat(2, minmax(0, 1fr)) }
 dl > div { display: block }
 dl > :first-child { grid-column: span 2 }
@@ -49,6 +53,6 @@ footer span { flex: 1; padding-top: 0.3rem; border-top: 1px solid var(--input); 
 }
 
 @media print {
-  .tools { display: none }
+  .tools, .beside { display: none }
   .paper { max-width: none; padding: 0; box-shadow: none }
 }

@@ -3,7 +3,7 @@ import icons { Icon }
 import extra/data_table
 import widgets/toasts
 import ../desk
-import ../rules/statement { Line, Paragraph, Sheet, as_text, visit_has_a_claim }
+import ../rules/statement { Line, Paragraph, Sheet, Stamp, as_text, visit_has_a_claim }
 import ../rules/words
 import ./cuts { Cuts }
 import ./labor { LaborTable }
@@ -19,22 +19,29 @@ action copy_text(text: Text) {
   }
 }
 
-pub view Statement(sheet: Sheet) {
+// The children go above the paper, and aren't printed.
+pub view Statement(sheet: Sheet, stamp: Stamp? = none, children: view()) {
   <div class="tools">
     <button class="ghost" on.click={desk.show(:editor)}>
       <Icon name={icons.arrow_left}/>"Back to the form"
     </button>
-    <button class="end" on.click={copy_text(as_text(sheet))}>
+    <button class="end" on.click={copy_text(as_text(sheet, stamp: stamp))}>
       <Icon name={icons.copy_icon}/>"Copy as text"
     </button>
     <button class="primary" on.click={Window.print()}><Icon name={icons.printer}/>"Print"</button>
   </div>
+  <div class="beside">children()</div>
   <article class="paper">
     <header>
       <div>
         <p class="eyebrow" lang="de">"Garantieantrag"</p>
         <h2>"Warranty claim"</h2>
         <p class="muted">"To Falkenrath Autoteile GmbH, Remscheid"</p>
+        if stamp is some(it) {
+          <ul class="stamp">
+            for fact in it.facts() { <li>"{fact.label}: " <strong>{fact.value}</strong></li> }
+          </ul>
+        }
       </div>
       <div class="due">
         <p class="eyebrow">"Amount due"</p>

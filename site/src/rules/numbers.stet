@@ -1,0 +1,29 @@
+// The numbers that sent claims get, which start again each year.
+import json { Json }
+
+pub data Number { year: Int, serial: Int }
+
+pub fn Number.label(self) -> Text { "{@year}-{@serial.zero_pad(3)}" }
+
+// The last serial that was given in each year. It's kept apart from the claims, so that a number
+// isn't freed when its claim is withdrawn or deleted.
+pub type Numbers { last_serials: Map<Int, Int> = Map() }
+pub Numbers is Json
+
+pub fn Numbers.new() -> Numbers { Numbers {} }
+
+fn Numbers.last_in(self, year: Int) -> Int { @last_serials.get(year) else 0 }
+
+pub fn Numbers.give(edit self, year: Int) -> Number {
+  serial = @last_in(year) + 1
+  @last_serials[year] = serial
+  Number { year, serial }
+}
+
+test "each year has its own count, also if the clock is put back" {
+  var numbers = Numbers(), given = List<Text>()
+  for year in [2027, 2027, 2028, 2027] { given.push(numbers.give(year).label()) }
+  expect given == ["2027-001", "2027-002", "2028-001", "2027-003"]
+}
+
+expect Number { year: 2027, serial: 1000 }.label() == "2027-1000"
