@@ -1,5 +1,6 @@
 // A warranty claim on a parts distributor. The rules are in rules/, and the state is in desk.stet.
 import icons { Icon }
+import widgets/dialog
 import widgets/menus
 import widgets/tabs
 import widgets/toasts
@@ -56,6 +57,7 @@ view Page() {
       }
     </tabs.Panel>
   </main>
+  <dialog.ConfirmDialog/>
   <toasts.ToastList/>
 }
 

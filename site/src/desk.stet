@@ -2,10 +2,12 @@
 import locale
 import storage
 import time
+import widgets/dialog
 import widgets/toasts
 import ./rules/drawer { Drawer }
 import ./rules/examples { Example }
 import ./rules/form { Entry, Form }
+import ./rules/numbers { Number }
 import ./rules/visits { Visits }
 
 pub table Screen | label: Str {
@@ -114,4 +116,18 @@ fn refresh_today() -> time.Date {
 pub fn send() {
   (id, date) = (@open_id, refresh_today())
   _ = @store.change(drawer => drawer.send(id, date))
+}
+
+pub action withdraw(number: Number) {
+  skip if running
+
+  detail = "It can then be changed or deleted. If it's sent again, it gets a new number."
+  question = "Withdraw {number.label()}?"
+  if not await dialog.confirm(question, detail: detail, accept: "Withdraw", is_destructive: true) {
+    return
+  }
+
+  if not @store.change(drawer => drawer.withdraw(number)) {
+    toasts.show("{number.label()} has changed in another tab, so nothing was done.", kind: :warning)
+  }
 }

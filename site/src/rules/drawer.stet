@@ -8,7 +8,7 @@ import ./sent { Sent, obstacle_to_sending }
 import ./statement { Stamp, sheet_of }
 import ./visits { Visits }
 
-pub data Filed { key id: Int, form: Form, sent: Sent? = none }
+pub data Filed { key id: Int, form: Form, sent: Sent? = none, last_withdrawn: Number? = none }
 
 // Only this file can change the claims, so no other can go around a sent one's lock.
 pub type Drawer {
@@ -72,12 +72,21 @@ pub fn Drawer.send(edit self, id: Int, today: Date) -> Number? {
   if obstacle_to_sending(filed.form, reviewed) is not none { return none }
 
   number = @numbers.give(today.year)
-  @files[index].sent = Sent {
-    stamp: Stamp { number, sent_on: today },
-    sheet: sheet_of(filed.form, reviewed),
-  }
-
+  stamp = Stamp { number, sent_on: today, replaces: filed.last_withdrawn }
+  @files[index].sent = Sent { stamp, sheet: sheet_of(filed.form, reviewed) }
   number
+}
+
+// A sent claim is found by its number, since another tab may have withdrawn it and sent it again.
+fn Drawer.place_of_sent(self, number: Number) -> Size? {
+  @files.find_where(filed => filed.sent is some(sent) and sent.stamp.number == number)
+}
+
+pub fn Drawer.withdraw(edit self, number: Number) -> Bool {
+  index = @place_of_sent(number) else return false
+  @files[index].sent = none
+  @files[index].last_withdrawn = number
+  true
 }
 
 // The garage on the newest claim that isn't one of the examples.

@@ -34,13 +34,18 @@ pub data Fact { key label: Text, value: Text }
 pub data Paragraph { key heading: Text, history: Text? }
 
 // What sending adds to a statement.
-pub data Stamp { number: Number, sent_on: Date }
+pub data Stamp { number: Number, sent_on: Date, replaces: Number? }
 
 pub fn Stamp.facts(self) -> List<Fact> {
   [
     Fact { label: "Claim number", value: @number.label() },
     Fact { label: "Sent on", value: words.date(@sent_on) },
   ]
+    + if @replaces is some(withdrawn) {
+      [Fact { label: "Replaces", value: withdrawn.label() }]
+    } else {
+      []
+    }
 }
 
 pub fn sheet_of(form: Form, review: Review) -> Sheet {

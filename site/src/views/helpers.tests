@@ -49,3 +49,15 @@ pub fn wording(tab: BrowserTab) -> List<Text> {
   tab.click("Copy as text")
   tab.texts(css(".paper")) + [tab.copied() else panic("nothing was copied")]
 }
+
+pub fn withdraw(tab: BrowserTab) {
+  tab.click("Statement")
+  tab.click("Withdraw…")
+  tab.click("Withdraw")
+}
+
+// Opens the claim in this row of the list, where the newest is row 1.
+pub fn open_row(tab: BrowserTab, row: Int) {
+  tab.click("All claims")
+  tab.click(css(".claims tbody tr:nth-child({row}) button.code"))
+}

@@ -24,7 +24,10 @@ fn title(sent: Sent) -> Text {
 
 pub view FollowUp(sent: Sent) {
   <section class="panel follow-up" aria-label="Since sending">
-    <header><h2><Prose text={title(sent)}/></h2></header>
+    <header>
+      <h2><Prose text={title(sent)}/></h2>
+      <button class="end" on.click={desk.withdraw(sent.stamp.number)}>"Withdraw…"</button>
+    </header>
   </section>
 }
 

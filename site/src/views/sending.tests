@@ -1,6 +1,6 @@
-import test_tabs { BrowserTab, css, open_tab }
+import test_tabs { BrowserTab, css, open_tab, wait }
 import ./helpers {
-  change_job_card, open_example, send, stamp, tab_with_a_sent_claim, table_rows, wording,
+  change_job_card, open_example, send, stamp, tab_with_a_sent_claim, table_rows, withdraw, wording,
 }
 
 with test_tabs
@@ -111,4 +111,53 @@ test "a sent claim keeps its figures, though the catalog and the labor rate now 
   tab.click("All claims")
   expect table_rows(tab, ".claims")
     == ["K-MS 2041 | Water pump | A-4471 | 25 Nov 2026 | Sent | €389.60 | €354.60 | "]
+}
+
+test "a claim is withdrawn only after confirming, and is then an ordinary one" {
+  tab = open_tab("/")
+  tab.click("Remove repair 2")
+  unsent = wording(tab)
+  send(tab)
+  tab.click("Withdraw…")
+  tab.click("Cancel")
+  expect stamp(tab) == ["2027-001", "1 Mar 2027", "€384.60"]
+  withdraw(tab)
+  expect wording(tab) == unsent
+  tab.click("Undo")
+  expect stamp(tab) == ["€468.50"]
+}
+
+test "a claim that's sent again has a new number and date, and names the last one that it had" {
+  tab = tab_with_a_sent_claim()
+  withdraw(tab)
+  wait(24h)
+  send(tab)
+  expect stamp(tab) == ["2027-002", "2 Mar 2027", "2027-001", "€468.50"]
+  withdraw(tab)
+  tab.reload()
+  send(tab)
+  expect wording(tab)[1].lines()[2..5]
+    == ["Claim number: 2027-003", "Sent on: 2 Mar 2027", "Replaces: 2027-002"]
+}
+
+test "a number isn't given again after its claim is withdrawn and deleted" {
+  tab = tab_with_a_sent_claim()
+  withdraw(tab)
+  tab.click("All claims")
+  tab.click("Delete K-MS 2041")
+  open_example(tab, "Two repairs that share work")
+  change_job_card(tab)
+  send(tab)
+  expect stamp(tab) == ["2027-002", "1 Mar 2027", "€468.50"]
+}
+
+test "a yes to withdrawing one number doesn't withdraw the next, which another tab has sent" {
+  tab = tab_with_a_sent_claim()
+  other = open_tab("/")
+  tab.click("Withdraw…")
+  withdraw(other)
+  send(other)
+  tab.click("Withdraw")
+  expect tab.is_visible("2027-001 has changed in another tab, so nothing was done.")
+  expect stamp(tab)[0] == "2027-002"
 }
