@@ -46,7 +46,7 @@ pub fn show(next: Screen) {
   Window.scroll_into_view("top")
 }
 
-fn is_sent(id: Int) -> Bool { @store.value.find(id)?.sent is not none }
+pub fn is_sent(id: Int) -> Bool { @store.value.find(id)?.sent is not none }
 
 pub fn open(id: Int) {
   @open_id = id

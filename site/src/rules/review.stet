@@ -38,7 +38,7 @@ pub table Field | label: Str {
 pub data Gap { field: Field, mistake: Text? = none }
 
 pub data Review {
-  // The id of the claim that this visit already has, if this is a later one.
+  // The id of the claim that this visit already has, if another was sent or was started first.
   earlier_claim: Int?,
   car: Car?,
   gaps: List<Gap>,

@@ -20,43 +20,49 @@ fn bare(plate: Str) -> Text {
 }
 
 // This is none for a claim that isn't compared with any other.
-fn visit_of(form: Form) -> Visit? {
-  plate = bare(form.plate)
-  if plate.is_empty() or is_unchanged_example(form) { return none }
-  Visit { plate, repaired_on: try form.repaired_on }
+fn visit_of(filed: Filed) -> Visit? {
+  plate = bare(filed.form.plate)
+  if plate.is_empty() or (filed.sent is none and is_unchanged_example(filed.form)) { return none }
+  Visit { plate, repaired_on: try filed.form.repaired_on }
 }
 
-// The id of the claim that was started first, for each visit. Ids are given out in order.
-pub type Visits { first_claims: Map<Visit, Int> }
+// The lower rank comes first. That's a sent claim, or else the one that was started first, since
+// ids are given out in order.
+type Rank = (Bool, Int)
+
+fn rank_of(filed: Filed) -> Rank { (filed.sent is none, filed.id) }
+
+pub type Visits { first_claims: Map<Visit, Rank> }
 
 pub fn Visits.new(files: [Filed]) -> Visits {
   claim are_the_first(result.first_claims, files)
 
-  var first_claims = Map<Visit, Int>()
+  var first_claims = Map<Visit, Rank>()
   for done, filed in files {
     invariant are_the_first(first_claims, files[..done])
 
-    visit = visit_of(filed.form) else continue
-    first_claims[visit] = min(filed.id, first_claims.get(visit) else filed.id)
+    visit = visit_of(filed) else continue
+    if first_claims.get(visit) is some(first) and first <= rank_of(filed) { continue }
+    first_claims[visit] = rank_of(filed)
   }
 
   Visits { first_claims }
 }
 
-spec fn are_the_first(first_claims: Map<Visit, Int>, files: [Filed]) -> Bool {
+spec fn are_the_first(first_claims: Map<Visit, Rank>, files: [Filed]) -> Bool {
   (every filed in files {
-    if visit_of(filed.form) is some(visit) {
-      first_claims.get(visit) is some(id) and id <= filed.id
+    if visit_of(filed) is some(visit) {
+      first_claims.get(visit) is some(rank) and rank <= rank_of(filed)
     }
   })
-    and (every visit, id in first_claims {
-      any filed in files { filed.id == id and visit_of(filed.form) == visit }
+    and (every visit, rank in first_claims {
+      any filed in files { rank_of(filed) == rank and visit_of(filed) == visit }
     })
 }
 
 fn Visits.earlier_claim(self, filed: Filed) -> Int? {
-  first = try @first_claims.get(try visit_of(filed.form))
-  if first < filed.id { first } else { none }
+  first = try @first_claims.get(try visit_of(filed))
+  if first < rank_of(filed) { first.1 } else { none }
 }
 
 pub fn Visits.review(self, filed: Filed, today: Date) -> Review {
@@ -64,32 +70,37 @@ pub fn Visits.review(self, filed: Filed, today: Date) -> Review {
 }
 
 // Whether two claims are for the same visit, and neither is an unchanged example.
-spec fn share_a_visit(one: Form, other: Form) -> Bool {
-  one.repaired_on is not none
-    and one.repaired_on == other.repaired_on
-    and not bare(one.plate).is_empty()
-    and bare(one.plate) == bare(other.plate)
-    and not is_unchanged_example(one)
-    and not is_unchanged_example(other)
+spec fn share_a_visit(one: Filed, other: Filed) -> Bool {
+  one.form.repaired_on is not none
+    and one.form.repaired_on == other.form.repaired_on
+    and not bare(one.form.plate).is_empty()
+    and bare(one.form.plate) == bare(other.form.plate)
+    and (one.sent is not none or not is_unchanged_example(one.form))
+    and (other.sent is not none or not is_unchanged_example(other.form))
+}
+
+// A sent claim comes before an unsent one, even one that was started earlier.
+spec fn comes_before(one: Filed, other: Filed) -> Bool {
+  if (one.sent is none) == (other.sent is none) { one.id < other.id } else { other.sent is none }
 }
 
 spec fn is_first(filed: Filed, files: [Filed]) -> Bool {
   every other in files {
-    other.id >= filed.id or not share_a_visit(other.form, filed.form)
+    not comes_before(other, filed) or not share_a_visit(other, filed)
   }
 }
 
 // Of the saved claims for one visit, at most one has an amount due.
 pub proof fn a_visit_is_paid_once(files: [Filed], one: Filed, other: Filed, today: Date) {
   require files.has(one) and files.has(other) and one.id != other.id
-  require share_a_visit(one.form, other.form)
+  require share_a_visit(one, other)
   claim Visits(files).review(one, today).settlement.total().paid() == 0
     or Visits(files).review(other, today).settlement.total().paid() == 0
 }
 
-// A later claim is a draft, and names the one that was started first.
+// A later claim is a draft, and names the one that comes first.
 pub proof fn a_later_claim_is_a_draft(files: [Filed], sooner: Filed, later: Filed, today: Date) {
-  require files.has(sooner) and sooner.id < later.id and share_a_visit(sooner.form, later.form)
+  require files.has(sooner) and comes_before(sooner, later) and share_a_visit(sooner, later)
 
   spec found = Visits(files).review(later, today)
   claim not found.is_complete() and found.settlement.total().paid() == 0

@@ -1,5 +1,7 @@
 import test_tabs { BrowserTab, css, open_blank_tab, open_tab, wait }
-import ./helpers { cells_not_found, open_example, table_rows }
+import ./helpers {
+  cells_not_found, change_job_card, open_example, send, stamp, table_rows, withdraw,
+}
 
 with test_tabs
 
@@ -375,6 +377,27 @@ test "a new claim doesn't get ahead of a visit's claim by reusing one that was l
   expect tab.is_visible(notice)
   tab.click("Open that claim")
   expect tab.value("Job card (optional)") == "B-9"
+}
+
+test "a sent claim stands for its visit against an older one, until it's withdrawn" {
+  older = open_tab("/")
+  older.type("Registration", "K-MS 2042")
+  tab = open_tab("/")
+  open_example(tab, "Two repairs that share work")
+  change_job_card(tab)
+  send(tab)
+  older.type("Registration", "k ms2041")
+  expect due(older) == nothing_due and older.is_visible(notice)
+  expect older.texts(css(".to-do li"))
+    == ["Withdraw the visit's sent claim, and put all its repairs on one claim"]
+
+  older.click("Open that claim")
+  expect stamp(older) == ["2027-001", "1 Mar 2027", "€468.50"]
+  tab.click("All claims")
+  states = css(".claims tbody :is(.badge, strong)")
+  expect tab.texts(states) == ["Sent", "€468.50", "Draft", "€0.00"]
+  withdraw(older)
+  expect tab.texts(states) == ["Draft", "€0.00", "Complete", "€468.50"]
 }
 
 // One visit on two claims, in the layout that's already in people's browsers.

@@ -1,4 +1,5 @@
 // What the claim comes to so far, and what it still needs. It stays beside the form.
+import ../desk
 import ../rules/form { Form }
 import ../rules/reasons { reductions }
 import ../rules/review { Gap, Review }
@@ -59,7 +60,9 @@ view TimeBar(total: Figures) {
 view ToDo(form: Form, review: Review) {
   <h2 class="eyebrow">"Still needed"</h2>
   <ul class="to-do">
-    if review.earlier_claim is not none {
+    if review.earlier_claim is some(id) and desk.is_sent(id) {
+      <li>"Withdraw the visit's sent claim, and put all its repairs on one claim"</li>
+    } else if review.earlier_claim is not none {
       <li>"Enter these repairs on the visit's first claim"</li>
     }
     <Gaps title="Vehicle and visit" gaps={review.gaps} entry_id={0}/>
