@@ -4,6 +4,7 @@ import time { Date }
 import ./examples { Example }
 import ./form { Form }
 import ./numbers { Number, Numbers }
+import ./paid_parts { accepted_parts }
 import ./sent { Sent, obstacle_to_sending }
 import ./statement { Stamp, sheet_of }
 import ./visits { Visits }
@@ -71,9 +72,11 @@ pub fn Drawer.send(edit self, id: Int, today: Date) -> Number? {
   reviewed = Visits(@files).review(filed, today)
   if obstacle_to_sending(filed.form, reviewed) is not none { return none }
 
+  repaired_on = filed.form.repaired_on else panic("a complete claim has a repair date")
   number = @numbers.give(today.year)
   stamp = Stamp { number, sent_on: today, replaces: filed.last_withdrawn }
-  @files[index].sent = Sent { stamp, sheet: sheet_of(filed.form, reviewed) }
+  parts = accepted_parts(reviewed.settlement.rulings, number, repaired_on)
+  @files[index].sent = Sent { stamp, sheet: sheet_of(filed.form, reviewed), parts }
   number
 }
 

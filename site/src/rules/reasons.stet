@@ -129,6 +129,7 @@ pub fn why_refused(repair: Repair, refusal: Refusal) -> Text {
     }
     :already_claimed =>
       "Another repair on this visit already replaces the {old_part.kind.label.lower_ascii()}."
+    :already_sent(number) => "This {old_part.kind.label.lower_ascii()} is already on claim {number.label()}, and a failed part is paid once."
   }
 }
 

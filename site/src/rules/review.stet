@@ -12,6 +12,7 @@ import ./form_terms {
 }
 import ./ledger { Job }
 import ./odometer { is_contradicted, witness_against }
+import ./paid_parts { PaidPart, claim_that_paid }
 import ./ruling { Repair }
 import ./settlement { Settlement, settle }
 import ./steps { Step, standard_minutes, standard_steps, swap_step }
@@ -54,8 +55,8 @@ pub fn Review.is_complete(self) -> Bool {
     and @entry_gaps.all(gaps => gaps.is_empty())
 }
 
-// For a saved claim, `Visits.review` finds the earlier one.
-pub fn review(form: Form, today: Date, earlier_claim: Int?) -> Review {
+// For a saved claim, `Visits.review` finds the earlier one, and the car's parts that were paid.
+pub fn review(form: Form, today: Date, earlier_claim: Int?, paid: [PaidPart] = []) -> Review {
   spec rulings = result.settlement.rulings
   claim rulings.size == form.entries.size and result.entry_gaps.size == form.entries.size
   claim result.car == read_car(form) and result.earlier_claim == earlier_claim
@@ -106,7 +107,7 @@ pub fn review(form: Form, today: Date, earlier_claim: Int?) -> Review {
     }
 
     counts = earlier_claim is none and entry_gaps[i].is_empty()
-    repairs.push(if counts { read_repair(entry, car) } else { none })
+    repairs.push(if counts { read_repair(entry, car, form.repaired_on, paid) } else { none })
   }
 
   Review {
@@ -131,7 +132,7 @@ spec fn is_read_right(found: Repair?, index: Int, form: Form, today: Date) -> Bo
     and if found is some(repair) { is_as_typed(repair, form.entries[index], form) }
 }
 
-fn read_repair(entry: Entry, known_car: Car?) -> Repair? {
+fn read_repair(entry: Entry, known_car: Car?, repaired_on: Date?, paid: [PaidPart]) -> Repair? {
   proved require parts_make_sense(entry) and mileages_make_sense(entry) and time_makes_sense(entry)
   proved require entry.fitted_on is some(from) and entry.failed_on is some(to) and from <= to
   claim never panics
@@ -147,12 +148,14 @@ fn read_repair(entry: Entry, known_car: Car?) -> Repair? {
     try read_minutes(entry.minutes)
   }
 
+  life = try read_life(entry)
   Repair {
     car,
     old_part,
     new_part: try find_part(entry.new_part),
-    life: try read_life(entry),
+    life,
     job: Job(booked, steps),
+    paid_under: claim_that_paid(old_part.kind, life.fitted.date, repaired_on, paid),
   }
 }
 

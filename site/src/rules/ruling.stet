@@ -4,12 +4,26 @@ import ./catalog { Kind, Part }
 import ./cover { Life, cover, is_in_distance, is_in_time }
 import ./fit { fits, is_listed }
 import ./ledger { Job }
+import ./numbers { Number }
 
 // A repair that has been filled in completely, and makes sense.
-pub data Repair { car: Car, old_part: Part, new_part: Part, life: Life, job: Job }
-  where old_part.kind == new_part.kind
+pub data Repair {
+  car: Car,
+  old_part: Part,
+  new_part: Part,
+  life: Life,
+  job: Job,
+  // The sent claim that has already accepted the failed part.
+  paid_under: Number? = none,
+} where old_part.kind == new_part.kind
 
-pub type Refusal = too_old | too_far | old_part_misfit | new_part_misfit | already_claimed
+pub type Refusal =
+  | too_old
+  | too_far
+  | old_part_misfit
+  | new_part_misfit
+  | already_claimed
+  | already_sent(Number)
 
 pub type Ruling = incomplete | accepted(Repair) | refused(Repair, List<Refusal>)
 
@@ -51,11 +65,17 @@ spec fn are_the_reasons(reasons: [Refusal], repair: Repair, earlier: [Ruling]) -
     and reasons.has(:old_part_misfit) != is_listed(repair.old_part, repair.car)
     and reasons.has(:new_part_misfit) != is_listed(repair.new_part, repair.car)
     and reasons.has(:already_claimed) == was_replaced(kind, earlier)
+    and every number: Number {
+      reasons.has(:already_sent(number)) == (repair.paid_under == number)
+    }
 }
 
-// A car has one part of each kind, so a visit can't replace it twice.
+// A car has one part of each kind, so a visit can't replace it twice. Nor is a part paid on two
+// claims.
 spec fn is_due(repair: Repair, earlier: [Ruling]) -> Bool {
-  meets_terms(repair) and not was_replaced(repair.old_part.kind, earlier)
+  meets_terms(repair)
+    and not was_replaced(repair.old_part.kind, earlier)
+    and repair.paid_under is none
 }
 
 spec fn was_replaced(kind: Kind, earlier: [Ruling]) -> Bool {
@@ -83,5 +103,6 @@ fn rule_on(entered: Repair?, earlier: [Ruling]) -> Ruling {
   if not fits(repair.old_part, repair.car) { reasons.push(:old_part_misfit) }
   if not fits(repair.new_part, repair.car) { reasons.push(:new_part_misfit) }
   if earlier.any(other => other.accepts(kind)) { reasons.push(:already_claimed) }
+  if repair.paid_under is some(number) { reasons.push(:already_sent(number)) }
   if reasons.is_empty() { :accepted(repair) } else { :refused(repair, reasons) }
 }

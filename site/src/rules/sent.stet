@@ -1,10 +1,11 @@
 // A claim as it went to Falkenrath.
 import ./examples { is_unchanged_example }
 import ./form { Form }
+import ./paid_parts { PaidPart }
 import ./review { Review }
 import ./statement { Sheet, Stamp }
 
-pub data Sent { stamp: Stamp, sheet: Sheet }
+pub data Sent { stamp: Stamp, sheet: Sheet, parts: List<PaidPart> }
 
 pub table Obstacle | reason: Str {
   example          | "This is an unchanged example, so it can't be marked as sent."

@@ -1,9 +1,10 @@
-// A visit has one claim. This compares the saved claims, so that only the first for each is paid.
+// Compares the saved claims, so that only the first for each visit is paid, and no part that a sent
+// claim has.
 import time { Date }
 import unicode
 import ./drawer { Filed }
 import ./examples { is_unchanged_example }
-import ./form { Form }
+import ./paid_parts { PaidPart }
 import ./review { Review, review }
 
 data Visit { plate: Text, repaired_on: Date }
@@ -32,7 +33,8 @@ type Rank = (Bool, Int)
 
 fn rank_of(filed: Filed) -> Rank { (filed.sent is none, filed.id) }
 
-pub type Visits { first_claims: Map<Visit, Rank> }
+// The paid parts are by registration.
+pub type Visits { first_claims: Map<Visit, Rank>, paid_parts: Map<Text, List<PaidPart>> }
 
 pub fn Visits.new(files: [Filed]) -> Visits {
   claim are_the_first(result.first_claims, files)
@@ -46,7 +48,18 @@ pub fn Visits.new(files: [Filed]) -> Visits {
     first_claims[visit] = rank_of(filed)
   }
 
-  Visits { first_claims }
+  Visits { first_claims, paid_parts: paid_parts_in(files) }
+}
+
+fn paid_parts_in(files: [Filed]) -> Map<Text, List<PaidPart>> {
+  var found = Map<Text, List<PaidPart>>()
+  for filed in files {
+    sent = filed.sent else continue
+    visit = visit_of(filed) else continue
+    found.get_or_insert(visit.plate, []).extend(sent.parts)
+  }
+
+  found
 }
 
 spec fn are_the_first(first_claims: Map<Visit, Rank>, files: [Filed]) -> Bool {
@@ -65,8 +78,14 @@ fn Visits.earlier_claim(self, filed: Filed) -> Int? {
   if first < rank_of(filed) { first.1 } else { none }
 }
 
+fn Visits.paid_for_car(self, filed: Filed) -> List<PaidPart> {
+  visit = visit_of(filed) else return []
+  @paid_parts.get(visit.plate) else []
+}
+
+// This is for an unsent claim. A sent one has its statement, and isn't reviewed again.
 pub fn Visits.review(self, filed: Filed, today: Date) -> Review {
-  review(filed.form, today, @earlier_claim(filed))
+  review(filed.form, today, @earlier_claim(filed), paid: @paid_for_car(filed))
 }
 
 // Whether two claims are for the same visit, and neither is an unchanged example.

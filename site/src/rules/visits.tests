@@ -1,4 +1,5 @@
 import ./examples { Example }
+import ./form { Form }
 import ./helpers { day }
 
 // Registrations with the same `car` differ only in case, spaces and hyphens.

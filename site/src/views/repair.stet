@@ -47,7 +47,7 @@ pub view RepairPanel(
     if ruling is :refused(repair, refusals) {
       <div class="alert danger refusal">
         <div>
-          for refusal in refusals { <p><Prose text={why_refused(repair, refusal)}/></p> }
+          for i, refusal in refusals key i { <p><Prose text={why_refused(repair, refusal)}/></p> }
         </div>
       </div>
     }

@@ -1,6 +1,7 @@
 import test_tabs { BrowserTab, css, open_tab, wait }
 import ./helpers {
-  change_job_card, open_example, send, stamp, tab_with_a_sent_claim, table_rows, withdraw, wording,
+  change_job_card, open_example, open_row, send, stamp, tab_with_a_sent_claim, table_rows, withdraw,
+  wording,
 }
 
 with test_tabs
@@ -160,4 +161,87 @@ test "a yes to withdrawing one number doesn't withdraw the next, which another t
   tab.click("Withdraw")
   expect tab.is_visible("2027-001 has changed in another tab, so nothing was done.")
   expect stamp(tab)[0] == "2027-002"
+}
+
+fn figures(tab: BrowserTab) -> Text { tab.texts(css("#summary :is(.paid, .asked)")).join(" ") }
+
+const pump_was_paid =
+  "This water pump is already on claim 2027-001, and a failed part is paid once."
+
+test "a sent pump is refused under another repair date, and that statement outlasts its reason" {
+  tab = open_tab("/")
+  tab.click("Remove repair 2")
+  send(tab)
+  open_example(tab, "Two repairs that share work")
+  expect figures(tab) == "€468.50 of €611.00 claimed"
+  tab.type("Repair date", "2026-11-26")
+  expect figures(tab) == "€188.90 of €611.00 claimed"
+  expect tab.texts(css("#repair-1 .refusal p")) == [pump_was_paid]
+  expect table_rows(tab, ".labor").last() == "Total | 100 min | 100 min"
+
+  send(tab)
+  before = wording(tab)
+  expect stamp(tab) == ["2027-002", "1 Mar 2027", "€188.90"]
+    and before.all(text => text.contains(pump_was_paid))
+  open_row(tab, 2)
+  withdraw(tab)
+  open_row(tab, 1)
+  expect wording(tab) == before
+  open_row(tab, 2)
+  send(tab)
+  expect stamp(tab) == ["2027-003", "1 Mar 2027", "2027-001", "€384.60"]
+}
+
+// Starts a claim for the first example's car, whose pump is replaced by one with the same number.
+fn claim_a_pump(tab: BrowserTab, part: Str, dates: [Str], mileages: [Str]) {
+  open_example(tab, "Two repairs that share work")
+  tab.click("Remove repair 2")
+  for (label, text) in [
+    ("Failed part", part),
+    ("New part", part),
+    ("Fitted on", dates[0]),
+    ("Failed on", dates[1]),
+    ("Repair date", dates[2]),
+    ("Mileage at fitting", mileages[0]),
+    ("Mileage at failure", mileages[1]),
+    ("Time booked", ""),
+  ] {
+    tab.type(label, text)
+  }
+}
+
+test "the replacement's own failure can be claimed, but not a pump that was fitted a day sooner" {
+  sender = tab_with_a_sent_claim()
+  tab = open_tab("/")
+  claim_a_pump(tab, "WP-2186", ["2026-11-25", "2027-02-08", "2027-02-10"], ["152,900", "156,000"])
+  expect figures(tab) == "€384.60 of €384.60 claimed"
+  tab.type("Fitted on", "2026-11-24")
+  expect figures(tab) == "€0.00 of €384.60 claimed"
+    and tab.texts(css(".refusal p")) == [pump_was_paid]
+  withdraw(sender)
+  expect figures(tab) == "€384.60 of €384.60 claimed"
+}
+
+test "the pump before a sent one can be claimed, but not if it was replaced a day later" {
+  tab = tab_with_a_sent_claim()
+  claim_a_pump(tab, "WP-2041", ["2024-03-01", "2025-06-16", "2025-06-17"], ["90,000", "118,400"])
+  expect figures(tab) == "€372.40 of €372.40 claimed"
+  tab.type("Repair date", "2025-06-18")
+  expect figures(tab) == "€0.00 of €372.40 claimed"
+    and tab.texts(css(".refusal p")) == [pump_was_paid]
+  tab.type("Registration", "K-MS 2042")
+  expect figures(tab) == "€372.40 of €372.40 claimed"
+}
+
+test "a paid part's other reasons still show, and without a repair date nothing is compared" {
+  tab = tab_with_a_sent_claim()
+  open_example(tab, "Two repairs that share work")
+  tab.type("Registration", "k ms2041")
+  tab.type("Repair date", "2026-11-26")
+  tab.type(css("#field-new_part-1"), "WP-4415")
+  misfit = "WP-4415 doesn't fit this car. It isn't listed for the D20 engine."
+  expect tab.texts(css("#repair-1 .refusal p")) == [misfit, pump_was_paid]
+  expect tab.texts(css(".ruling")) == ["Refused", "Refused"]
+  tab.type("Repair date", "")
+  expect tab.texts(css(".refusal p")) == [misfit]
 }
