@@ -8,6 +8,7 @@ import ./rules/drawer { Drawer }
 import ./rules/examples { Example }
 import ./rules/form { Entry, Form }
 import ./rules/numbers { Number }
+import ./rules/sent { TypedNote }
 import ./rules/visits { Visits }
 
 pub table Screen | label: Str {
@@ -130,4 +131,14 @@ pub action withdraw(number: Number) {
   if not @store.change(drawer => drawer.withdraw(number)) {
     toasts.show("{number.label()} has changed in another tab, so nothing was done.", kind: :warning)
   }
+}
+
+// Returns false if nothing was recorded.
+pub fn record(number: Number, typed: TypedNote) -> Bool {
+  date = refresh_today()
+  @store.change(drawer => drawer.record(number, typed, date))
+}
+
+pub fn remove_note(number: Number, note_number: Str) {
+  @store.change(drawer => drawer.remove_note(number, note_number))
 }

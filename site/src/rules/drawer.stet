@@ -5,7 +5,7 @@ import ./examples { Example }
 import ./form { Form }
 import ./numbers { Number, Numbers }
 import ./paid_parts { accepted_parts }
-import ./sent { Sent, obstacle_to_sending }
+import ./sent { Sent, TypedNote, obstacle_to_sending }
 import ./statement { Stamp, sheet_of }
 import ./visits { Visits }
 
@@ -76,7 +76,7 @@ pub fn Drawer.send(edit self, id: Int, today: Date) -> Number? {
   number = @numbers.give(today.year)
   stamp = Stamp { number, sent_on: today, replaces: filed.last_withdrawn }
   parts = accepted_parts(reviewed.settlement.rulings, number, repaired_on)
-  @files[index].sent = Sent { stamp, sheet: sheet_of(filed.form, reviewed), parts }
+  @files[index].sent = Sent(stamp, sheet_of(filed.form, reviewed), parts)
   number
 }
 
@@ -87,9 +87,20 @@ fn Drawer.place_of_sent(self, number: Number) -> Size? {
 
 pub fn Drawer.withdraw(edit self, number: Number) -> Bool {
   index = @place_of_sent(number) else return false
+  if @files[index].sent is some(sent) and not sent.can_be_withdrawn() { return false }
   @files[index].sent = none
   @files[index].last_withdrawn = number
   true
+}
+
+pub fn Drawer.record(edit self, number: Number, typed: TypedNote, today: Date) -> Bool {
+  index = @place_of_sent(number) else return false
+  if edit @files[index].sent is some(sent) { sent.record(typed, today) } else { false }
+}
+
+pub fn Drawer.remove_note(edit self, number: Number, note_number: Str) {
+  index = @place_of_sent(number) else return
+  if edit @files[index].sent is some(sent) { sent.remove_note(note_number) }
 }
 
 // The garage on the newest claim that isn't one of the examples.

@@ -33,9 +33,13 @@ pub table Field | label: Str {
   failed_on     | "Failed on"
   failed_km     | "Mileage at failure"
   minutes       | "Time booked"
+  note_number   | "Credit note number"
+  note_date     | "Credit note date"
+  note_amount   | "Amount before VAT"
 }
 
-// A field that holds up the claim. It's either blank, or has the mistake that's described.
+// A field that holds up the claim or a credit note. It's either blank, or has the mistake that's
+// described.
 pub data Gap { field: Field, mistake: Text? = none }
 
 pub data Review {

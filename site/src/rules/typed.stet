@@ -1,5 +1,6 @@
 // Reads the numbers that a mechanic types.
 import unicode
+import ./catalog { Euros }
 import ./cover { Km }
 import ./ledger { Minutes }
 
@@ -20,6 +21,18 @@ fn are_thousands(groups: [Str]) -> Bool {
 
 pub fn read_minutes(typed: Str) -> Minutes? {
   Minutes.of(try without_unit(typed, "min").parse_digits(10))
+}
+
+// The cents come after a comma or a point. Thousands aren't set off, so 1.234 isn't guessed at.
+pub fn read_euros(typed: Str) -> Euros? {
+  text = without_unit(typed, "€").replace(",", ".")
+  digits = (text.strip_prefix("€") else text).trim()
+  (whole, cents) = digits.cut('.')
+  if (cents else "").size > 2 or not (whole + (cents else "")).bytes.all(byte => byte.is_digit()) {
+    return none
+  }
+
+  Euros.read(digits)
 }
 
 fn without_unit(typed: Str, unit: Str) -> Text {
@@ -59,4 +72,20 @@ test "every time reads back" {
 test "a time is in whole minutes" {
   expect read_minutes(each("95", " 95 min")) == 95
   expect read_minutes(each("", "1.5", "1:30", "2h", "-5", "10000")) is none
+}
+
+test "every amount reads back, with a comma or a point" (cents: u32) {
+  typed = "{cents / 100}{each(",", ".")}{(cents % 100).zero_pad(2)}"
+  expect read_euros(typed)?.units == Int(cents)
+}
+
+test "an amount can have fewer decimals, and a euro sign" {
+  expect read_euros(each("68.5", "68,5", " 068,50 ", "€68.50", "68,50 €")) == 68.50
+  expect read_euros("400") == 400.00
+}
+
+test "an amount that could be misread is turned down" {
+  expect read_euros(each("", ",", "€", "-5", "+5", "1e2", "1.e2", "1.2.3", "99999999999999999999"))
+    is none
+  expect read_euros(each("1.234", "1,000", "1 234", "1.234,50", "1,234.50")) is none
 }

@@ -61,3 +61,10 @@ pub fn open_row(tab: BrowserTab, row: Int) {
   tab.click("All claims")
   tab.click(css(".claims tbody tr:nth-child({row}) button.code"))
 }
+
+pub fn record_note(tab: BrowserTab, number: Str, amount: Str, date: Str = "2027-03-01") {
+  tab.type("Credit note number", number)
+  tab.type("Credit note date", date)
+  tab.type("Amount before VAT", amount)
+  tab.click("Record credit note")
+}

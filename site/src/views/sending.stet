@@ -3,6 +3,7 @@ import icons { Icon }
 import ../desk
 import ../rules/sent { Obstacle, Sent }
 import ../rules/words
+import ./credit_notes { CreditNotes, NewNote }
 import ./prose { Prose }
 
 pub view Sending(obstacle: Obstacle?) {
@@ -26,8 +27,16 @@ pub view FollowUp(sent: Sent) {
   <section class="panel follow-up" aria-label="Since sending">
     <header>
       <h2><Prose text={title(sent)}/></h2>
-      <button class="end" on.click={desk.withdraw(sent.stamp.number)}>"Withdraw…"</button>
+      if sent.can_be_withdrawn() {
+        <button class="end" on.click={desk.withdraw(sent.stamp.number)}>"Withdraw…"</button>
+      }
     </header>
+    <dl class="stats">
+      <div><dt>"Credited"</dt><dd>{words.euros(sent.credited())}</dd></div>
+      <div><dt>"Outstanding"</dt><dd>{words.euros(sent.outstanding())}</dd></div>
+    </dl>
+    if not sent.notes.is_empty() { <CreditNotes sent={sent}/> }
+    if sent.outstanding() > 0 { <NewNote key={sent.stamp.number.label()} sent={sent}/> }
   </section>
 }
 

@@ -1,0 +1,79 @@
+import test_tabs { BrowserTab, css, open_tab, wait }
+import ./helpers {
+  change_job_card, open_example, record_note, send, tab_with_a_sent_claim, table_rows, wording,
+}
+
+with test_tabs
+
+fn balance(tab: BrowserTab) -> List<Text> { tab.texts(css(".follow-up dd")) }
+
+test "credit notes are listed outside the statement, and stop a withdrawal until they're removed" {
+  tab = tab_with_a_sent_claim()
+  before = wording(tab)
+  record_note(tab, "G-1", "400,00")
+  expect balance(tab) == ["€400.00", "€68.50"] and not tab.is_visible("Withdraw…")
+  expect tab.value("Credit note number") == "" and tab.count(css(".mistake")) == 0
+  record_note(tab, " G-2 ", "68.5")
+  tab.reload()
+  expect wording(tab) == before and balance(tab) == ["€468.50", "€0.00"]
+  expect table_rows(tab, ".notes")
+    == ["G-1 | 1 Mar 2027 | €400.00 | ", "G-2 | 1 Mar 2027 | €68.50 | "]
+
+  tab.click("Remove G-2")
+  expect balance(tab) == ["€400.00", "€68.50"]
+  tab.click("Remove G-1")
+  expect balance(tab) == ["€0.00", "€468.50"] and tab.is_visible("Withdraw…")
+  expect wording(tab) == before
+}
+
+test "a bad entry is marked at its own field with its reason, and nothing is recorded" {
+  tab = tab_with_a_sent_claim()
+  record_note(tab, "G-1", "400,00")
+  saved = tab.stored(:local, "claims")
+  unreadable = "Give euros above zero, such as 1234,50, with at most two decimals."
+  for (number, date, amount, field, reason) in [
+    ("G-2", "2027-03-01", "68.51", "amount", "That's more than the €68.50 outstanding."),
+    ("G-2", "2027-03-01", "0", "amount", "Give an amount above zero."),
+    ("G-2", "2027-03-01", "-5", "amount", unreadable),
+    ("G-2", "2027-03-01", "1.234", "amount", unreadable),
+    ("G-2", "2027-03-01", "", "amount", unreadable),
+    ("G-2", "2027-02-28", "5", "date", "That's before the claim was sent."),
+    ("G-2", "2027-03-02", "5", "date", "That's in the future."),
+    ("G-2", "", "5", "date", "Give the credit note's date."),
+    (" ", "2027-03-01", "5", "number", "Give the credit note's number."),
+    ("G-1", "2027-03-01", "5", "number", "That's already on this claim."),
+    ("g-1 ", "2027-03-01", "5", "number", "That's already on this claim."),
+  ] {
+    record_note(tab, number, amount, date: date)
+    expect tab.texts(css(".mistake")) == [reason]
+    expect tab.count(css("#field-note_{field}-0[aria-invalid=true]")) == 1
+    expect tab.stored(:local, "claims") == saved
+  }
+}
+
+test "one credit note can cover two claims, and be dated on any day since sending" {
+  tab = tab_with_a_sent_claim()
+  other = open_tab("/")
+  open_example(other, "Out of kilometers, with time to spare")
+  change_job_card(other)
+  send(other)
+  wait(48h)
+  record_note(tab, "G-1", "400", date: "2027-03-02")
+  record_note(other, "G-1", "81.50", date: "2027-03-03")
+  expect table_rows(tab, ".notes") == ["G-1 | 2 Mar 2027 | €400.00 | "]
+  expect balance(other) == ["€81.50", "€300.00"]
+}
+
+test "a credit note from one tab stops a withdrawal, or too large a note, that another has begun" {
+  tab = tab_with_a_sent_claim()
+  other = open_tab("/")
+  other.click("Statement")
+  tab.type("Credit note number", "G-2")
+  tab.type("Amount before VAT", "100")
+  tab.click("Withdraw…")
+  record_note(other, "G-1", "400")
+  tab.click("Withdraw")
+  tab.click("Record credit note")
+  expect tab.texts(css(".mistake")) == ["That's more than the €68.50 outstanding."]
+  expect balance(tab) == ["€400.00", "€68.50"]
+}
