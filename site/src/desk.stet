@@ -142,3 +142,9 @@ pub fn record(number: Number, typed: TypedNote) -> Bool {
 pub fn remove_note(number: Number, note_number: Str) {
   @store.change(drawer => drawer.remove_note(number, note_number))
 }
+
+pub fn write_off(number: Number) { @store.change(drawer => drawer.write_off(number)) }
+
+pub fn take_back_write_off(number: Number) {
+  @store.change(drawer => drawer.take_back_write_off(number))
+}

@@ -103,6 +103,16 @@ pub fn Drawer.remove_note(edit self, number: Number, note_number: Str) {
   if edit @files[index].sent is some(sent) { sent.remove_note(note_number) }
 }
 
+pub fn Drawer.write_off(edit self, number: Number) {
+  index = @place_of_sent(number) else return
+  if edit @files[index].sent is some(sent) { sent.write_off() }
+}
+
+pub fn Drawer.take_back_write_off(edit self, number: Number) {
+  index = @place_of_sent(number) else return
+  if edit @files[index].sent is some(sent) { sent.take_back_write_off() }
+}
+
 // The garage on the newest claim that isn't one of the examples.
 pub fn Drawer.own_garage(self) -> Text {
   for filed in reverse @files {

@@ -19,6 +19,9 @@ pub type Sent {
   pub readonly sheet: Sheet,
   pub readonly parts: List<PaidPart>,
   pub readonly notes: List<CreditNote> = [],
+  // This is an amount, so that removing a credit note can't write off more than the garage chose
+  // to.
+  pub readonly written_off: Euros = 0,
 }
 
 pub Sent is Json
@@ -29,9 +32,9 @@ pub fn Sent.new(stamp: Stamp, take sheet: Sheet, take parts: List<PaidPart>) -> 
 
 pub fn Sent.credited(self) -> Euros { @notes.sum(note => note.amount) }
 
-pub fn Sent.outstanding(self) -> Euros { @sheet.due - @credited() }
+pub fn Sent.outstanding(self) -> Euros { @sheet.due - @credited() - @written_off }
 
-pub fn Sent.can_be_withdrawn(self) -> Bool { @notes.is_empty() }
+pub fn Sent.can_be_withdrawn(self) -> Bool { @notes.is_empty() and @written_off == 0 }
 
 // Returns false, and records nothing, if the note has a mistake.
 pub fn Sent.record(edit self, typed: TypedNote, today: Date) -> Bool {
@@ -43,6 +46,10 @@ pub fn Sent.record(edit self, typed: TypedNote, today: Date) -> Bool {
 }
 
 pub fn Sent.remove_note(edit self, number: Str) { @notes.retain(note => note.number != number) }
+
+pub fn Sent.write_off(edit self) { @written_off += @outstanding() }
+
+pub fn Sent.take_back_write_off(edit self) { @written_off = 0 }
 
 pub fn Sent.mistakes_in(self, typed: TypedNote, today: Date) -> List<Gap> {
   marked(:note_number, @number_mistake(typed.number))

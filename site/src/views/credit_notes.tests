@@ -11,18 +11,18 @@ test "credit notes are listed outside the statement, and stop a withdrawal until
   tab = tab_with_a_sent_claim()
   before = wording(tab)
   record_note(tab, "G-1", "400,00")
-  expect balance(tab) == ["€400.00", "€68.50"] and not tab.is_visible("Withdraw…")
+  expect balance(tab) == ["€400.00", "€0.00", "€68.50"] and not tab.is_visible("Withdraw…")
   expect tab.value("Credit note number") == "" and tab.count(css(".mistake")) == 0
   record_note(tab, " G-2 ", "68.5")
   tab.reload()
-  expect wording(tab) == before and balance(tab) == ["€468.50", "€0.00"]
+  expect wording(tab) == before and balance(tab) == ["€468.50", "€0.00", "€0.00"]
   expect table_rows(tab, ".notes")
     == ["G-1 | 1 Mar 2027 | €400.00 | ", "G-2 | 1 Mar 2027 | €68.50 | "]
 
   tab.click("Remove G-2")
-  expect balance(tab) == ["€400.00", "€68.50"]
+  expect balance(tab) == ["€400.00", "€0.00", "€68.50"]
   tab.click("Remove G-1")
-  expect balance(tab) == ["€0.00", "€468.50"] and tab.is_visible("Withdraw…")
+  expect balance(tab) == ["€0.00", "€0.00", "€468.50"] and tab.is_visible("Withdraw…")
   expect wording(tab) == before
 }
 
@@ -61,7 +61,7 @@ test "one credit note can cover two claims, and be dated on any day since sendin
   record_note(tab, "G-1", "400", date: "2027-03-02")
   record_note(other, "G-1", "81.50", date: "2027-03-03")
   expect table_rows(tab, ".notes") == ["G-1 | 2 Mar 2027 | €400.00 | "]
-  expect balance(other) == ["€81.50", "€300.00"]
+  expect balance(other) == ["€81.50", "€0.00", "€300.00"]
 }
 
 test "a credit note from one tab stops a withdrawal, or too large a note, that another has begun" {
@@ -75,5 +75,29 @@ test "a credit note from one tab stops a withdrawal, or too large a note, that a
   tab.click("Withdraw")
   tab.click("Record credit note")
   expect tab.texts(css(".mistake")) == ["That's more than the €68.50 outstanding."]
-  expect balance(tab) == ["€400.00", "€68.50"]
+  expect balance(tab) == ["€400.00", "€0.00", "€68.50"]
+}
+
+test "the rest can be written off and taken back, and the statement stays the same" {
+  tab = tab_with_a_sent_claim()
+  before = wording(tab)
+  record_note(tab, "G-1", "400,00")
+  tab.click("Write off the rest")
+  tab.reload()
+  expect wording(tab) == before and balance(tab) == ["€400.00", "€68.50", "€0.00"]
+  expect not tab.is_visible("Record credit note")
+  tab.click("Take back the write-off")
+  expect wording(tab) == before and balance(tab) == ["€400.00", "€0.00", "€68.50"]
+}
+
+test "removing a credit note doesn't add to a write-off, which by itself stops a withdrawal" {
+  tab = tab_with_a_sent_claim()
+  record_note(tab, "G-1", "400")
+  tab.click("Write off the rest")
+  tab.click("Remove G-1")
+  expect balance(tab) == ["€0.00", "€68.50", "€400.00"] and not tab.is_visible("Withdraw…")
+  tab.click("Write off the rest")
+  expect balance(tab) == ["€0.00", "€468.50", "€0.00"]
+  tab.click("Take back the write-off")
+  expect balance(tab) == ["€0.00", "€0.00", "€468.50"] and tab.is_visible("Withdraw…")
 }

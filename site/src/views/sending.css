@@ -1,2 +1,4 @@
 .sending { display: flex; flex-wrap: wrap; align-items: center; gap: 0.75rem 1.5rem; padding-block: 1rem }
 .sending p { flex: 1 1 16rem }
+
+.actions { display: flex; flex-wrap: wrap; gap: 0.5rem; margin-left: auto }

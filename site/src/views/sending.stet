@@ -27,17 +27,32 @@ pub view FollowUp(sent: Sent) {
   <section class="panel follow-up" aria-label="Since sending">
     <header>
       <h2><Prose text={title(sent)}/></h2>
-      if sent.can_be_withdrawn() {
-        <button class="end" on.click={desk.withdraw(sent.stamp.number)}>"Withdraw…"</button>
-      }
+      <Actions sent={sent}/>
     </header>
     <dl class="stats">
       <div><dt>"Credited"</dt><dd>{words.euros(sent.credited())}</dd></div>
+      <div><dt>"Written off"</dt><dd>{words.euros(sent.written_off)}</dd></div>
       <div><dt>"Outstanding"</dt><dd>{words.euros(sent.outstanding())}</dd></div>
     </dl>
     if not sent.notes.is_empty() { <CreditNotes sent={sent}/> }
     if sent.outstanding() > 0 { <NewNote key={sent.stamp.number.label()} sent={sent}/> }
   </section>
+}
+
+view Actions(sent: Sent) {
+  live number = sent.stamp.number
+
+  <div class="actions">
+    if sent.can_be_withdrawn() {
+      <button on.click={desk.withdraw(@number)}>"Withdraw…"</button>
+    }
+    if sent.written_off > 0 {
+      <button on.click={desk.take_back_write_off(@number)}>"Take back the write-off"</button>
+    }
+    if sent.outstanding() > 0 {
+      <button on.click={desk.write_off(@number)}>"Write off the rest"</button>
+    }
+  </div>
 }
 
 // This takes the form's place, since the form works its figures out from today's catalog.
