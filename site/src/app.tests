@@ -1,4 +1,5 @@
 import test_tabs { css, open_tab }
+import ./views/helpers { record_note, tab_with_a_sent_claim }
 
 with test_tabs
 
@@ -11,6 +12,23 @@ test "every screen fits a phone" {
     tab.click(screen)
     expect not tab.overflows_horizontally(css("html"))
   }
+}
+
+test "a sent claim and its credit notes fit a phone, and an unsent one's card has no blank lines" {
+  tab = tab_with_a_sent_claim()
+  tab.resize(360, 740)
+  record_note(tab, "GS-2027-03-000123456789/Remscheid/Garantie", "400")
+  for screen in ["Claim form", "Statement", "All claims"] {
+    tab.click(screen)
+    expect not tab.overflows_horizontally(css("html"))
+  }
+
+  tab.click("New claim")
+  tab.click("All claims")
+  expect tab.texts(css(".claims tbody tr:nth-child(1) > *"))
+    == ["No registration", "1 Mar 2027", "Draft", "€0.00", "€0.00", ""]
+  expect tab.texts(css(".claims tbody tr:nth-child(2) > *"))[7..10]
+    == ["2027-001", "1 Mar 2027", "€68.50"]
 }
 
 test "on a phone, the total stays in sight and a refusal is explained at its repair" {

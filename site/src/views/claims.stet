@@ -7,23 +7,12 @@ import extra/data_table { DataTable }
 import ../desk
 import ../rules/catalog { Euros, find_part }
 import ../rules/drawer { Filed }
-import ../rules/review { Review }
+import ../rules/state { State, owed, state_of_sent, state_of_unsent }
 import ../rules/visits { Visits }
 import ../rules/words
+import ./state_badge { StateBadge }
 
-table State   | label: Str    | tone: Literal {
-  draft       | "Draft"       | ""
-  nothing_due | "Nothing due" | ""
-  complete    | "Complete"    | "success"
-  sent        | "Sent"        | "primary"
-}
-
-fn state_of(reviewed: Review) -> State {
-  if not reviewed.is_complete() { return :draft }
-  if reviewed.settlement.total().paid() > 0 { :complete } else { :nothing_due }
-}
-
-// The table sorts an amount by its value, and its search needs the text that's drawn.
+// The table sorts an amount or a state by its value, and its search needs the text that's drawn.
 data Row {
   id: Int,
   plate: Text,
@@ -36,6 +25,10 @@ data Row {
   claimed_text: Text,
   paid: Euros,
   paid_text: Text,
+  number: Text,
+  sent_on: Date?,
+  outstanding: Euros?,
+  outstanding_text: Text,
 }
 
 Row is fields.Fields
@@ -43,16 +36,17 @@ Row is fields.Fields
 // A sent claim isn't reviewed again, so it keeps the figures that it was sent with.
 fn row_of(filed: Filed, visits: Visits, today: Date) -> Row {
   if filed.sent is some(sent) {
-    return row_with(filed, :sent, sent.sheet.asked, sent.sheet.due)
+    return row_with(filed, state_of_sent(sent, today), sent.sheet.asked, sent.sheet.due)
   }
 
   reviewed = visits.review(filed, today)
   total = reviewed.settlement.total()
-  row_with(filed, state_of(reviewed), total.asked(), total.paid())
+  row_with(filed, state_of_unsent(reviewed), total.asked(), total.paid())
 }
 
 fn row_with(filed: Filed, state: State, claimed: Euros, paid: Euros) -> Row {
   form = filed.form
+  outstanding = filed.sent?.outstanding()
   Row {
     id: filed.id,
     plate: if form.plate.is_blank() { "No registration" } else { unicode.upper(form.plate.trim()) },
@@ -68,6 +62,10 @@ fn row_with(filed: Filed, state: State, claimed: Euros, paid: Euros) -> Row {
     claimed_text: words.euros(claimed),
     paid,
     paid_text: words.euros(paid),
+    number: filed.sent?.stamp.number.label() else "",
+    sent_on: filed.sent?.stamp.sent_on,
+    outstanding,
+    outstanding_text: outstanding.map(words.euros) else "",
   }
 }
 
@@ -80,16 +78,27 @@ pub view Claims() {
     data_table.column("state", "State", also_shows: ["state_text"]),
     data_table.column("claimed", "Claimed", also_shows: ["claimed_text"]),
     data_table.column("paid", "Allowed", also_shows: ["paid_text"]),
+    data_table.column("number", "Number"),
+    data_table.column("sent_on", "Sent on"),
+    data_table.column("outstanding", "Outstanding", also_shows: ["outstanding_text"]),
     data_table.actions_column("Delete"),
   ]
   live rows = desk.files.reversed().map(filed => row_of(filed, desk.visits, desk.today))
   live table = data_table.table(@rows, row => "{row.id}", @columns)
+  live total = owed(desk.files, desk.today)
 
   <section class="panel claims" aria-label="All claims">
     <header>
       <h2>"All claims"</h2>
       <p class="muted">"They're kept in this browser, and the page transmits nothing."</p>
     </header>
+    <dl class="stats">
+      <div><dt>"Outstanding"</dt><dd>{words.euros(@total.outstanding)}</dd></div>
+      <div>
+        <dt>"Of that, overdue"</dt>
+        <dd class.late={@total.overdue > 0}>{words.euros(@total.overdue)}</dd>
+      </div>
+    </dl>
     <DataTable
       table={@table}
       label="Claims"
@@ -108,10 +117,13 @@ view Cell(row: Row, field: Str) {
     "repairs" => "{row.repairs}"
     "job_card" => "{row.job_card}"
     "repaired_on" => if row.repaired_on is some(day) { "{words.date(day)}" }
-    "state" => <span class="badge {row.state.tone}">{row.state_text}</span>
+    "state" => <StateBadge state={row.state}/>
     "claimed" => "{row.claimed_text}"
     "paid" => <strong>{row.paid_text}</strong>
-    else => if row.state != :sent { <Delete row={row}/> }
+    "number" => "{row.number}"
+    "sent_on" => if row.sent_on is some(day) { "{words.date(day)}" }
+    "outstanding" => "{row.outstanding_text}"
+    else => if row.sent_on is none { <Delete row={row}/> }
   }
 }
 

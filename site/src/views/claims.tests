@@ -1,6 +1,7 @@
 import test_tabs { BrowserTab, css, open_blank_tab, open_tab, wait }
 import ./helpers {
-  cells_not_found, change_job_card, open_example, send, stamp, table_rows, withdraw,
+  cells_not_found, change_job_card, open_example, record_note, send, stamp, tab_with_a_sent_claim,
+  table_rows, withdraw,
 }
 
 with test_tabs
@@ -10,6 +11,9 @@ fn plates(tab: BrowserTab) -> List<Text> {
   tab.texts(css(".claims tbody .code"))
 }
 
+// The total that's outstanding, and how much of it is overdue.
+fn totals(tab: BrowserTab) -> List<Text> { tab.texts(css(".claims .stats dd")) }
+
 test "each example comes to what was worked out by hand" {
   tab = open_tab("/")
   open_example(tab, "A successor that doesn't fit")
@@ -18,11 +22,11 @@ test "each example comes to what was worked out by hand" {
   tab.click("New claim")
   tab.click("All claims")
   expect table_rows(tab, ".claims") == [
-    "No registration |  |  | 1 Mar 2027 | Draft | €0.00 | €0.00 | ",
-    "L-NW 318 | Water pump, Timing belt kit, Drive belt kit | 0915-3 | 18 Sep 2026 | Complete | €849.70 | €566.90 | ",
-    "HH-PK 884 | Water pump, Radiator | N-7720 | 2 Dec 2026 | Complete | €675.80 | €381.50 | ",
-    "DO-LE 160 | Water pump | 26-1093 | 7 Oct 2026 | Nothing due | €361.50 | €0.00 | ",
-    "K-MS 2041 | Water pump, Thermostat | A-4471 | 25 Nov 2026 | Complete | €611.00 | €468.50 | ",
+    "No registration |  |  | 1 Mar 2027 | Draft | €0.00 | €0.00 |  |  |  | ",
+    "L-NW 318 | Water pump, Timing belt kit, Drive belt kit | 0915-3 | 18 Sep 2026 | Complete | €849.70 | €566.90 |  |  |  | ",
+    "HH-PK 884 | Water pump, Radiator | N-7720 | 2 Dec 2026 | Complete | €675.80 | €381.50 |  |  |  | ",
+    "DO-LE 160 | Water pump | 26-1093 | 7 Oct 2026 | Nothing due | €361.50 | €0.00 |  |  |  | ",
+    "K-MS 2041 | Water pump, Thermostat | A-4471 | 25 Nov 2026 | Complete | €611.00 | €468.50 |  |  |  | ",
   ]
 }
 
@@ -38,8 +42,9 @@ test "a claim with an incomplete repair is listed as a draft" {
   tab = open_tab("/")
   tab.type(css("#field-failed_km-2"), "")
   tab.click("All claims")
-  expect table_rows(tab, ".claims")
-    == ["K-MS 2041 | Water pump, Thermostat | A-4471 | 25 Nov 2026 | Draft | €422.10 | €384.60 | "]
+  expect table_rows(tab, ".claims") == [
+    "K-MS 2041 | Water pump, Thermostat | A-4471 | 25 Nov 2026 | Draft | €422.10 | €384.60 |  |  |  | ",
+  ]
 }
 
 test "a new claim is filled in from nothing, and the next one remembers the garage" {
@@ -120,7 +125,7 @@ test "a repair isn't lost by pressing its Undo while its claim is deleted" {
   expect tab.count(css(".toast"), showing: "Repair 2") == 1
   undo(tab, "Repair 2")
   expect table_rows(tab, ".claims") == [
-    "K-MS 2041 | Water pump, Thermostat | A-4471 | 25 Nov 2026 | Complete | €611.00 | €468.50 | ",
+    "K-MS 2041 | Water pump, Thermostat | A-4471 | 25 Nov 2026 | Complete | €611.00 | €468.50 |  |  |  | ",
   ]
 }
 
@@ -255,8 +260,8 @@ test "a visit that's split into two claims isn't paid its shared labor twice" {
   split_the_visit(tab)
   tab.click("All claims")
   expect table_rows(tab, ".claims") == [
-    "K MS2041 | Thermostat |  | 25 Nov 2026 | Draft | €0.00 | €0.00 | ",
-    "K-MS 2041 | Water pump | A-4471 | 25 Nov 2026 | Complete | €422.10 | €384.60 | ",
+    "K MS2041 | Thermostat |  | 25 Nov 2026 | Draft | €0.00 | €0.00 |  |  |  | ",
+    "K-MS 2041 | Water pump | A-4471 | 25 Nov 2026 | Complete | €422.10 | €384.60 |  |  |  | ",
   ]
 }
 
@@ -329,7 +334,7 @@ test "a later claim follows at once when another tab deletes, brings back or cha
   tab.click("Delete K-MS 2041")
   expect due(other) == "Falkenrath pays €188.90"
   expect table_rows(tab, ".claims")
-    == ["K MS2041 | Thermostat |  | 25 Nov 2026 | Complete | €188.90 | €188.90 | "]
+    == ["K MS2041 | Thermostat |  | 25 Nov 2026 | Complete | €188.90 | €188.90 |  |  |  | "]
 
   undo(tab, "The claim was deleted.")
   expect due(other) == nothing_due
@@ -396,7 +401,9 @@ test "a sent claim stands for its visit against an older one, until it's withdra
   tab.click("All claims")
   states = css(".claims tbody :is(.badge, strong)")
   expect tab.texts(states) == ["Sent", "€468.50", "Draft", "€0.00"]
+  expect totals(tab) == ["€468.50", "€0.00"]
   withdraw(older)
+  expect totals(tab) == ["€0.00", "€0.00"]
   expect tab.texts(states) == ["Draft", "€0.00", "Complete", "€468.50"]
 }
 
@@ -414,4 +421,109 @@ test "claims that were saved earlier still open, and are compared without being 
   expect tab.stored(:local, "claims") == saved_earlier
   tab.click("Open that claim")
   expect due(tab) == "Falkenrath pays €384.60"
+  tab.click("All claims")
+  expect tab.texts(css(".claims .badge")) == ["Draft", "Complete"]
+    and totals(tab) == ["€0.00", "€0.00"]
+}
+
+fn send_the_van(tab: BrowserTab) {
+  open_example(tab, "Out of kilometers, with time to spare")
+  change_job_card(tab)
+  send(tab)
+}
+
+test "sent claims are listed with their numbers, and the total doesn't follow the search" {
+  tab = tab_with_a_sent_claim()
+  send_the_van(open_tab("/"))
+  tab.click("All claims")
+  van = "HH-PK 884 | Water pump, Radiator | B-1 | 2 Dec 2026 | Sent | €675.80 | €381.50 | 2027-002 | 1 Mar 2027 | €381.50 | "
+  expect table_rows(tab, ".claims") == [
+    van,
+    "K-MS 2041 | Water pump, Thermostat | B-1 | 25 Nov 2026 | Sent | €611.00 | €468.50 | 2027-001 | 1 Mar 2027 | €468.50 | ",
+  ]
+  expect totals(tab) == ["€850.00", "€0.00"]
+  tab.type(css(".claims input[type=search]"), "2027-002")
+  wait(1s)
+  expect table_rows(tab, ".claims") == [van] and totals(tab) == ["€850.00", "€0.00"]
+}
+
+test "a sent claim is found by whatever its row shows, in any browser's language" {
+  tab = open_blank_tab()
+  tab.set_language(each("en-US", "de-DE"))
+  tab.visit("/")
+  change_job_card(tab)
+  send(tab)
+  record_note(tab, "G-1", "400")
+  if each(false, true) { tab.click("Write off the rest") }
+  tab.click("All claims")
+  expect cells_not_found(tab, ".claims") == []
+}
+
+test "the list sorts by number, date of sending and what's outstanding, with unsent claims last" {
+  tab = open_tab("/")
+  tab.store(:local, "claims", `{"numbers":{"last_serials":[[2027,998]]}}`)
+  send_the_van(tab)
+  wait(24h * 9)
+  open_example(tab, "Two repairs that share work")
+  change_job_card(tab)
+  send(tab)
+  record_note(tab, "G-1", "400", date: "2027-03-10")
+  tab.click("New claim")
+  tab.click("All claims")
+  for column in ["Number", "Sent on"] {
+    tab.click(css(".claims th button", text: column))
+    expect plates(tab) == ["HH-PK 884", "K-MS 2041", "No registration"]
+  }
+
+  tab.click(css(".claims th button", text: "Outstanding"))
+  expect plates(tab) == ["K-MS 2041", "HH-PK 884", "No registration"]
+}
+
+// The one claim's state, and then the totals.
+fn standing(list: BrowserTab) -> Text {
+  (list.texts(css(".claims .badge")) + totals(list)).join(" ")
+}
+
+test "a claim's state follows its credit notes and its write-off" {
+  tab = tab_with_a_sent_claim()
+  list = open_tab("/")
+  list.click("All claims")
+  record_note(tab, "G-1", "400,00")
+  expect standing(list) == "Sent €68.50 €0.00"
+  record_note(tab, "G-2", "68.5")
+  expect standing(list) == "Paid €0.00 €0.00" and tab.texts(css(".follow-up .badge")) == ["Paid"]
+  tab.click("Remove G-2")
+  expect standing(list) == "Sent €68.50 €0.00"
+  tab.click("Write off the rest")
+  expect standing(list) == "Written off €0.00 €0.00"
+  tab.click("Take back the write-off")
+  expect standing(list) == "Sent €68.50 €0.00"
+}
+
+// The page is closed meanwhile, so that its clock doesn't have to tick through each minute.
+fn reopened(tab: BrowserTab, days_later: Int) -> BrowserTab {
+  tab.close()
+  wait(24h * days_later)
+  later = open_tab("/")
+  later.click("All claims")
+  later
+}
+
+test "a claim is overdue after 30 days, and the numbers start again in a new year" {
+  var tab = tab_with_a_sent_claim()
+  record_note(tab, "G-1", "400")
+  tab = reopened(tab, 30)
+  expect standing(tab) == "Sent €68.50 €0.00"
+  wait(24h)
+  expect standing(tab) == "Overdue €68.50 €68.50"
+
+  tab = reopened(tab, 275)
+  send_the_van(tab)
+  expect stamp(tab) == ["2028-001", "1 Jan 2028", "€381.50"]
+  tab.click("All claims")
+  expect standing(tab) == "Sent Overdue €450.00 €68.50"
+  tab.click("Open K-MS 2041")
+  tab.click("Write off the rest")
+  tab.click("All claims")
+  expect standing(tab) == "Sent Written off €381.50 €0.00"
 }

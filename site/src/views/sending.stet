@@ -2,9 +2,11 @@
 import icons { Icon }
 import ../desk
 import ../rules/sent { Obstacle, Sent }
+import ../rules/state { state_of_sent }
 import ../rules/words
 import ./credit_notes { CreditNotes, NewNote }
 import ./prose { Prose }
+import ./state_badge { StateBadge }
 
 pub view Sending(obstacle: Obstacle?) {
   <section class="panel sending" aria-label="Sending">
@@ -27,6 +29,7 @@ pub view FollowUp(sent: Sent) {
   <section class="panel follow-up" aria-label="Since sending">
     <header>
       <h2><Prose text={title(sent)}/></h2>
+      <StateBadge state={state_of_sent(sent, desk.today)}/>
       <Actions sent={sent}/>
     </header>
     <dl class="stats">

@@ -110,8 +110,9 @@ test "a sent claim keeps its figures, though the catalog and the labor rate now 
   ]
 
   tab.click("All claims")
-  expect table_rows(tab, ".claims")
-    == ["K-MS 2041 | Water pump | A-4471 | 25 Nov 2026 | Sent | €389.60 | €354.60 | "]
+  expect table_rows(tab, ".claims") == [
+    "K-MS 2041 | Water pump | A-4471 | 25 Nov 2026 | Sent | €389.60 | €354.60 | 2027-001 | 1 Mar 2027 | €354.60 | ",
+  ]
 }
 
 test "a claim is withdrawn only after confirming, and is then an ordinary one" {
