@@ -7,7 +7,7 @@ import widgets/toasts
 import ./rules/drawer { Drawer }
 import ./rules/examples { Example }
 import ./rules/form { Entry, Form }
-import ./rules/numbers { Number }
+import ./rules/numbers { Number, Numbers }
 import ./rules/sent { TypedNote }
 import ./rules/visits { Visits }
 
@@ -19,6 +19,10 @@ pub table Screen | label: Str {
 }
 
 live store = storage.slot("claims", Drawer.holding(Example.shared_work.form()))
+
+// A second record of the numbers that were given, for when the claims are damaged, or a crash has
+// taken their last save.
+live spare_numbers = storage.slot("numbers", Numbers(), area: :unsent)
 
 // Each tab can have a different claim open.
 pub var open_id = @store.value.last_opened
@@ -115,8 +119,22 @@ fn refresh_today() -> time.Date {
 }
 
 pub fn send() {
-  (id, date) = (@open_id, refresh_today())
-  _ = @store.change(drawer => drawer.send(id, date))
+  (id, date, spare) = (@open_id, refresh_today(), copy @spare_numbers.value)
+  (before, given) = @store.change(drawer => {
+    was = copy drawer
+    (was, drawer.send(id, date, spare))
+  })
+
+  number = given else return
+
+  // A number that isn't saved could be given again, so nobody may see it.
+  if @store.has_failed {
+    @store.change(drawer => drawer = copy before)
+    toasts.show("This browser couldn't save the claim, so it isn't marked as sent.", kind: :error)
+    return
+  }
+
+  @spare_numbers.change(numbers => numbers.note(number))
 }
 
 pub action withdraw(number: Number) {

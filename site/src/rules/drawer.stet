@@ -66,14 +66,14 @@ pub fn Drawer.put_back(edit self, filed: Filed) {
 
 // The claim is reviewed here, since another tab may have just changed it or sent another. Returns
 // none if it can't be sent.
-pub fn Drawer.send(edit self, id: Int, today: Date) -> Number? {
+pub fn Drawer.send(edit self, id: Int, today: Date, spare: Numbers) -> Number? {
   index = try @place_of_unsent(id)
   filed = @files[index]
   reviewed = Visits(@files).review(filed, today)
   if obstacle_to_sending(filed.form, reviewed) is not none { return none }
 
   repaired_on = filed.form.repaired_on else panic("a complete claim has a repair date")
-  number = @numbers.give(today.year)
+  number = @numbers.give(today.year, spare)
   stamp = Stamp { number, sent_on: today, replaces: filed.last_withdrawn }
   parts = accepted_parts(reviewed.settlement.rulings, number, repaired_on)
   @files[index].sent = Sent(stamp, sheet_of(filed.form, reviewed), parts)

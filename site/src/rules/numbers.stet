@@ -14,15 +14,20 @@ pub fn Numbers.new() -> Numbers { Numbers {} }
 
 fn Numbers.last_in(self, year: Int) -> Int { @last_serials.get(year) else 0 }
 
-pub fn Numbers.give(edit self, year: Int) -> Number {
-  serial = @last_in(year) + 1
-  @last_serials[year] = serial
-  Number { year, serial }
+// The number is new to `spare` as well, which is another record of those that were given.
+pub fn Numbers.give(edit self, year: Int, spare: Numbers) -> Number {
+  number = Number { year, serial: max(@last_in(year), spare.last_in(year)) + 1 }
+  @note(number)
+  number
+}
+
+pub fn Numbers.note(edit self, given: Number) {
+  @last_serials[given.year] = max(@last_in(given.year), given.serial)
 }
 
 test "each year has its own count, also if the clock is put back" {
   var numbers = Numbers(), given = List<Text>()
-  for year in [2027, 2027, 2028, 2027] { given.push(numbers.give(year).label()) }
+  for year in [2027, 2027, 2028, 2027] { given.push(numbers.give(year, Numbers()).label()) }
   expect given == ["2027-001", "2027-002", "2028-001", "2027-003"]
 }
 

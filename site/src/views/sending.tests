@@ -246,3 +246,27 @@ test "a paid part's other reasons still show, and without a repair date nothing 
   tab.type("Repair date", "")
   expect tab.texts(css(".refusal p")) == [misfit]
 }
+
+test "no number is shown for a claim that couldn't be saved" {
+  tab = open_tab("/")
+  change_job_card(tab)
+  tab.set_storage_full(true)
+  send(tab)
+  expect tab.is_visible("This browser couldn't save the claim, so it isn't marked as sent.")
+  expect stamp(tab) == ["€468.50"]
+
+  tab.set_storage_full(false)
+  send(tab)
+  tab.reload()
+  tab.click("Statement")
+  expect stamp(tab) == ["2027-001", "1 Mar 2027", "€468.50"]
+}
+
+test "a number isn't given again after the saved claims are damaged" {
+  tab = tab_with_a_sent_claim()
+  tab.store(:local, "claims", "damaged")
+  tab.reload()
+  change_job_card(tab)
+  send(tab)
+  expect stamp(tab)[0] == "2027-002"
+}
