@@ -1,0 +1,176 @@
+import ./drawer { Drawer, Filed }
+import ./examples { Example }
+import ./helpers { day }
+import ./numbers { Number, Numbers }
+import ./state { owed }
+import ./visits { Visits }
+
+// The pump alone comes to €384.60, the thermostat alone to €188.90, and both to €468.50.
+type Work = pump | thermostat | both
+
+table Plate | typed: Str  | car: Int {
+  plain     | "K-MS 2041" | 1
+  squeezed  | "k ms2041"  | 1
+  other     | "K-MS 2042" | 2
+}
+
+// Parts are fitted and replaced on a few days in November, so that they often meet or overlap.
+type Few = Int where 0 <= it <= 2
+data Typed { plate: Plate, work: Work, fitted: Few, days_on_car: Few }
+
+fn Typed.repaired(self) -> Int { @fitted + @days_on_car }
+
+fn Typed.form(self) -> Form {
+  var form = Form { ..Example.shared_work.form(), job_card: "B-1", plate: @plate.typed }
+  form.repaired_on = day("2026-11-1{@repaired()}")
+  for edit entry in form.entries {
+    (entry.fitted_on, entry.fitted_km) = (some(day("2026-11-1{@fitted}")), "152,900")
+    entry.failed_on = form.repaired_on
+  }
+
+  if @work != :both {
+    _ = form.entries.remove(if @work == :pump { 1 } else { 0 })
+  }
+
+  form
+}
+
+table Amount | cents: Int {
+  zero       | 0
+  one_cent   | 1
+  thermostat | 188_90
+  pump       | 384_60
+  too_much   | 468_51
+}
+
+type Action =
+  | retype(Few, Typed)
+  | delete(Few)
+  | undo(Few)
+  | send(Few)
+  | withdraw(Few)
+  | record(Few, Few, Amount)
+  | remove_note(Few, Few)
+  | write_off(Few)
+  | take_back(Few)
+
+// The model's claim. Its serial is that of its latest sending.
+data Row {
+  typed: Typed,
+  is_kept: Bool = true,
+  is_sent: Bool = false,
+  serial: Int = 0,
+  paid_for: (Bool, Bool) = (false, false),
+  notes: List<(Int, Int)> = [],
+  written_off: Int = 0,
+}
+
+table cents_for(pump_and_thermostat: (Bool, Bool)) -> Int {
+  (true, true)   => 468_50
+  (true, false)  => 384_60
+  (false, true)  => 188_90
+  (false, false) => 0
+}
+
+fn Row.outstanding(self) -> Int {
+  if @is_sent {
+    cents_for(@paid_for) - @notes.sum(note => note.1) - @written_off
+  } else {
+    0
+  }
+}
+
+// Whether an unsent claim's pump and thermostat are paid.
+fn payable(place: Size, rows: [Row]) -> (Bool, Bool) {
+  own = rows[place].typed
+  var pump = own.work != :thermostat, thermostat = own.work != :pump
+  for i, row in rows {
+    other = row.typed
+    if i == place or not row.is_kept or other.plate.car != own.plate.car { continue }
+    if other.repaired() == own.repaired() and (row.is_sent or i < place) { return (false, false) }
+    if row.is_sent and own.fitted < other.repaired() and other.fitted < own.repaired() {
+      pump = pump and not row.paid_for.0
+      thermostat = thermostat and not row.paid_for.1
+    }
+  }
+
+  (pump, thermostat)
+}
+
+fn act_on_model(edit rows: List<Row>, action: Action) {
+  match action {
+    :retype(i, typed) => if rows[i].is_kept and not rows[i].is_sent { rows[i].typed = typed }
+    :delete(i) => if not rows[i].is_sent { rows[i].is_kept = false }
+    :undo(i) => rows[i].is_kept = true
+    :send(i) => if rows[i].is_kept and not rows[i].is_sent and cents_for(payable(i, rows)) > 0 {
+      serial = (rows.map(row => row.serial).max() else 0) + 1
+      rows[i] = Row { typed: rows[i].typed, is_sent: true, serial, paid_for: payable(i, rows) }
+    }
+    :withdraw(i) => if rows[i].notes.is_empty() and rows[i].written_off == 0 {
+      rows[i].is_sent = false
+    }
+    :record(i, note, amount) => if 0 < amount.cents <= rows[i].outstanding() {
+      if rows[i].notes.all(other => other.0 != note) { rows[i].notes.push((note, amount.cents)) }
+    }
+    :remove_note(i, note) => rows[i].notes.retain(other => other.0 != note)
+    :write_off(i) => rows[i].written_off += rows[i].outstanding()
+    :take_back(i) => rows[i].written_off = 0
+  }
+}
+
+const today = day("2027-03-01")
+
+fn act(edit drawer: Drawer, edit deleted: Map<Int, Filed>, action: Action, numbers: [Number]) {
+  match action {
+    :retype(i, typed) => _ = drawer.change(i + 1, form => form = typed.form())
+    :delete(i) => if drawer.remove(i + 1) is some(filed) { deleted[i] = filed }
+    :undo(i) => if deleted.get(i) is some(filed) { drawer.put_back(filed) }
+    :send(i) => _ = drawer.send(i + 1, today, Numbers())
+    :withdraw(i) => _ = drawer.withdraw(numbers[i])
+    :record(i, note, amount) => {
+      typed = TypedNote { number: "G-{note}", dated: today, amount: "{Euros.units(amount.cents)}" }
+      _ = drawer.record(numbers[i], typed, today)
+    }
+    :remove_note(i, note) => drawer.remove_note(numbers[i], "G-{note}")
+    :write_off(i) => drawer.write_off(numbers[i])
+    :take_back(i) => drawer.take_back_write_off(numbers[i])
+  }
+}
+
+test "whatever is done to three claims, they agree with a plain model" (
+  started: [Typed; 3],
+  actions: List<Action>,
+) {
+  var drawer = Drawer.holding(started[0].form()), deleted = Map<Int, Filed>()
+  for typed in started[1..] { _ = drawer.file(typed.form()) }
+  var rows = started.map(typed => Row { typed })
+
+  // Each is tried at the start and the end, so that most runs have sent claims to compare with.
+  send_all: List<Action> = [:send(2), :send(0), :send(1)]
+  for action in send_all + actions + send_all {
+    act(edit drawer, edit deleted, action, rows.map(row => Number {
+      year: 2027,
+      serial: row.serial,
+    }))
+
+    act_on_model(edit rows, action)
+
+    expect drawer.files.size == rows.count(row => row.is_kept)
+    expect owed(drawer.files, today).outstanding.units == rows.sum(row => row.outstanding())
+    for filed in drawer.files {
+      row = rows[filed.id - 1]
+      expect filed.form == row.typed.form() and (filed.sent is not none) == row.is_sent
+      if filed.sent is some(sent) {
+        expect (
+          sent.stamp.number.serial,
+          sent.sheet.due.units,
+          sent.outstanding().units,
+          sent.written_off.units,
+        ) == (row.serial, cents_for(row.paid_for), row.outstanding(), row.written_off)
+      } else {
+        due = Visits(drawer.files).review(filed, today).settlement.total().paid()
+        expect due.units == cents_for(payable(filed.id - 1, rows))
+      }
+    }
+  }
+}
