@@ -1,13 +1,14 @@
 // All the claims that are kept in this browser.
 import json { Json }
 import time { Date }
-import ./examples { Example }
+import ./drawer_terms { clash, is_kept, is_sent_as, is_sound }
+import ./examples { Example, is_unchanged_example }
 import ./form { Form }
 import ./numbers { Number, Numbers }
-import ./paid_parts { accepted_parts }
+import ./paid_parts { accepted_parts, are_accepted }
 import ./sent { Sent, TypedNote, obstacle_to_sending }
 import ./statement { Stamp, sheet_of }
-import ./visits { Visits }
+import ./visits { Visits, a_part_is_paid_once, share_a_visit }
 
 pub data Filed { key id: Int, form: Form, sent: Sent? = none, last_withdrawn: Number? = none }
 
@@ -18,10 +19,26 @@ pub type Drawer {
   pub last_opened: Int = 1,
   numbers: Numbers = Numbers(),
 }
+  // A sent claim isn't changed or lost, unless it's withdrawn.
+  claim every method except [withdraw] {
+    every was in old @files { is_kept(was, @files) }
+  }
+  // A number that's been given stays on record.
+  claim every method {
+    every number: Number {
+      if old @numbers.has_given(number) { @numbers.has_given(number) }
+    }
+  }
+  // This isn't a claim on the value, which would compare every pair of claims each time it's read.
+  claim every method {
+    if is_sound(old @files, old @numbers) { is_sound(@files, @numbers) }
+  }
 
 pub Drawer is Json
 
 pub fn Drawer.holding(form: Form) -> Drawer {
+  claim is_sound(result.files, result.numbers)
+
   Drawer { files: [Filed { id: 1, form }], next_id: 2 }
 }
 
@@ -59,6 +76,8 @@ pub fn Drawer.file(edit self, form: Form, own: [Int] = []) -> Int {
 pub fn Drawer.remove(edit self, id: Int) -> Filed? { @files.remove(try @place_of_unsent(id)) }
 
 pub fn Drawer.put_back(edit self, filed: Filed) {
+  require filed.sent is none
+
   if @find(filed.id) is not none { return }
   @files.push(filed)
   @files.sort_by(it => it.id)
@@ -67,8 +86,24 @@ pub fn Drawer.put_back(edit self, filed: Filed) {
 // The claim is reviewed here, since another tab may have just changed it or sent another. Returns
 // none if it can't be sent.
 pub fn Drawer.send(edit self, id: Int, today: Date, spare: Numbers) -> Number? {
+  // A claim is sent just when it's complete, has an amount due and isn't an unchanged example.
+  claim match old @place_of_unsent(id) {
+    none => result is none
+    some(place) => (result is not none) == can_be_sent(old @files[place], old @files, today)
+  }
+
+  claim match result {
+    none => identical(self, old self)
+    some(number) => number.year == today.year
+      and not old @numbers.has_given(number)
+      and not spare.has_given(number)
+      and old @place_of_unsent(id) is some(place)
+      and is_sent_right(@files[place], old @files[place], old @files, number, today)
+  }
+
   index = try @place_of_unsent(id)
   filed = @files[index]
+  spec was_sound = is_sound(@files, @numbers)
   reviewed = Visits(@files).review(filed, today)
   if obstacle_to_sending(filed.form, reviewed) is not none { return none }
 
@@ -76,8 +111,38 @@ pub fn Drawer.send(edit self, id: Int, today: Date, spare: Numbers) -> Number? {
   number = @numbers.give(today.year, spare)
   stamp = Stamp { number, sent_on: today, replaces: filed.last_withdrawn }
   parts = accepted_parts(reviewed.settlement.rulings, number, repaired_on)
-  @files[index].sent = Sent(stamp, sheet_of(filed.form, reviewed), parts)
+  sent = Sent(stamp, sheet_of(filed.form, reviewed), parts)
+
+  // The review has compared it with each sent claim.
+  proof a_part_is_paid_once(@files, filed, today)
+  spec now = Filed { ..filed, sent }
+  prove every other in @files { other.sent is none or not share_a_visit(other, now) }
+  prove every other in @files {
+    not was_sound or not (clash(other, now) or clash(now, other))
+  }
+
+  @files[index].sent = sent
   number
+}
+
+spec fn can_be_sent(filed: Filed, files: [Filed], today: Date) -> Bool {
+  reviewed = Visits(files).review(filed, today)
+  reviewed.is_complete()
+    and reviewed.settlement.total().paid() > 0
+    and not is_unchanged_example(filed.form)
+}
+
+// It has the amount due and the accepted parts that it had just before, and all of it is
+// outstanding.
+spec fn is_sent_right(now: Filed, was: Filed, files: [Filed], number: Number, today: Date) -> Bool {
+  visit = Visits(files).review(was, today).settlement
+  now.sent is some(sent)
+    and now.form == was.form
+    and sent.stamp == Stamp { number, sent_on: today, replaces: was.last_withdrawn }
+    and sent.sheet.due == visit.total().paid()
+    and sent.cents_outstanding() == sent.sheet.due.units
+    and was.form.repaired_on is some(repaired_on)
+    and are_accepted(sent.parts, visit.rulings, number, repaired_on)
 }
 
 // A sent claim is found by its number, since another tab may have withdrawn it and sent it again.
@@ -86,6 +151,16 @@ fn Drawer.place_of_sent(self, number: Number) -> Size? {
 }
 
 pub fn Drawer.withdraw(edit self, number: Number) -> Bool {
+  // It's only that claim, and never one with a credit note or a write-off.
+  claim every was in old @files {
+    is_kept(was, @files)
+      or (result
+        and is_sent_as(was, number)
+        and was.sent is some(sent)
+        and sent.notes.is_empty()
+        and sent.written_off == 0)
+  }
+
   index = @place_of_sent(number) else return false
   if @files[index].sent is some(sent) and not sent.can_be_withdrawn() { return false }
   @files[index].sent = none

@@ -12,7 +12,7 @@ import ./form_terms {
 }
 import ./ledger { Job }
 import ./odometer { is_contradicted, witness_against }
-import ./paid_parts { PaidPart, claim_that_paid }
+import ./paid_parts { PaidPart, claim_that_paid, names_its_payer }
 import ./ruling { Repair }
 import ./settlement { Settlement, settle }
 import ./steps { Step, standard_minutes, standard_steps, swap_step }
@@ -70,6 +70,12 @@ pub fn review(form: Form, today: Date, earlier_claim: Int?, paid: [PaidPart] = [
     if rulings[i] is :accepted(repair) | :refused(repair, _) { is_as_typed(repair, entry, form) }
   }
 
+  claim every ruling in rulings {
+    if ruling is :accepted(repair) | :refused(repair, _) {
+      names_its_payer(repair, form.repaired_on, paid)
+    }
+  }
+
   // A repair is ruled on just when it's in order, the car makes sense and the visit has no earlier
   // claim. A field is marked just when the repair isn't in order.
   claim every i in 0..form.entries.size {
@@ -110,6 +116,10 @@ pub fn review(form: Form, today: Date, earlier_claim: Int?, paid: [PaidPart] = [
       }
     }
 
+    invariant every found in repairs {
+      if found is some(repair) { names_its_payer(repair, form.repaired_on, paid) }
+    }
+
     counts = earlier_claim is none and entry_gaps[i].is_empty()
     repairs.push(if counts { read_repair(entry, car, form.repaired_on, paid) } else { none })
   }
@@ -142,6 +152,7 @@ fn read_repair(entry: Entry, known_car: Car?, repaired_on: Date?, paid: [PaidPar
   claim never panics
   claim result?.car == known_car
   claim if result is some(repair) { is_entry_as_typed(repair, entry) }
+  claim if result is some(repair) { names_its_payer(repair, repaired_on, paid) }
 
   car = try known_car
   old_part = try find_part(entry.old_part)

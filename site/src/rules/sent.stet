@@ -23,21 +23,69 @@ pub type Sent {
   // to.
   pub readonly written_off: Euros = 0,
 }
+  claim every note in @notes { note.amount > 0 }
+  claim 0 <= @written_off.units <= @sheet.due.units - @notes.sum(note => note.amount.units)
+  // Nothing that's paid or written off changes what was sent.
+  claim every method {
+    identical((@stamp, @sheet, @parts), old (@stamp, @sheet, @parts))
+  }
 
 pub Sent is Json
 
 pub fn Sent.new(stamp: Stamp, take sheet: Sheet, take parts: List<PaidPart>) -> Sent {
+  proved require sheet.due > 0
+
   Sent { stamp, sheet, parts }
 }
 
-pub fn Sent.credited(self) -> Euros { @notes.sum(note => note.amount) }
+pub spec fn Sent.cents_credited(self) -> Int { @notes.sum(note => note.amount.units) }
 
-pub fn Sent.outstanding(self) -> Euros { @sheet.due - @credited() - @written_off }
+pub spec fn Sent.cents_outstanding(self) -> Int {
+  @sheet.due.units - @cents_credited() - @written_off.units
+}
+
+pub fn Sent.credited(self) -> Euros {
+  claim result.units == @cents_credited() and result >= 0
+
+  Euros.units(@notes.sum(note => note.amount.units))
+}
+
+pub fn Sent.outstanding(self) -> Euros {
+  claim result.units == @cents_outstanding()
+
+  // The three add up to the amount due, to the cent, and none is negative.
+  claim @credited().units + @written_off.units + result.units == @sheet.due.units
+  claim @credited() >= 0 and @written_off >= 0 and result >= 0
+
+  @sheet.due - @credited() - @written_off
+}
 
 pub fn Sent.can_be_withdrawn(self) -> Bool { @notes.is_empty() and @written_off == 0 }
 
+spec fn Sent.takes(self, typed: TypedNote, today: Date) -> Bool {
+  number = unicode.trim(typed.number)
+  not number.is_empty()
+    and (every note in @notes { unicode.name_key(note.number) != unicode.name_key(number) })
+    and typed.dated is some(dated)
+    and @stamp.sent_on <= dated <= today
+    and read_euros(typed.amount) is some(amount)
+    and 0 < amount.units <= @cents_outstanding()
+}
+
 // Returns false, and records nothing, if the note has a mistake.
 pub fn Sent.record(edit self, typed: TypedNote, today: Date) -> Bool {
+  claim result == old @takes(typed, today) and @written_off == old @written_off
+  claim if result {
+    @notes.size == old @notes.size + 1
+      and @notes[..@notes.size - 1] == old @notes
+      and @notes.last() is some(note)
+      and note.number == unicode.trim(typed.number)
+      and typed.dated == note.dated
+      and read_euros(typed.amount) == note.amount
+  } else {
+    @notes == old @notes
+  }
+
   if not @mistakes_in(typed, today).is_empty() { return false }
   dated = typed.dated else panic("a blank date is a mistake")
   amount = read_euros(typed.amount) else panic("an unreadable amount is a mistake")
@@ -45,13 +93,28 @@ pub fn Sent.record(edit self, typed: TypedNote, today: Date) -> Bool {
   true
 }
 
-pub fn Sent.remove_note(edit self, number: Str) { @notes.retain(note => note.number != number) }
+pub fn Sent.remove_note(edit self, number: Str) {
+  claim @notes == (old @notes).filter(note => note.number != number)
+    and @written_off == old @written_off
 
-pub fn Sent.write_off(edit self) { @written_off += @outstanding() }
+  @notes.retain(note => note.number != number)
+}
 
-pub fn Sent.take_back_write_off(edit self) { @written_off = 0 }
+pub fn Sent.write_off(edit self) {
+  claim @cents_outstanding() == 0 and @notes == old @notes
+
+  @written_off += @outstanding()
+}
+
+pub fn Sent.take_back_write_off(edit self) {
+  claim @written_off == 0 and @notes == old @notes
+
+  @written_off = 0
+}
 
 pub fn Sent.mistakes_in(self, typed: TypedNote, today: Date) -> List<Gap> {
+  claim result.is_empty() == @takes(typed, today)
+
   marked(:note_number, @number_mistake(typed.number))
     + marked(:note_date, @date_mistake(typed.dated, today))
     + marked(:note_amount, @amount_mistake(typed.amount))

@@ -24,16 +24,44 @@ pub fn state_of_unsent(reviewed: Review) -> State {
 }
 
 pub fn state_of_sent(sent: Sent, today: Date) -> State {
+  spec is_open = sent.cents_outstanding() > 0
+  claim (result == :paid) == (sent.cents_credited() == sent.sheet.due.units)
+  claim (result == :written_off) == (sent.written_off > 0 and not is_open)
+  claim (result == :overdue) == (is_open and is_late(sent, today))
+
+  // A claim that's still owed anything is never shown as closed.
+  claim (result is :sent | :overdue) == is_open
+
   if sent.credited() == sent.sheet.due { return :paid }
   if sent.outstanding() == 0 { return :written_off }
   if time.days_between(sent.stamp.sent_on, today) > days_to_pay { :overdue } else { :sent }
 }
 
+spec fn is_late(sent: Sent, today: Date) -> Bool {
+  today.day_number() - sent.stamp.sent_on.day_number() > 30
+}
+
+spec fn cents_outstanding(filed: Filed) -> Int {
+  if filed.sent is some(sent) { sent.cents_outstanding() } else { 0 }
+}
+
+spec fn cents_overdue(filed: Filed, today: Date) -> Int {
+  if filed.sent is some(sent) and is_late(sent, today) { sent.cents_outstanding() } else { 0 }
+}
+
 pub data Owed { outstanding: Euros = 0, overdue: Euros = 0 }
 
 pub fn owed(files: [Filed], today: Date) -> Owed {
+  claim result.outstanding.units == files.sum(cents_outstanding)
+  claim result.overdue.units == files.sum(filed => cents_overdue(filed, today))
+  claim 0 <= result.overdue <= result.outstanding
+
   var total = Owed {}
-  for filed in files {
+  for done, filed in files {
+    invariant total.outstanding.units == files[..done].sum(cents_outstanding)
+    invariant total.overdue.units == files[..done].sum(it => cents_overdue(it, today))
+    invariant 0 <= total.overdue <= total.outstanding
+
     sent = filed.sent else continue
     total.outstanding += sent.outstanding()
     if state_of_sent(sent, today) == :overdue { total.overdue += sent.outstanding() }

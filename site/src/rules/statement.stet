@@ -49,6 +49,8 @@ pub fn Stamp.facts(self) -> List<Fact> {
 }
 
 pub fn sheet_of(form: Form, review: Review) -> Sheet {
+  claim result.due == review.settlement.total().paid()
+
   visit = review.settlement
   total = visit.total()
   Sheet {

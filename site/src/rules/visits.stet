@@ -6,6 +6,7 @@ import ./drawer { Filed }
 import ./examples { is_unchanged_example }
 import ./paid_parts { PaidPart }
 import ./review { Review, review }
+import ./ruling { Repair }
 
 data Visit { plate: Text, repaired_on: Date }
 
@@ -37,7 +38,7 @@ fn rank_of(filed: Filed) -> Rank { (filed.sent is none, filed.id) }
 pub type Visits { first_claims: Map<Visit, Rank>, paid_parts: Map<Text, List<PaidPart>> }
 
 pub fn Visits.new(files: [Filed]) -> Visits {
-  claim are_the_first(result.first_claims, files)
+  claim are_the_first(result.first_claims, files) and are_the_paid(result.paid_parts, files)
 
   var first_claims = Map<Visit, Rank>()
   for done, filed in files {
@@ -52,14 +53,35 @@ pub fn Visits.new(files: [Filed]) -> Visits {
 }
 
 fn paid_parts_in(files: [Filed]) -> Map<Text, List<PaidPart>> {
+  claim are_the_paid(result, files)
+
   var found = Map<Text, List<PaidPart>>()
-  for filed in files {
+  for done, filed in files {
+    invariant are_the_paid(found, files[..done])
+
     sent = filed.sent else continue
     visit = visit_of(filed) else continue
     found.get_or_insert(visit.plate, []).extend(sent.parts)
   }
 
   found
+}
+
+spec fn are_the_paid(paid_parts: Map<Text, List<PaidPart>>, files: [Filed]) -> Bool {
+  (every filed in files {
+    if filed.sent is some(sent) and visit_of(filed) is some(visit) {
+      paid_parts.get(visit.plate) is some(parts) and every part in sent.parts { parts.has(part) }
+    }
+  })
+    and (every plate, parts in paid_parts {
+      every part in parts {
+        any filed in files { has_part(filed, part) and visit_of(filed)?.plate == plate }
+      }
+    })
+}
+
+spec fn has_part(filed: Filed, part: PaidPart) -> Bool {
+  filed.sent is some(sent) and sent.parts.has(part)
 }
 
 spec fn are_the_first(first_claims: Map<Visit, Rank>, files: [Filed]) -> Bool {
@@ -88,10 +110,15 @@ pub fn Visits.review(self, filed: Filed, today: Date) -> Review {
   review(filed.form, today, @earlier_claim(filed), paid: @paid_for_car(filed))
 }
 
-// Whether two claims are for the same visit, and neither is an unchanged example.
-spec fn share_a_visit(one: Filed, other: Filed) -> Bool {
+pub spec fn share_a_visit(one: Filed, other: Filed) -> Bool {
+  share_a_car(one, other) and one.form.repaired_on == other.form.repaired_on
+}
+
+// Whether two claims are for the same car, both have a repair date, and neither is an unchanged
+// example.
+pub spec fn share_a_car(one: Filed, other: Filed) -> Bool {
   one.form.repaired_on is not none
-    and one.form.repaired_on == other.form.repaired_on
+    and other.form.repaired_on is not none
     and not bare(one.form.plate).is_empty()
     and bare(one.form.plate) == bare(other.form.plate)
     and (one.sent is not none or not is_unchanged_example(one.form))
@@ -126,8 +153,30 @@ pub proof fn a_later_claim_is_a_draft(files: [Filed], sooner: Filed, later: File
   claim if is_first(sooner, files) { found.earlier_claim == sooner.id }
 }
 
-// Any other claim is reviewed just as it would be if nothing else were saved.
+// Any other claim stands. If no claim for its car has been sent, it's reviewed just as it would be
+// if nothing else were saved.
 pub proof fn the_first_claim_stands(files: [Filed], first: Filed, today: Date) {
   require is_first(first, files)
-  claim identical(Visits(files).review(first, today), review(first.form, today, none))
+
+  spec found = Visits(files).review(first, today)
+  claim found.earlier_claim is none
+  claim if every other in files { other.sent is none or not share_a_car(other, first) } {
+    identical(found, review(first.form, today, none))
+  }
+}
+
+// Whether `other` is a sent claim for the same car, which accepted this repair's failed part.
+pub spec fn has_paid_for(other: Filed, repair: Repair, filed: Filed) -> Bool {
+  share_a_car(other, filed) and other.sent is some(sent) and any part in sent.parts {
+    part.is_same(repair.old_part.kind, repair.life.fitted.date, filed.form.repaired_on)
+  }
+}
+
+// A repair is marked as paid, and so refused, just when a sent claim has its failed part.
+pub proof fn a_part_is_paid_once(files: [Filed], filed: Filed, today: Date) {
+  claim every ruling in Visits(files).review(filed, today).settlement.rulings {
+    if ruling is :accepted(repair) | :refused(repair, _) {
+      (repair.paid_under is not none) == any other in files { has_paid_for(other, repair, filed) }
+    }
+  }
 }
