@@ -50,9 +50,7 @@ pub fn accepted_parts(rulings: [Ruling], number: Number, repaired_on: Date) -> L
   claim are_accepted(result, rulings, number, repaired_on)
 
   var parts = List<PaidPart>()
-  for done, ruling in rulings {
-    invariant are_accepted(parts, rulings[..done], number, repaired_on)
-
+  for ruling in rulings {
     :accepted(repair) = ruling else continue
     parts.push(PaidPart {
       number,

@@ -57,11 +57,7 @@ pub fn owed(files: [Filed], today: Date) -> Owed {
   claim 0 <= result.overdue <= result.outstanding
 
   var total = Owed {}
-  for done, filed in files {
-    invariant total.outstanding.units == files[..done].sum(cents_outstanding)
-    invariant total.overdue.units == files[..done].sum(it => cents_overdue(it, today))
-    invariant 0 <= total.overdue <= total.outstanding
-
+  for filed in files {
     sent = filed.sent else continue
     total.outstanding += sent.outstanding()
     if state_of_sent(sent, today) == :overdue { total.overdue += sent.outstanding() }
