@@ -48,3 +48,10 @@ test "random clicking and typing never breaks the page" {
   set_time_limit(120s)
   open_tab("/").run_random_steps(80)
 }
+
+test "random clicking and typing never breaks a sent claim's page" {
+  set_time_limit(120s)
+  tab = tab_with_a_sent_claim()
+  record_note(tab, "G-1", "400")
+  tab.run_random_steps(60)
+}

@@ -77,6 +77,7 @@ test "a sent claim can't be changed by an earlier Undo, or edited or deleted in 
   expect stamp(tab) == ["2027-001", "1 Mar 2027", "€384.60"]
     and tab.stored(:local, "claims") == saved
 
+  expect not tab.is_visible("Back to the form")
   expect other.count(css("main :is(input, select)")) == 0
   expect other.is_visible("This claim for €384.60 can't be changed unless it's withdrawn.")
   for it in [tab, other] {
@@ -126,7 +127,7 @@ test "a claim is withdrawn only after confirming, and is then an ordinary one" {
   withdraw(tab)
   expect wording(tab) == unsent
   tab.click("Undo")
-  expect stamp(tab) == ["€468.50"]
+  expect stamp(tab) == ["€468.50"] and tab.is_visible("Back to the form")
 }
 
 test "a claim that's sent again has a new number and date, and names the last one that it had" {

@@ -22,9 +22,11 @@ action copy_text(text: Text) {
 // The children go above the paper, and aren't printed.
 pub view Statement(sheet: Sheet, stamp: Stamp? = none, children: view()) {
   <div class="tools">
-    <button class="ghost" on.click={desk.show(:editor)}>
-      <Icon name={icons.arrow_left}/>"Back to the form"
-    </button>
+    if stamp is none {
+      <button class="ghost" on.click={desk.show(:editor)}>
+        <Icon name={icons.arrow_left}/>"Back to the form"
+      </button>
+    }
     <button class="end" on.click={copy_text(as_text(sheet, stamp: stamp))}>
       <Icon name={icons.copy_icon}/>"Copy as text"
     </button>
