@@ -2,7 +2,7 @@
 
 A garage's claim on a German parts distributor, for a part that failed under warranty. The page follows replaced part numbers, checks that each part suits the car, removes labor that's claimed twice, and gives a reason for every reduction. The distributor, the cars and the catalog are invented.
 
-It opens on an example, and **Examples** has three more. For your own, press **New claim**, enter the car, and add each repair from the visit. The total follows as you type. **Statement** is the finished claim, to print or to copy into an e-mail. Claims are kept in the browser, and nothing is sent anywhere.
+It opens on an example, and **Examples** has three more. For your own, press **New claim**, enter the car, and add each repair from the visit. The total follows as you type. **Statement** is the finished claim, to print or to copy into an e-mail. There you also mark it as sent, and record Falkenrath's credit notes. **All claims** shows what's outstanding and overdue. Claims are kept in the browser, and the page transmits nothing.
 
 It's written in Stet, whose pages are experimental. It has only been tried in Chromium.
 
@@ -10,6 +10,10 @@ It's written in Stet, whose pages are experimental. It has only been tried in Ch
     stet prove          # proves the claims
     stet test           # runs the tests, some of them in Chromium
     stet release        # writes the site to site/dist
+
+## A question for the owner
+
+- **What should a write-off do when a credit note is removed afterward?** Here it keeps its amount, so that nothing is given up that the garage didn't choose to. The removed amount is outstanding again, and the claim is "Sent" or "Overdue" until that's credited or written off too.
 
 ## The rules
 
@@ -40,17 +44,23 @@ The brief leaves the rest open, so these were decided here. A real distributor m
 - A blank repair date or registration matches no other claim's, and nor does a registration that's only hyphens.
 - An example that nobody has changed is left out of the comparison, so picking one always shows its own figures. One whose fields are typed back to just what they were counts as unchanged.
 - Readings are only compared between repairs that have no blank or impossible entry of their own. That includes a repair that would be refused. A mileage that disagrees with several names the first.
+- A sent claim opens on its statement. Its form isn't shown, since that would use today's catalog. A repair that was removed before sending can only come back after a withdrawal.
+- A claim that's sent a third time names just its second number. A part that several sent claims have names the one that was started first.
+- Credit notes' numbers are compared without their case or the spaces around them. An amount may have a euro sign.
+- If the browser can't save a claim as sent, it stays unsent and gets no number.
 - Each tab starts its own claims. Starting the same one twice in a row files it once. Tabs that have the same claim open edit it together, and a tab that's opened or reloaded shows the claim that was last opened in any of them.
 
 ## Limits
 
-- **Only the claims in this browser can be compared.** A second claim for a visit isn't caught if the first is in another browser, or has been deleted.
+- **Only the claims in this browser can be compared.** A second claim for a visit or a part isn't caught if the first is in another browser, or has been deleted. Each browser has its own numbers, which start again if its data is cleared.
 - **For a replaced odometer, enter the car's true total distance,** and not what the new one shows. Otherwise its readings may disagree.
-- **The saved claims are one value in the browser's storage.** A browser that crashes can lose its last minute of typing. If any of what's saved is damaged, none of it is shown, and the warning goes at the next change. The damaged text is kept under `claims.unread`, but the page can't open it.
+- **The saved claims are one value in the browser's storage.** A browser that crashes can lose its last minute of changes, and if two tabs save within a few milliseconds, one change may be lost. If any of what's saved is damaged, none of it is shown, and the warning goes at the next change. The damaged text is kept under `claims.unread`, but the page can't open it. The last numbers are also kept apart from the claims, so that they aren't given again after that.
+- **There's room for about 1,200 sent claims,** since each keeps its statement, at about 4 KB with two repairs, and can't be deleted. A key takes about 20 ms with 200 of them, and 80 ms near the limit.
+- **Don't go back to a release from before sending was added.** It would treat sent claims as unsent.
 
 ## What's proved
 
-The proofs run from the saved claims to each one's amount due. That a claim saves what was typed is only tested. The files are in site/src/rules/.
+The proofs run from the saved claims to each one's amount due, and what's outstanding. That a claim saves what was typed is only tested. The files are in site/src/rules/.
 
 **Reading the form** (`review.stet`, in the terms of `form_terms.stet`)
 
@@ -61,16 +71,30 @@ The proofs run from the saved claims to each one's amount due. That a claim save
 
 **One claim for a visit** (`visits.stet`)
 
-- Of the saved claims for one visit, unchanged examples aside, at most one has an amount due.
-- Each later one is a draft with nothing due, and points to the first.
-- Any other claim gets just the figures that it would if nothing else were saved.
+- Of the saved claims for one visit, unchanged examples aside, at most one is worked out to have an amount due. That's the first: the sent one, or else the one that was started first.
+- Each of the others is a draft with nothing due, and points to the first.
+- A repair that's ruled on is refused as paid just when a sent claim for its car has its failed part.
+- A visit's first claim, if nothing has been sent for its car, gets just the figures that it would if nothing else were saved.
+
+**Sent claims** (`drawer.stet`, in the terms of `drawer_terms.stet`)
+
+- An unsent claim is sent just when it's complete, has an amount due and isn't an unchanged example. It keeps that amount and the parts that were accepted, and gets the day's date and a number for that year that isn't on record. A number never leaves the record (`numbers.stet`).
+- Nothing that's done to the saved claims changes or removes a sent one's form, number, date or saved statement, except withdrawing that very claim. That never happens while it has a credit note or a write-off.
+- Nothing that's done to them leads to two sent claims with the same number, the same visit or the same failed part.
+
+**Credit notes and what's outstanding** (`sent.stet`, `state.stet`)
+
+- What's credited, written off and outstanding adds up to the amount due, to the cent, and none is negative.
+- A credit note is recorded just when its number, date and amount are within the rules. Otherwise a field is marked, and nothing is recorded.
+- A sent claim's state follows the rule above, and one with anything outstanding is never "Paid" or "Written off".
+- The two totals are the sums of what's outstanding on all sent claims, and on those that are over 30 days old.
 
 **Cover and fit**
 
 - A failure is covered just when it's within both limits. If it's covered, so is one that came no later and at no higher mileage (`cover.stet`).
 - A part fits just when the catalog lists that very part for the car's engine and build month. A chain of successors is followed to its end (`fit.stet`).
 - The recommended part is the newest in the failed part's line that fits, and there's none only if none fits. The parts on offer are that line, and the others of its kind that fit (`fit.stet`).
-- A complete repair is accepted just when it's covered, both parts fit, and no earlier one of its kind was accepted. A refusal holds every reason that applies, and no other (`ruling.stet`).
+- A complete repair is accepted just when it's covered, both parts fit, no earlier one of its kind was accepted, and no sent claim has its failed part. A refusal holds every reason that applies, and no other (`ruling.stet`).
 
 **Labor**
 
@@ -88,8 +112,9 @@ The proofs run from the saved claims to each one's amount due. That a claim save
 
 ## Where the proofs stop, and what's only tested
 
-- **One field's text.** The proofs rely on `find_part`, `read_km` and `read_minutes` to turn it into a part or a number. Tests read back every part number, every time and generated mileages.
+- **One field's text.** The proofs rely on `find_part`, `read_km`, `read_minutes` and `read_euros` to turn it into a part or a number. Tests read back every part number, every time, and generated mileages and amounts.
 - **Which claims are for one visit, and which came first.** The claims share with the code the list of examples, and `bare`, which takes the case, spaces and hyphens out of a registration. They take the lowest id for the first. It's proved that a claim has the latest id when it's started, but only tested that no two have the same one. Drawn lists of claims are compared with a plain model.
+- **Following a sent claim.** That a withdrawal goes through when it may, and that a credit note or a write-off reaches the claim that it's for, are compared with a plain model. That a saved statement says what the page showed, and is drawn without the catalog, is tested on the page. So are the confirmation, and what happens when storage is full or damaged. Nothing tests a crash.
 - **The catalog and the labor guide.** The proofs take the listings, successors, prices, warranty limits, models and steps as given. Tests compare them with a second copy, so a real change has to be made in both. Both copies are ours, since the distributor is invented.
 - **Reading a step's minutes from an account.** The claims share `Account.paid_for` with the code. It's proved that its answers add up to the account's total.
 - **Which repair gets a shared step,** and that the order of the accepted repairs doesn't change the time paid. Both are compared with plain models.
@@ -101,4 +126,4 @@ The proofs run from the saved claims to each one's amount due. That a claim save
 
 site/src/rules/ has the catalog and the rules, with no state or views, and its proofs/ has the longer lemmas. site/src/desk.stet has the state, and site/src/views/ draws it.
 
-The page uses Stet's look, icons, tabs, menus, combobox, toasts and data tables. It has no dialog, since deleting is undone from a toast, and no tooltips, since every figure is written out. The two charts are drawn by hand, because Stet has no part for charts here.
+The page uses Stet's look, icons, tabs, menus, combobox, toasts, dialog and data tables. It has no tooltips, since every figure is written out. The two charts are drawn by hand, because Stet has no part for charts here.
