@@ -2,7 +2,7 @@
 
 A garage's claim on a German parts distributor, for a part that failed under warranty. The page follows replaced part numbers, checks that each part suits the car, removes labor that's claimed twice, and gives a reason for every reduction. The distributor, the cars and the catalog are invented.
 
-It opens on an example, and **Examples** has three more. For your own, press **New claim**, enter the car, and add each repair from the visit. The total follows as you type. **Statement** is the finished claim, to print or to copy into an e-mail. There you also mark it as sent, and record Falkenrath's credit notes. **All claims** shows what's outstanding and overdue. Claims are kept in the browser, and the page transmits nothing.
+It opens on an example, and **Examples** has three more. For your own, press **New claim**, enter the car, and add each repair from the visit. The total follows as you type. **Statement** is the finished claim, to print or to copy into an e-mail. There you also mark it as sent, and record Falkenrath's credit notes. **All claims** shows what's outstanding and overdue. Enter your customer number and IBAN once, under **Garage details**. Claims are kept in the browser, and the page transmits nothing.
 
 It's written in Stet, whose pages are experimental. It has only been tried in Chromium.
 
@@ -13,7 +13,7 @@ It's written in Stet, whose pages are experimental. It has only been tried in Ch
 
 ## A question for the owner
 
-- **What should a write-off do when a credit note is removed afterward?** Here it keeps its amount, so that nothing is given up that the garage didn't choose to. The removed amount is outstanding again, and the claim is "Sent" or "Overdue" until that's credited or written off too.
+- **Should a claim that's already sent show a new IBAN?** The ticket says that every statement does, but a sent statement must never change, and the ticket doesn't lift that rule. So here it keeps the customer number and the IBAN that went to Falkenrath, or none if it was sent without them. To change them, withdraw it and send it again. That can't be done while it has a credit note or a write-off, so Falkenrath then has to be told of a new bank separately.
 
 ## The rules
 
@@ -22,11 +22,15 @@ It's written in Stet, whose pages are experimental. It has only been tried in Ch
 - **A successor is never assumed to fit.** Each part has its own listing of engines and build months.
 - **A visit has one claim.** Saved claims are for the same visit if they have the same repair date and the same registration, ignoring case, spaces and hyphens. A sent one stands, and otherwise the one that was started first, even while it's a draft. Each of the others keeps what was typed, but is a draft in which no repair counts. Its form and its statement say why, and the form offers to open the one that stands.
 - **A car has one odometer.** A reading is a date with its mileage, at fitting or at failure. Two readings from different repairs on a claim disagree if the later day has the lower mileage, or if they differ by more than 2,000 km for each day, counting both days. Both mileages are marked, and both repairs count for nothing. There's no chart of cover beside a marked mileage.
-- **A sent claim is fixed.** A complete claim with an amount due can be marked as sent, unless it's an unchanged example. It gets today's date and that year's next number, such as 2027-001, and no number is given twice. It can't then be changed or deleted, and its statement stays word for word, whatever happens to other claims, the catalog or the labor rate.
+- **A sent claim is fixed.** A complete claim with an amount due can be marked as sent, unless it's an unchanged example. It gets today's date and that year's next number, such as 2027-001, and no number is given twice. It can't then be changed or deleted, and its statement stays word for word, whatever happens to other claims, the catalog, the labor rate or the garage's details.
 - **A sent claim can be withdrawn** while it has no credit note or write-off. It's then an ordinary unsent claim. Sent again, it gets a new number, and its statement names the one that it replaces.
 - **A failed part is paid once.** A repair is refused, part and labor, if a sent claim for that registration accepted one of the same kind, and each failed part was fitted before the other's repair date. The reason gives that claim's number. Registrations match as they do for visits, and without a repair date nothing is compared.
 - **What's credited, written off and outstanding adds up to the amount due,** and none is negative. A credit note has a number that isn't blank or already on the claim, a date from the day of sending to today, and an amount above zero and no more than is outstanding. That's in euros before VAT, with at most two decimals after a comma or a point, and no thousands separator. A credit note can be removed, and a write-off taken back.
+- **A write-off keeps its amount when a credit note is removed.** The removed amount is outstanding again, until that's credited or written off too.
 - **A claim's state is the first that applies.** A sent one is "Paid" if it's wholly credited, "Written off", "Overdue" once more than 30 days have passed since sending, or "Sent". An unsent one is "Draft", "Nothing due" or "Complete".
+- **The garage's details are saved together, or not at all.** Both are optional, and saving a blank one clears it. A customer number is 4 to 10 digits, with its leading zeros and without the spaces around it. An IBAN is DE and 20 digits, whose check digits are right (modulo 97, from 02 to 98), in any case and with any spaces. No statement shows one that was turned down.
+- **An unsent claim's statement shows the details that are saved now,** after the garage's name, even if it's a draft. A sent one shows those that it was sent with. A blank detail is left off, and an unchanged example shows neither.
+- **The garage's details never change a claim's figures or its state.**
 
 The brief leaves the rest open, so these were decided here. A real distributor might choose otherwise.
 
@@ -48,6 +52,8 @@ The brief leaves the rest open, so these were decided here. A real distributor m
 - A claim that's sent a third time names just its second number. A part that several sent claims have names the one that was started first.
 - Credit notes' numbers are compared without their case or the spaces around them. An amount may have a euro sign.
 - If the browser can't save a claim as sent, it stays unsent and gets no number.
+- If the browser can't save the garage's details, it says so, and statements keep the ones from before. Closing Garage details without saving drops what was typed.
+- The details go on a claim whatever garage it names, since they're this browser's.
 - Each tab starts its own claims. Starting the same one twice in a row files it once. Tabs that have the same claim open edit it together, and a tab that's opened or reloaded shows the claim that was last opened in any of them.
 
 ## Limits
