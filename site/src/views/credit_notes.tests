@@ -96,6 +96,7 @@ test "removing a credit note doesn't add to a write-off, which by itself stops a
   tab.click("Write off the rest")
   tab.click("Remove G-1")
   expect balance(tab) == ["€0.00", "€68.50", "€400.00"] and not tab.is_visible("Withdraw…")
+  expect tab.texts(css(".follow-up .badge")) == ["Sent"]
   tab.click("Write off the rest")
   expect balance(tab) == ["€0.00", "€468.50", "€0.00"]
   tab.click("Take back the write-off")
