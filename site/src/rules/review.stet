@@ -36,10 +36,12 @@ pub table Field | label: Str {
   note_number   | "Credit note number"
   note_date     | "Credit note date"
   note_amount   | "Amount before VAT"
+  customer_number | "Customer number"
+  iban | "IBAN"
 }
 
-// A field that holds up the claim or a credit note. It's either blank, or has the mistake that's
-// described.
+// A field that holds up the claim, a credit note or the garage's details. It's either blank, or has
+// the mistake that's described.
 pub data Gap { field: Field, mistake: Text? = none }
 
 pub data Review {

@@ -1,0 +1,79 @@
+// The garage's customer number and IBAN, by which Falkenrath books a claim and pays it.
+import json { Json }
+import unicode
+import ./review { Gap }
+
+fn is_customer_number(text: Str) -> Bool {
+  4 <= text.size <= 10 and text.bytes.all(byte => byte.is_digit())
+}
+
+fn has_german_shape(iban: Str) -> Bool {
+  iban.size == 22 and iban.starts_with("DE") and iban.bytes[2..].all(byte => byte.is_digit())
+}
+
+// The standard reads the account's digits, then DE as 1314 and then 00, as one number. The check
+// digits are 98 less its remainder by 97, so 00, 01 and 99 are never right.
+fn is_iban(text: Str) -> Bool {
+  if not has_german_shape(text) { return false }
+  account = text.bytes[4..].parse_digits(10) else return false
+  text.bytes[2..4].parse_digits(10) == 98 - (account % 97 * 1_000_000 + 1314_00) % 97
+}
+
+pub type CustomerNumber = Text where is_customer_number(it)
+
+// It's kept in capitals, without spaces.
+pub type Iban = Text where is_iban(it)
+
+pub data Details { customer_number: CustomerNumber? = none, iban: Iban? = none }
+pub Details is Json
+
+pub data TypedDetails { customer_number: Text = "", iban: Text = "" }
+
+// An IBAN that's pasted may have unusual spaces.
+fn bare(iban: Str) -> Text {
+  var kept = ""
+  for char in iban.upper_ascii().chars {
+    if not char.is_space() { kept.push_char(char) }
+  }
+
+  kept
+}
+
+pub fn in_fours(iban: Iban) -> Text {
+  "{iban[..4]} {iban[4..8]} {iban[8..12]} {iban[12..16]} {iban[16..20]} {iban[20..]}"
+}
+
+pub fn Details.as_typed(self) -> TypedDetails {
+  TypedDetails { customer_number: @customer_number else "", iban: @iban.map(in_fours) else "" }
+}
+
+pub fn TypedDetails.mistakes(self) -> List<Gap> {
+  var found = List<Gap>()
+  (number, iban) = (unicode.trim(@customer_number), bare(@iban))
+  if not number.is_empty() and not is_customer_number(number) {
+    found.push(Gap { field: :customer_number, mistake: "Give 4 to 10 digits, and nothing else." })
+  }
+
+  if not iban.is_empty() and not is_iban(iban) {
+    found.push(Gap { field: :iban, mistake: why_not_an_iban(iban) })
+  }
+
+  found
+}
+
+fn why_not_an_iban(text: Str) -> Text {
+  if has_german_shape(text) {
+    "The check digits don't match, so look for a wrong or swapped digit."
+  } else {
+    "Give a German IBAN, which is DE and 20 digits."
+  }
+}
+
+// Returns none if either field has a mistake.
+pub fn TypedDetails.read(self) -> Details? {
+  if not @mistakes().is_empty() { return none }
+  Details {
+    customer_number: CustomerNumber.of(unicode.trim(@customer_number)),
+    iban: Iban.of(bare(@iban)),
+  }
+}
