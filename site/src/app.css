@@ -29,12 +29,12 @@ main { max-width: 82.5rem; margin: 0 auto; padding: 1.25rem 1.25rem 4rem }
 .screens :global([role=tab][aria-selected=true]) { background: #ffffff22; color: white }
 .masthead :global(:focus-visible) { outline-color: var(--signal) }
 
-.starters { display: flex; gap: 0.5rem; margin-left: auto }
-.examples { border-color: #ffffff44; background: transparent; color: white }
+.commands { display: flex; flex-wrap: wrap; justify-content: end; gap: 0.5rem; margin-left: auto }
+.garage, .examples { border-color: #ffffff44; background: transparent; color: white }
 .new { border-color: transparent; background: var(--signal); color: var(--navy); font-weight: 700 }
 main > .alert { margin-bottom: 1rem }
 
-@media (max-width: 56rem) {
+@media (max-width: 64rem) {
   .masthead { gap: 0.5rem; padding-inline: 0.75rem }
   .screens { order: 1; width: 100% }
   .screens :global([role=tab]) { flex: 1; justify-content: center; padding: 0 0.4rem }
@@ -43,7 +43,7 @@ main > .alert { margin-bottom: 1rem }
 
 @media (max-width: 30rem) {
   .maker img, .maker p { display: none }
-  .starters { gap: 0 }
+  .commands { gap: 0 }
 }
 
 @media print {

@@ -12,11 +12,14 @@ import ./rules/sent { obstacle_to_sending }
 import ./rules/statement as wording { sheet_of }
 import ./views/catalog { Catalog }
 import ./views/claims { Claims }
+import ./views/details { DetailsDialog }
 import ./views/editor { Editor }
 import ./views/sending { FollowUp, Locked, Sending }
 import ./views/statement { Statement }
 
 view Page() {
+  var is_editing_details = false
+
   <header class="masthead" id="top">
     <div class="maker">
       <img src="/icon.svg" alt="" width="36" height="36"/>
@@ -32,7 +35,10 @@ view Page() {
     >
       view label(screen) { {screen.label} }
     </tabs.Tabs>
-    <Starters/>
+    <div class="commands">
+      <button class="garage" on.click={@is_editing_details = true}>"Garage details"</button>
+      <Starters/>
+    </div>
   </header>
   <main>
     if desk.is_unreadable {
@@ -57,20 +63,19 @@ view Page() {
       }
     </tabs.Panel>
   </main>
+  if @is_editing_details { <DetailsDialog on.close={@is_editing_details = false}/> }
   <dialog.ConfirmDialog/>
   <toasts.ToastList/>
 }
 
 view Starters() {
-  <div class="starters">
-    <menus.Menu class="examples" aria-label="Examples">
-      view label() { "Examples" <Icon name={icons.chevron_down}/> }
-      for example in Example.all {
-        <menus.MenuItem on.click={desk.start(example.form())}>{example.label}</menus.MenuItem>
-      }
-    </menus.Menu>
-    <button class="new" on.click={desk.start_blank()}><Icon name={icons.plus}/>"New claim"</button>
-  </div>
+  <menus.Menu class="examples" aria-label="Examples">
+    view label() { "Examples" <Icon name={icons.chevron_down}/> }
+    for example in Example.all {
+      <menus.MenuItem on.click={desk.start(example.form())}>{example.label}</menus.MenuItem>
+    }
+  </menus.Menu>
+  <button class="new" on.click={desk.start_blank()}><Icon name={icons.plus}/>"New claim"</button>
 }
 
 view OpenClaim(filed: Filed) {

@@ -1,5 +1,5 @@
 import test_tabs { css, open_tab }
-import ./views/helpers { record_note, tab_with_a_sent_claim }
+import ./views/helpers { record_note, save_details, tab_with_a_sent_claim }
 
 with test_tabs
 
@@ -12,6 +12,15 @@ test "every screen fits a phone" {
     tab.click(screen)
     expect not tab.overflows_horizontally(css("html"))
   }
+}
+
+test "the garage's details can be entered on a phone, with room for a mistake" {
+  tab = open_tab("/")
+  tab.resize(360, 740)
+  save_details(tab, iban: "DE89 3704 0044 0532 0130 01")
+  box = tab.bounding_box(css("dialog"))
+  expect box.x >= 0.0 and box.x + box.width <= 360.0 and box.y + box.height <= 740.0
+  expect tab.count(css(".mistake")) == 1 and not tab.overflows_horizontally(css("dialog"))
 }
 
 test "a sent claim and its credit notes fit a phone, and an unsent one's card has no blank lines" {

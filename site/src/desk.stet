@@ -1,9 +1,11 @@
 // The page's state: the saved claims, and which of them is open. Each change is saved as it's made.
+import json
 import locale
 import storage
 import time
 import widgets/dialog
 import widgets/toasts
+import ./rules/details { Details }
 import ./rules/drawer { Drawer }
 import ./rules/examples { Example }
 import ./rules/form { Entry, Form }
@@ -24,6 +26,8 @@ live store = storage.slot("claims", Drawer.holding(Example.shared_work.form()))
 // taken their last save.
 live spare_numbers = storage.slot("numbers", Numbers(), area: :unsent)
 
+live saved_details = storage.slot("details", Details {})
+
 // Each tab can have a different claim open.
 pub var open_id = @store.value.last_opened
 pub var screen = Screen.editor
@@ -35,6 +39,8 @@ pub live visits = Visits(@files)
 pub live is_unreadable = @store.is_unreadable
 pub live open_claim = @store.value.find(@open_id)
 pub live open_form = @open_claim?.form
+pub live details = @saved_details.value
+pub live are_details_unreadable = @saved_details.is_unreadable
 
 fn local_today() -> time.Date { locale.local_date(Clock.now()) else time.date(Clock.now()) }
 
@@ -111,6 +117,10 @@ pub action remove_entry(id: Int) {
     notice = "Repair {position + 1} can't come back until its claim {until}."
   }
 }
+
+// Returns false if the browser couldn't save them. The slot hears of this write. Its own `set`
+// would hold on to details that weren't saved, and then miss those that another tab saves.
+pub fn save_details(next: Details) -> Bool { Storage.set(:local, "details", json.encode(next)) }
 
 // `today` can be a minute behind, which won't do for a date that's kept.
 fn refresh_today() -> time.Date {

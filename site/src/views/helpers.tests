@@ -68,3 +68,15 @@ pub fn record_note(tab: BrowserTab, number: Str, amount: Str, date: Str = "2027-
   tab.type("Amount before VAT", amount)
   tab.click("Record credit note")
 }
+
+// The dialog stays open if the details aren't kept.
+pub fn save_details(
+  tab: BrowserTab,
+  customer_number: Str = " 004711 ",
+  iban: Str = "de89370400440532013000",
+) {
+  tab.click("Garage details")
+  tab.type("Customer number", customer_number)
+  tab.type("IBAN", iban)
+  tab.click("Save")
+}

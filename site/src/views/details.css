@@ -1,0 +1,1 @@
+form :global(input) { width: 100%; min-width: 0 }
