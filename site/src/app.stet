@@ -92,7 +92,7 @@ view Unsent(filed: Filed) {
   live reviewed = desk.visits.review(filed, desk.today)
 
   if desk.screen == :statement {
-    <Statement sheet={sheet_of(filed.form, @reviewed)}>
+    <Statement sheet={sheet_of(filed.form, @reviewed, desk.details)}>
       <Sending obstacle={obstacle_to_sending(filed.form, @reviewed)}/>
     </Statement>
   } else {

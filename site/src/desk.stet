@@ -130,9 +130,10 @@ fn refresh_today() -> time.Date {
 
 pub fn send() {
   (id, date, spare) = (@open_id, refresh_today(), copy @spare_numbers.value)
+  current = copy @details
   (before, given) = @store.change(drawer => {
     was = copy drawer
-    (was, drawer.send(id, date, spare))
+    (was, drawer.send(id, date, spare, current))
   })
 
   number = given else return

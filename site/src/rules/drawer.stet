@@ -1,6 +1,7 @@
 // All the claims that are kept in this browser.
 import json { Json }
 import time { Date }
+import ./details { Details }
 import ./drawer_terms { clash, is_kept, is_sent_as, is_sound }
 import ./examples { Example, is_unchanged_example }
 import ./form { Form }
@@ -85,7 +86,7 @@ pub fn Drawer.put_back(edit self, filed: Filed) {
 
 // The claim is reviewed here, since another tab may have just changed it or sent another. Returns
 // none if it can't be sent.
-pub fn Drawer.send(edit self, id: Int, today: Date, spare: Numbers) -> Number? {
+pub fn Drawer.send(edit self, id: Int, today: Date, spare: Numbers, details: Details) -> Number? {
   // A claim is sent just when it's complete, has an amount due and isn't an unchanged example.
   claim match old @place_of_unsent(id) {
     none => result is none
@@ -111,7 +112,7 @@ pub fn Drawer.send(edit self, id: Int, today: Date, spare: Numbers) -> Number? {
   number = @numbers.give(today.year, spare)
   stamp = Stamp { number, sent_on: today, replaces: filed.last_withdrawn }
   parts = accepted_parts(reviewed.settlement.rulings, number, repaired_on)
-  sent = Sent(stamp, sheet_of(filed.form, reviewed), parts)
+  sent = Sent(stamp, sheet_of(filed.form, reviewed, details), parts)
 
   // The review has compared it with each sent claim.
   proof a_part_is_paid_once(@files, filed, today)

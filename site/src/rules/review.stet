@@ -19,25 +19,25 @@ import ./steps { Step, standard_minutes, standard_steps, swap_step }
 import ./typed { read_km, read_minutes }
 import ./words
 
-pub table Field | label: Str {
-  garage        | "Garage"
-  repaired_on   | "Repair date"
-  plate         | "Registration"
-  model         | "Model"
-  engine        | "Engine"
-  built_on      | "Build date"
-  old_part      | "Failed part"
-  new_part      | "New part"
-  fitted_on     | "Fitted on"
-  fitted_km     | "Mileage at fitting"
-  failed_on     | "Failed on"
-  failed_km     | "Mileage at failure"
-  minutes       | "Time booked"
-  note_number   | "Credit note number"
-  note_date     | "Credit note date"
-  note_amount   | "Amount before VAT"
+pub table Field   | label: Str {
+  garage          | "Garage"
+  repaired_on     | "Repair date"
+  plate           | "Registration"
+  model           | "Model"
+  engine          | "Engine"
+  built_on        | "Build date"
+  old_part        | "Failed part"
+  new_part        | "New part"
+  fitted_on       | "Fitted on"
+  fitted_km       | "Mileage at fitting"
+  failed_on       | "Failed on"
+  failed_km       | "Mileage at failure"
+  minutes         | "Time booked"
+  note_number     | "Credit note number"
+  note_date       | "Credit note date"
+  note_amount     | "Amount before VAT"
   customer_number | "Customer number"
-  iban | "IBAN"
+  iban            | "IBAN"
 }
 
 // A field that holds up the claim, a credit note or the garage's details. It's either blank, or has

@@ -1,8 +1,10 @@
+import ./details { Details }
 import ./drawer { Drawer, Filed }
 import ./examples { Example }
 import ./helpers { day }
 import ./numbers { Number, Numbers }
 import ./state { owed }
+import ./statement { Sheet }
 import ./visits { Visits }
 
 // The pump alone comes to €384.60, the thermostat alone to €188.90, and both to €468.50.
@@ -43,11 +45,30 @@ table Amount | cents: Int {
   too_much   | 468_51
 }
 
+table Saved | lines: Str {
+  blank     | ""
+  number    | "Customer number: 0047"
+  iban      | "IBAN: DE02 1203 0000 0000 2020 51"
+  both      | "Customer number: 5555, IBAN: DE89 3704 0044 0532 0130 00"
+}
+
+table details_for(saved: Saved) -> Details {
+  :blank  => Details {}
+  :number => Details { customer_number: "0047" }
+  :iban   => Details { iban: "DE02120300000000202051" }
+  :both   => Details { customer_number: "5555", iban: "DE89370400440532013000" }
+}
+
+// What a statement has between the garage's name and the six facts of the visit.
+fn details_on(sheet: Sheet) -> Text {
+  sheet.facts[1..sheet.facts.size - 6].map(fact => "{fact.label}: {fact.value}").join(", ")
+}
+
 type Action =
   | retype(Few, Typed)
   | delete(Few)
   | undo(Few)
-  | send(Few)
+  | send(Few, Saved)
   | withdraw(Few)
   | record(Few, Few, Amount)
   | remove_note(Few, Few)
@@ -60,6 +81,7 @@ data Row {
   is_kept: Bool = true,
   is_sent: Bool = false,
   serial: Int = 0,
+  sent_with: Saved = :blank,
   paid_for: (Bool, Bool) = (false, false),
   notes: List<(Int, Int)> = [],
   written_off: Int = 0,
@@ -102,9 +124,17 @@ fn act_on_model(edit rows: List<Row>, action: Action) {
     :retype(i, typed) => if rows[i].is_kept and not rows[i].is_sent { rows[i].typed = typed }
     :delete(i) => if not rows[i].is_sent { rows[i].is_kept = false }
     :undo(i) => rows[i].is_kept = true
-    :send(i) => if rows[i].is_kept and not rows[i].is_sent and cents_for(payable(i, rows)) > 0 {
+    :send(i, sent_with) => if rows[i].is_kept
+        and not rows[i].is_sent
+        and cents_for(payable(i, rows)) > 0 {
       serial = (rows.map(row => row.serial).max() else 0) + 1
-      rows[i] = Row { typed: rows[i].typed, is_sent: true, serial, paid_for: payable(i, rows) }
+      rows[i] = Row {
+        typed: rows[i].typed,
+        is_sent: true,
+        serial,
+        sent_with,
+        paid_for: payable(i, rows),
+      }
     }
     :withdraw(i) => if rows[i].notes.is_empty() and rows[i].written_off == 0 {
       rows[i].is_sent = false
@@ -125,7 +155,7 @@ fn act(edit drawer: Drawer, edit deleted: Map<Int, Filed>, action: Action, numbe
     :retype(i, typed) => _ = drawer.change(i + 1, form => form = typed.form())
     :delete(i) => if drawer.remove(i + 1) is some(filed) { deleted[i] = filed }
     :undo(i) => if deleted.get(i) is some(filed) { drawer.put_back(filed) }
-    :send(i) => _ = drawer.send(i + 1, today, Numbers())
+    :send(i, saved) => _ = drawer.send(i + 1, today, Numbers(), details_for(saved))
     :withdraw(i) => _ = drawer.withdraw(numbers[i])
     :record(i, note, amount) => {
       typed = TypedNote { number: "G-{note}", dated: today, amount: "{Euros.units(amount.cents)}" }
@@ -146,7 +176,7 @@ test "whatever is done to three claims, they agree with a plain model" (
   var rows = started.map(typed => Row { typed })
 
   // Each is tried at the start and the end, so that most runs have sent claims to compare with.
-  send_all: List<Action> = [:send(2), :send(0), :send(1)]
+  send_all: List<Action> = [:send(2, :both), :send(0, :blank), :send(1, :iban)]
   for action in send_all + actions + send_all {
     act(edit drawer, edit deleted, action, rows.map(row => Number {
       year: 2027,
@@ -167,6 +197,7 @@ test "whatever is done to three claims, they agree with a plain model" (
           sent.outstanding().units,
           sent.written_off.units,
         ) == (row.serial, cents_for(row.paid_for), row.outstanding(), row.written_off)
+        expect details_on(sent.sheet) == row.sent_with.lines
       } else {
         due = Visits(drawer.files).review(filed, today).settlement.total().paid()
         expect due.units == cents_for(payable(filed.id - 1, rows))

@@ -3,6 +3,8 @@ import fields
 import time { Date }
 import unicode
 import ./catalog { Euros }
+import ./details { Details, in_fours }
+import ./examples { is_unchanged_example }
 import ./form { Entry, Form }
 import ./labor_sheet { LaborSheet, labor_sheet }
 import ./numbers { Number }
@@ -48,7 +50,7 @@ pub fn Stamp.facts(self) -> List<Fact> {
     }
 }
 
-pub fn sheet_of(form: Form, review: Review) -> Sheet {
+pub fn sheet_of(form: Form, review: Review, details: Details) -> Sheet {
   claim result.due == review.settlement.total().paid()
 
   visit = review.settlement
@@ -58,7 +60,7 @@ pub fn sheet_of(form: Form, review: Review) -> Sheet {
     asked: total.asked(),
     due: total.paid(),
     minutes_allowed: total.allowed,
-    facts: visit_facts(form),
+    facts: garage_facts(form, details) + visit_facts(form),
     repairs: List.filled_by(visit.rulings.size, i => Paragraph {
       heading: heading(i, review),
       history: history(form.entries[i], visit.rulings[i]),
@@ -78,9 +80,21 @@ fn or_dash(text: Str) -> Text {
   if text.is_blank() { "—" } else { text.trim() }
 }
 
+fn garage_facts(form: Form, details: Details) -> List<Fact> {
+  var facts: List<Fact> = [Fact { label: "Garage", value: or_dash(form.garage) }]
+
+  // An example is another garage's.
+  if is_unchanged_example(form) { return facts }
+  if details.customer_number is some(number) {
+    facts.push(Fact { label: "Customer number", value: number })
+  }
+
+  if details.iban is some(iban) { facts.push(Fact { label: "IBAN", value: in_fours(iban) }) }
+  facts
+}
+
 fn visit_facts(form: Form) -> List<Fact> {
   [
-    Fact { label: "Garage", value: or_dash(form.garage) },
     Fact { label: "Job card", value: or_dash(form.job_card) },
     Fact { label: "Repair date", value: form.repaired_on.map(words.date) else "—" },
     Fact { label: "Registration", value: or_dash(unicode.upper(form.plate)) },

@@ -3,7 +3,8 @@ import ./helpers { day }
 import ./review { review }
 
 fn text_of(form: Form) -> List<Text> {
-  as_text(sheet_of(form, review(form, day("2027-01-01"), none))).lines().map(line => Text(line))
+  sheet = sheet_of(form, review(form, day("2027-01-01"), none), Details {})
+  as_text(sheet).lines().map(line => Text(line))
 }
 
 test "a complete claim's text gives each repair its own history, and isn't marked as a draft" {

@@ -32,7 +32,7 @@ header {
 
 dl { display: grid; gap: 0.75rem 1.25rem; grid-template-columns: repeat(2, minmax(0, 1fr)) }
 dl > div { display: block }
-dl > :first-child { grid-column: span 2 }
+.garage { grid-column: span 2 }
 dt { color: var(--muted-foreground); font-size: 0.8rem; font-weight: 400 }
 dd { font-weight: 600 }
 

@@ -59,7 +59,11 @@ pub view Statement(sheet: Sheet, stamp: Stamp? = none, children: view()) {
       </p>
     }
     <dl>
-      for fact in sheet.facts { <div><dt>{fact.label}</dt><dd>{fact.value}</dd></div> }
+      for fact in sheet.facts {
+        <div class.garage={fact.label is "Garage" | "Customer number" | "IBAN"}>
+          <dt>{fact.label}</dt><dd>{fact.value}</dd>
+        </div>
+      }
     </dl>
     <Repairs repairs={sheet.repairs}/>
     <Workings sheet={sheet}/>
