@@ -1,5 +1,5 @@
 import test_tabs { css, open_tab }
-import ./views/helpers { record_note, save_details, tab_with_a_sent_claim }
+import ./views/helpers { open_example, record_note, save_details, tab_with_a_sent_claim }
 
 with test_tabs
 
@@ -38,6 +38,22 @@ test "a sent claim and its credit notes fit a phone, and an unsent one's card ha
     == ["No registration", "1 Mar 2027", "Draft", "€0.00", "€0.00", ""]
   expect tab.texts(css(".claims tbody tr:nth-child(2) > *"))[7..10]
     == ["2027-001", "1 Mar 2027", "€68.50"]
+}
+
+test "at 900 px, All claims shows what's outstanding without scrolling, even beside wide rows" {
+  tab = tab_with_a_sent_claim()
+  if each(false, true) {
+    open_example(tab, "A successor that doesn't fit")
+    tab.type("Job card (optional)", "2027/03/000123456789_Sommer")
+    tab.click("New claim")
+  }
+
+  tab.resize(900, 700)
+  tab.click("All claims")
+  cell = css(".claims tbody tr:last-child > :nth-child(10)")
+  (amount, panel) = (tab.bounding_box(cell), tab.bounding_box(css(".claims")))
+  expect tab.texts(cell) == ["€468.50"] and not tab.overflows_horizontally(css("html"))
+  expect amount.x + amount.width <= panel.x + panel.width - 16.0
 }
 
 test "on a phone, the total stays in sight and a refusal is explained at its repair" {

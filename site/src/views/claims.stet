@@ -73,12 +73,12 @@ pub view Claims() {
   live columns = [
     data_table.column("plate", "Vehicle"),
     data_table.column("repairs", "Repairs", cell_class: "wrap"),
-    data_table.column("job_card", "Job card"),
+    data_table.column("job_card", "Job card", cell_class: "job-card"),
     data_table.column("repaired_on", "Repair date"),
     data_table.column("state", "State", also_shows: ["state_text"]),
     data_table.column("claimed", "Claimed", also_shows: ["claimed_text"]),
     data_table.column("paid", "Allowed", also_shows: ["paid_text"]),
-    data_table.column("number", "Number"),
+    data_table.column("number", "Number", cell_class: "claim-number"),
     data_table.column("sent_on", "Sent on"),
     data_table.column("outstanding", "Outstanding", also_shows: ["outstanding_text"]),
     data_table.actions_column("Delete"),
