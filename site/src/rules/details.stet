@@ -14,9 +14,22 @@ fn has_german_shape(iban: Str) -> Bool {
 // The standard reads the account's digits, then DE as 1314 and then 00, as one number. The check
 // digits are 98 less its remainder by 97, so 00, 01 and 99 are never right.
 fn is_iban(text: Str) -> Bool {
+  claim result == passes_the_standard(text)
+
   if not has_german_shape(text) { return false }
   account = text.bytes[4..].parse_digits(10) else return false
   text.bytes[2..4].parse_digits(10) == 98 - (account % 97 * 1_000_000 + 1314_00) % 97
+}
+
+// The standard's own test: with its first four characters moved to the end, it leaves 1.
+spec fn passes_the_standard(text: Str) -> Bool {
+  text.size == 22
+    and text.starts_with("DE")
+    and (every byte in text.bytes[2..] { '0' <= byte <= '9' })
+    and text.bytes[2..4].parse_digits(10) is some(check)
+    and text.bytes[4..].parse_digits(10) is some(account)
+    and 2 <= check <= 98
+    and (account * 1_000_000 + 1314_00 + check) % 97 == 1
 }
 
 pub type CustomerNumber = Text where is_customer_number(it)
@@ -47,7 +60,20 @@ pub fn Details.as_typed(self) -> TypedDetails {
   TypedDetails { customer_number: @customer_number else "", iban: @iban.map(in_fours) else "" }
 }
 
+spec fn TypedDetails.takes_number(self) -> Bool {
+  number = unicode.trim(@customer_number)
+  number.size is 0 | 4..=10 and every byte in number.bytes { '0' <= byte <= '9' }
+}
+
+spec fn TypedDetails.takes_iban(self) -> Bool {
+  bare(@iban).is_empty() or passes_the_standard(bare(@iban))
+}
+
 pub fn TypedDetails.mistakes(self) -> List<Gap> {
+  claim result.any(gap => gap.field == :customer_number) == not @takes_number()
+  claim result.any(gap => gap.field == :iban) == not @takes_iban()
+  claim every gap in result { gap.mistake is not none }
+
   var found = List<Gap>()
   (number, iban) = (unicode.trim(@customer_number), bare(@iban))
   if not number.is_empty() and not is_customer_number(number) {
@@ -71,6 +97,14 @@ fn why_not_an_iban(text: Str) -> Text {
 
 // Returns none if either field has a mistake.
 pub fn TypedDetails.read(self) -> Details? {
+  claim (result is not none) == (@takes_number() and @takes_iban())
+
+  // Each is just what was typed, and is only cleared if that was blank.
+  claim if result is some(details) {
+    (details.customer_number else "") == unicode.trim(@customer_number)
+      and (details.iban else "") == bare(@iban)
+  }
+
   if not @mistakes().is_empty() { return none }
   Details {
     customer_number: CustomerNumber.of(unicode.trim(@customer_number)),

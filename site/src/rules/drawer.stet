@@ -8,7 +8,7 @@ import ./form { Form }
 import ./numbers { Number, Numbers }
 import ./paid_parts { accepted_parts, are_accepted }
 import ./sent { Sent, TypedNote, obstacle_to_sending }
-import ./statement { Stamp, sheet_of }
+import ./statement { Stamp, sheet_of, shows }
 import ./visits { Visits, a_part_is_paid_once, share_a_visit }
 
 pub data Filed { key id: Int, form: Form, sent: Sent? = none, last_withdrawn: Number? = none }
@@ -100,6 +100,8 @@ pub fn Drawer.send(edit self, id: Int, today: Date, spare: Numbers, details: Det
       and not spare.has_given(number)
       and old @place_of_unsent(id) is some(place)
       and is_sent_right(@files[place], old @files[place], old @files, number, today)
+      and @files[place].sent is some(sent)
+      and shows(sent.sheet.facts, details)
   }
 
   index = try @place_of_unsent(id)

@@ -51,7 +51,13 @@ pub fn Stamp.facts(self) -> List<Fact> {
 }
 
 pub fn sheet_of(form: Form, review: Review, details: Details) -> Sheet {
+  // The totals, and whether it's a draft, come from the review, which never sees the details.
   claim result.due == review.settlement.total().paid()
+  claim result.asked == review.settlement.total().asked()
+  claim result.minutes_allowed == review.settlement.total().allowed
+  claim (result.draft is none) == review.is_complete()
+
+  claim shows(result.facts, if is_unchanged_example(form) { Details {} } else { details })
 
   visit = review.settlement
   total = visit.total()
@@ -68,6 +74,17 @@ pub fn sheet_of(form: Form, review: Review, details: Details) -> Sheet {
     lines: lines(visit),
     cuts: reductions(visit),
     labor: labor_sheet(visit),
+  }
+}
+
+// Each detail that isn't blank comes after the garage's name, and no other line has such a label.
+pub spec fn shows(facts: [Fact], details: Details) -> Bool {
+  iban_at = if details.customer_number is none { 1 } else { 2 }
+  facts.size > 2 and facts[0].label == "Garage" and every i, fact in facts {
+    (fact.label == "Customer number") == (i == 1 and details.customer_number is not none)
+      and (fact.label == "IBAN") == (i == iban_at and details.iban is not none)
+      and (fact.label != "Customer number" or details.customer_number == fact.value)
+      and (fact.label != "IBAN" or (details.iban is some(iban) and fact.value == in_fours(iban)))
   }
 }
 

@@ -49,3 +49,12 @@ test "each column of the statement adds up to its total" (minutes: [u8; 3], is_b
   expect items.sum(line => number_in(line.claimed)) == number_in(total.claimed)
   expect items.sum(line => number_in(line.paid)) == number_in(total.paid)
 }
+
+test "the garage's details add their two lines to a claim's text, and change no other" {
+  var form = Form { ..each(Example.all).form(), job_card: "B-1" }
+  if each(false, true) { form.entries[0].new_part = "" }
+  details = Details { customer_number: "004711", iban: "DE89370400440532013000" }
+  text = as_text(sheet_of(form, review(form, day("2027-01-01"), none), details)).lines()
+  expect text[3..5] == ["Customer number: 004711", "IBAN: DE89 3704 0044 0532 0130 00"]
+  expect (text[..3] + text[5..]).join("\n") == text_of(form).join("\n")
+}
