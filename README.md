@@ -53,7 +53,8 @@ The brief leaves the rest open, so these were decided here. A real distributor m
 - Credit notes' numbers are compared without their case or the spaces around them. An amount may have a euro sign.
 - If the browser can't save a claim as sent, it stays unsent and gets no number.
 - If the browser can't save the garage's details, it says so, and statements keep the ones from before. Closing Garage details without saving drops what was typed.
-- The details go on a claim whatever garage it names, since they're this browser's.
+- The details go on a claim whatever garage it names, since they're this browser's. If two tabs have Garage details open, the later Save replaces both.
+- If the saved details are damaged, unsent statements show none, and Garage details says so.
 - Each tab starts its own claims. Starting the same one twice in a row files it once. Tabs that have the same claim open edit it together, and a tab that's opened or reloaded shows the claim that was last opened in any of them.
 
 ## Limits
@@ -62,6 +63,7 @@ The brief leaves the rest open, so these were decided here. A real distributor m
 - **For a replaced odometer, enter the car's true total distance,** and not what the new one shows. Otherwise its readings may disagree.
 - **The saved claims are one value in the browser's storage.** A browser that crashes can lose its last minute of changes, and if two tabs save within a few milliseconds, one change may be lost. If any of what's saved is damaged, none of it is shown, and the warning goes at the next change. The damaged text is kept under `claims.unread`, but the page can't open it. The last numbers are also kept apart from the claims, so that they aren't given again after that.
 - **There's room for about 1,200 sent claims,** since each keeps its statement, at about 4 KB with two repairs, and can't be deleted. A key takes about 20 ms with 200 of them, and 80 ms near the limit.
+- **All claims fits a window 900 px wide,** and its rows are cards below about 770 px. In between, wide rows can still make it scroll sideways, and so can a very long job card in a wide window.
 - **Don't go back to a release from before sending was added.** It would treat sent claims as unsent.
 
 ## What's proved
@@ -92,8 +94,15 @@ The proofs run from the saved claims to each one's amount due, and what's outsta
 
 - What's credited, written off and outstanding adds up to the amount due, to the cent, and none is negative.
 - A credit note is recorded just when its number, date and amount are within the rules. Otherwise a field is marked, and nothing is recorded.
+- Removing a credit note leaves the write-off as it was.
 - A sent claim's state follows the rule above, and one with anything outstanding is never "Paid" or "Written off".
 - The two totals are the sums of what's outstanding on all sent claims, and on those that are over 30 days old.
+
+**The garage's details** (`details.stet`, `statement.stet`)
+
+- What's typed is accepted just when each field is blank or within its rule, and the IBAN's rule is stated as the standard's own test. Otherwise each wrong field is marked with a reason, and neither is accepted.
+- The statement that's worked out for an unsent claim has a line for each detail that isn't blank, straight after the garage's name, or none on an unchanged example. Sending saves those lines (`drawer.stet`), and they're then as fixed as the rest.
+- Whatever the details are, a statement has the same totals, it's a draft or not alike, and the same claims can be sent.
 
 **Cover and fit**
 
@@ -121,6 +130,7 @@ The proofs run from the saved claims to each one's amount due, and what's outsta
 - **One field's text.** The proofs rely on `find_part`, `read_km`, `read_minutes` and `read_euros` to turn it into a part or a number. Tests read back every part number, every time, and generated mileages and amounts.
 - **Which claims are for one visit, and which came first.** The claims share with the code the list of examples, and `bare`, which takes the case, spaces and hyphens out of a registration. They take the lowest id for the first. It's proved that a claim has the latest id when it's started, but only tested that no two have the same one. Drawn lists of claims are compared with a plain model.
 - **Following a sent claim.** That a withdrawal goes through when it may, and that a credit note or a write-off reaches the claim that it's for, are compared with a plain model. That a saved statement says what the page showed, and is drawn without the catalog, is tested on the page. So are the confirmation, and what happens when storage is full or damaged. Nothing tests a crash.
+- **The garage's details.** The claims share with the code how an IBAN's case and spaces are taken out, and how it's put in fours. Those are tested. So is that the page saves only what was accepted, passes it to the statement and to sending, and follows another tab. A wrong detail can't be held at all, since its type is checked when it's made or read from storage.
 - **The catalog and the labor guide.** The proofs take the listings, successors, prices, warranty limits, models and steps as given. Tests compare them with a second copy, so a real change has to be made in both. Both copies are ours, since the distributor is invented.
 - **Reading a step's minutes from an account.** The claims share `Account.paid_for` with the code. It's proved that its answers add up to the account's total.
 - **Which repair gets a shared step,** and that the order of the accepted repairs doesn't change the time paid. Both are compared with plain models.
