@@ -68,27 +68,27 @@ The brief leaves the rest open, so these were decided here. A real distributor m
 
 ## What's proved
 
-The proofs run from the saved claims to each one's amount due, and what's outstanding. That a claim saves what was typed is only tested. The files are in site/src/rules/.
+The proofs run from the saved claims to each one's amount due, and what's outstanding. They don't cover the browser's storage, so nothing here promises that a change is saved, or that a tab has the latest claims. They also stop short of what's drawn, printed or copied. The files are in site/src/rules/.
 
 **Reading the form** (`review.stet`, in the terms of `form_terms.stet`)
 
 - The repair that's ruled on has the car, the parts, the dates, the mileages, the steps and the time that were entered for it.
-- Some field of a repair is marked just when its entries don't make sense, or one of its readings disagrees with one from a repair whose entries do. Nothing is paid for a repair with such a reading (`odometer.stet` says when two disagree).
-- A repair is ruled on just when none of its fields is marked, the car makes sense, and the visit has no earlier claim.
+- A repair is held up just when it has a blank or impossible entry, or one of its mileages disagrees with that of another, fully entered repair on the claim. Nothing is paid for it if they disagree (`odometer.stet`).
+- A repair is ruled on, which means accepted or refused, just when it isn't held up, the car is a possible one, and the visit has no earlier claim.
 - A claim is complete just when it has a garage, a registration, a repair date that has come and at least one repair, and every repair was ruled on.
 
 **One claim for a visit** (`visits.stet`)
 
-- Of the saved claims for one visit, unchanged examples aside, at most one is worked out to have an amount due. That's the first: the sent one, or else the one that was started first.
+- Only a visit's first claim can have an amount due, unchanged examples aside. That's the sent one, or else the one that was started first.
 - Each of the others is a draft with nothing due, and points to the first.
-- A repair that's ruled on is refused as paid just when a sent claim for its car has its failed part.
+- A repair that's ruled on is refused as paid just when a sent claim for its registration has its failed part. That goes by kind and dates alone, so a part that was fitted and replaced on one day can be paid again under a later repair date.
 - A visit's first claim, if nothing has been sent for its car, gets just the figures that it would if nothing else were saved.
 
 **Sent claims** (`drawer.stet`, in the terms of `drawer_terms.stet`)
 
 - An unsent claim is sent just when it's complete, has an amount due and isn't an unchanged example. It keeps that amount and the parts that were accepted, and gets the day's date and a number for that year that isn't on record. A number never leaves the record (`numbers.stet`).
-- Nothing that's done to the saved claims changes or removes a sent one's form, number, date or saved statement, except withdrawing that very claim. That never happens while it has a credit note or a write-off.
-- Nothing that's done to them leads to two sent claims with the same number, the same visit or the same failed part.
+- Starting, editing, deleting, sending or crediting claims never changes or removes a sent one's form, number, date or saved statement. Only withdrawing that very claim does, and never while it has a credit note or a write-off.
+- None of these leads to two sent claims with the same number, the same visit or the same failed part.
 
 **Credit notes and what's outstanding** (`sent.stet`, `state.stet`)
 
@@ -100,9 +100,9 @@ The proofs run from the saved claims to each one's amount due, and what's outsta
 
 **The garage's details** (`details.stet`, `statement.stet`)
 
-- What's typed is accepted just when each field is blank or within its rule, and the IBAN's rule is stated as the standard's own test. Otherwise each wrong field is marked with a reason, and neither is accepted.
-- The statement that's worked out for an unsent claim has a line for each detail that isn't blank, straight after the garage's name, or none on an unchanged example. Sending saves those lines (`drawer.stet`), and they're then as fixed as the rest.
-- Whatever the details are, a statement has the same totals, it's a draft or not alike, and the same claims can be sent.
+- The details are accepted just when each is blank or within its rule, including the IBAN's check digits. Otherwise each wrong field is marked with a reason, and neither is accepted.
+- An unsent claim's statement has a line for each detail that isn't blank, straight after the garage's name, or none on an unchanged example. Sending saves those lines (`drawer.stet`), and they're then as fixed as the rest.
+- The details don't affect a statement's totals, whether it's a draft, or whether it can be sent.
 
 **Cover and fit**
 
@@ -113,7 +113,7 @@ The proofs run from the saved claims to each one's amount due, and what's outsta
 
 **Labor**
 
-- However many repairs share a step, they get no more than its standard time between them. No repair is paid more time than it booked, or for a step that it didn't do (`ledger.stet`).
+- However many repairs on a claim share a step, they get no more than its standard time between them. No repair is paid more time than it booked, or for a step that it didn't do (`ledger.stet`).
 - No other way of sharing out the steps within those limits would pay more in all, and the search for it always ends (`sharing.stet`).
 - An accepted repair is paid less than it booked only if each of its steps has been paid in full, to it or to another repair (`settlement.stet`).
 - What an accepted repair booked beyond the standard time of its steps is cut as "over the standard time". The rest of its cut is "claimed twice", and is never more than other repairs were paid for those steps (`settlement.stet`).
@@ -129,13 +129,14 @@ The proofs run from the saved claims to each one's amount due, and what's outsta
 
 - **One field's text.** The proofs rely on `find_part`, `read_km`, `read_minutes` and `read_euros` to turn it into a part or a number. Tests read back every part number, every time, and generated mileages and amounts.
 - **Which claims are for one visit, and which came first.** The claims share with the code the list of examples, and `bare`, which takes the case, spaces and hyphens out of a registration. They take the lowest id for the first. It's proved that a claim has the latest id when it's started, but only tested that no two have the same one. Drawn lists of claims are compared with a plain model.
-- **Following a sent claim.** That a withdrawal goes through when it may, and that a credit note or a write-off reaches the claim that it's for, are compared with a plain model. That a saved statement says what the page showed, and is drawn without the catalog, is tested on the page. So are the confirmation, and what happens when storage is full or damaged. Nothing tests a crash.
+- **Following a sent claim.** It's only tested, against a plain model, that a withdrawal goes through when it may, and that a credit note or a write-off reaches the right claim and stays there. That a saved statement says what the page showed, and is drawn without the catalog, is tested on the page. So are the confirmation, and sending when storage is full or damaged. Nothing tests a crash, or other changes to claims when storage is full, and those can be lost (see REVIEWS.md).
 - **The garage's details.** The claims share with the code how an IBAN's case and spaces are taken out, and how it's put in fours. Those are tested. So is that the page saves only what was accepted, passes it to the statement and to sending, and follows another tab. A wrong detail can't be held at all, since its type is checked when it's made or read from storage.
 - **The catalog and the labor guide.** The proofs take the listings, successors, prices, warranty limits, models and steps as given. Tests compare them with a second copy, so a real change has to be made in both. Both copies are ours, since the distributor is invented.
 - **Reading a step's minutes from an account.** The claims share `Account.paid_for` with the code. It's proved that its answers add up to the account's total.
 - **Which repair gets a shared step,** and that the order of the accepted repairs doesn't change the time paid. Both are compared with plain models.
-- **Words.** Which field is marked and what it says, including the reading that it names, the wording of each reason, the statement's lines, and how amounts and dates are written.
-- **All that the page draws, saves and prints,** and that each control changes its own field. Page tests read back the figures, tables and charts, and try unfinished dates, Undo, two tabs and a phone's screen. The list of saved claims is compared with a model.
+- **The rest of the statement.** Its amount due, its time allowed, whether it's a draft and the garage's details are proved. That its tables and its list of reductions have the figures that were worked out is only tested.
+- **Words.** Which field is marked and what it says, the wording of each reason, whether an unsent claim is listed as "Draft", "Nothing due" or "Complete", and how amounts and dates are written.
+- **All that the page draws, saves, prints and copies,** and that each control changes its own field. Page tests read back the figures, tables and charts, and try unfinished dates, Undo, two tabs and a phone's screen. The list of saved claims is compared with a model.
 - **Panics.** The claims are about calls that return. Sums and indexes that the compiler can't show to be safe are checked as the page runs, and only tests say that those checks never fail.
 
 ## The code
