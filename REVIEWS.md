@@ -33,3 +33,31 @@ These follow the rules as they're written, or are gaps that README.md names. Eac
 5. **A paid claim can't be archived to make room,** short of removing its credit notes, withdrawing it and deleting it. Once storage is full and the drafts are gone, no claim can be sent, and credit notes for those that are outstanding soon can't be saved.
 6. **One lost character hides every claim,** with all that's outstanding, and the page has no backup or export. With 1,286 sent claims, the damaged text also wasn't copied to `claims.unread`, and the warning didn't go as README.md says it does. The text stayed under `claims`, and the next change couldn't be saved.
 7. **Adding a repair to an example and removing it counts as a change,** though every field is as it was. The example can then be sent, with this garage's IBAN under another garage's name.
+
+## 9 Jan 2027, a second review, at 448a060
+
+The code is the same as above, so that review's bugs and points still stand. I tried the released page in Chromium where it hadn't looked: killing the browser, two saves at nearly the same instant, blocked storage, claims saved by the last release, typing and Undo by keyboard, double clicks and taps by position, six repairs printed on A4, and All claims with 1,005 sent claims and at widths from 320 to 1,440 px. On 250 drawn claims with two to seven repairs, the statement's tables, reductions and reasons for shared labor all agreed with each other, and were the same after sending and a reload. No number was given again after a crash. I didn't try another make of browser, or a real phone.
+
+"A" is again the first example with its job card changed to B-1.
+
+### Bug
+
+**1. An invisible character in a pasted registration lets one visit be paid twice.**
+
+- Input: send A. Make A again, and paste `K-MS\u{200b} 2041` as its registration, which has a zero-width space. Text copied from an e-mail or a web page can have one. Mark it as sent.
+- Right: the second is a draft with nothing due, or its registration is marked. README.md says that a visit has one claim, whatever the registration's spaces, and nobody can see a difference between these two. A no-break space, a soft hyphen and a byte order mark are all ignored already.
+- Seen: it's sent as 2027-002, with no warning. All claims has two rows for K-MS 2041 on 25 Nov 2026 that look alike but for their numbers, and €937.00 is outstanding in place of €468.50. With the repair date 26 Nov, the two failed parts are paid again too. Marks of text direction do the same, as in `K-MS 2041\u{200e}` and `\u{202a}K-MS 2041\u{202c}`.
+
+### For the owner to decide
+
+These follow the rules as they're written, or are gaps that README.md names. Each could hurt a user.
+
+1. **A crash can undo a sending and a new IBAN, and the page doesn't say so.** Type in A for 12 seconds, save a new IBAN, send A as 2027-001, and kill the browser 20 seconds later. A is then "Complete", with nothing outstanding, though its statement may have gone to Falkenrath. Sent again, it's 2027-002, has the old IBAN, and doesn't say that it replaces 2027-001.
+2. **A visit that's split over two dates is paid its shared labor twice.** Send A's pump alone, and then its thermostat alone with the repair date 26 Nov. The job card, the day of failure and the mileage are the same on both, and €573.50 is due in place of €468.50.
+3. **A stray click changes what's been paid, without a question.** At widths of 900, 1,280 and 1,920 px, "Write off the rest" appears just where "Mark as sent" was. A double click is ignored, but a second click 0.6 seconds later writes off all €468.50, which then never shows as overdue unless it's taken back. One click also removes a credit note, and that has no Undo.
+4. **A claim can be fixed with the wrong IBAN, or with none.** Open Garage details in one tab, and save a new IBAN in another. Saving just a new customer number in the first brings the old IBAN back, and the next claim is sent with it. If the saved details are damaged, a claim is sent without them, and only Garage details has a warning.
+5. **A visit can be sent again without naming its withdrawn number.** Send A, withdraw it, delete it, and enter it afresh. It goes as 2027-002 with no "Replaces", so Falkenrath has two claims for the visit. The same happens without deleting, if an older draft for the visit takes over at the withdrawal.
+6. **Some second claims aren't caught.** After A is sent, the same claim for K:MS 2041 or K.MS 2041 is due another €468.50. If A isn't marked as sent, a copy dated 26 Nov is "Complete" too, and its statement has no warning. Two browsers in one garage each give out 2027-001.
+7. **Two tabs' saves can collide for longer than README.md's "few milliseconds".** Of two claims that a script sent from two tabs, one went back to unsent without a warning. That happened 5 ms apart with 5 sent claims saved, 50 ms apart with 300, and 200 ms apart with 1,100, but never 400 ms apart. One person would hardly be that quick.
+8. **Just after a computer wakes, New claim can have an old repair date.** I put the page's clock forward three days, in place of a weekend's sleep. New claims still got 9 Jan, until a minute later. That date decides which visit a claim is for.
+9. **The copied statement doesn't say that its amounts are before VAT,** as the screen and the printout do. It also lacks the table of steps.
