@@ -1,11 +1,10 @@
-import test_tabs { BrowserTab, css, open_tab, wait }
+import test_tabs { css, open_tab, wait }
 import ./helpers {
-  change_job_card, open_example, record_note, send, tab_with_a_sent_claim, table_rows, wording,
+  balance, change_job_card, open_example, record_note, send, tab_with_a_sent_claim, table_rows,
+  wording,
 }
 
 with test_tabs
-
-fn balance(tab: BrowserTab) -> List<Text> { tab.texts(css(".follow-up dd")) }
 
 test "credit notes are listed outside the statement, and stop a withdrawal until they're removed" {
   tab = tab_with_a_sent_claim()

@@ -56,6 +56,21 @@ pub fn withdraw(tab: BrowserTab) {
   tab.click("Withdraw")
 }
 
+pub fn write_off(tab: BrowserTab) { tab.click("Write off the rest") }
+
+pub fn remove_note(tab: BrowserTab, number: Str) { tab.click("Remove {number}") }
+
+// What's credited, written off and outstanding.
+pub fn balance(tab: BrowserTab) -> List<Text> { tab.texts(css(".follow-up dd")) }
+
+// Dismisses every notice that can be dismissed, and returns what the toasts said.
+pub fn dismiss_all(tab: BrowserTab) -> List<Text> {
+  said = tab.texts(css(".toast")).map(text => Text(text.trim()))
+  for _ in said { tab.click(css(".toast:first-of-type [aria-label=Dismiss]")) }
+  if tab.is_visible("Dismiss") { tab.click("Dismiss") }
+  said
+}
+
 // Opens the claim in this row of the list, where the newest is row 1.
 pub fn open_row(tab: BrowserTab, row: Int) {
   tab.click("All claims")
