@@ -1,7 +1,7 @@
 import test_tabs { BrowserTab, css, open_tab, wait }
 import ./views/helpers {
-  balance, change_job_card, dismiss_all, record_note, stamp, tab_with_a_sent_claim, withdraw,
-  write_off,
+  balance, change_job_card, dismiss_all, record_note, send, stamp, tab_with_a_sent_claim,
+  table_rows, withdraw, write_off,
 }
 
 with test_tabs
@@ -65,4 +65,29 @@ test "every screen warns of unsaved changes, until the next change that can be s
   tab.reload()
   expect tab.value("Registration") == "K-N 1"
   expect listed(tab) == ["K-N 1", "C-1", "K-MS 2041", "B-12"]
+}
+
+const dropped = "Another tab has saved the claims, so this tab's unsaved changes were dropped."
+
+test "a tab whose save failed takes what another tab saves, says so, and saves again" {
+  (first, second) = (open_tab("/"), open_tab("/"))
+  change_job_card(first)
+  first.set_storage_full(true)
+  first.type("Job card (optional)", "B-1234")
+  first.set_storage_full(false)
+  send(second)
+  record_note(second, "G-1", "400")
+
+  // Nobody may be looking at the first tab, so its notice has to wait for them.
+  wait(10m)
+  first.click("All claims")
+  expect table_rows(first, ".claims") == [
+    "K-MS 2041 | Water pump, Thermostat | B-1 | 25 Nov 2026 | Sent | €611.00 | €468.50 | 2027-001 | 1 Mar 2027 | €68.50 | ",
+  ]
+  expect dismiss_all(first) == [dropped] and not warns(first)
+
+  first.click("New claim")
+  first.type("Registration", "K-N 1")
+  first.reload()
+  for tab in [first, second] { expect listed(tab) == ["K-N 1", "", "K-MS 2041", "B-1"] }
 }
