@@ -1,7 +1,7 @@
 import test_tabs { BrowserTab, css, open_tab, wait }
 import ./views/helpers {
-  balance, change_job_card, dismiss_all, record_note, send, stamp, tab_with_a_sent_claim,
-  table_rows, withdraw, write_off,
+  balance, change_job_card, dismiss_all, record_note, remove_note, send, stamp,
+  tab_with_a_sent_claim, table_rows, withdraw, write_off,
 }
 
 with test_tabs
@@ -90,4 +90,94 @@ test "a tab whose save failed takes what another tab saves, says so, and saves a
   first.type("Registration", "K-N 1")
   first.reload()
   for tab in [first, second] { expect listed(tab) == ["K-N 1", "", "K-MS 2041", "B-1"] }
+}
+
+type Deed =
+  | retype
+  | start
+  | open_oldest
+  | delete_newest
+  | undo
+  | send
+  | withdraw
+  | record
+  | remove_note
+  | write_off
+  | take_back
+  | reload
+
+data Turn { is_second_tab: Bool, is_full: Bool, deed: Deed }
+type Turns = List<Turn> where it.size <= 12
+
+// Shows a screen, and returns whether it offers the control.
+fn offers(tab: BrowserTab, screen: Str, control: Str) -> Bool {
+  tab.click(screen)
+  tab.is_visible(control)
+}
+
+// Does nothing if the page doesn't offer the deed.
+fn perform(tab: BrowserTab, deed: Deed, turn: Int) {
+  (oldest, newest) = (".claims tbody tr:last-child", ".claims tbody tr:first-child")
+  match deed {
+    :retype => if offers(tab, "Claim form", "Registration") {
+      tab.type("Job card (optional)", "Turn {turn}")
+    }
+    :start => tab.click("New claim")
+    :open_oldest => if offers(tab, "All claims", css("{oldest} .code")) {
+      tab.click(css("{oldest} .code"))
+    }
+    :delete_newest => if offers(tab, "All claims", css("{newest} .icon")) {
+      tab.click(css("{newest} button.icon"))
+    }
+    :undo => if tab.count("Undo") == 1 { tab.click("Undo") }
+    :send => if offers(tab, "Statement", "Mark as sent") { send(tab) }
+    :withdraw => if offers(tab, "Statement", "Withdraw…") { withdraw(tab) }
+    :record => if offers(tab, "Statement", "Record credit note") { record_note(tab, "G-1", "100") }
+    :remove_note => if offers(tab, "Statement", "Remove G-1") { remove_note(tab, "G-1") }
+    :write_off => if offers(tab, "Statement", "Write off the rest") { write_off(tab) }
+    :take_back => if offers(tab, "Statement", "Take back the write-off") {
+      tab.click("Take back the write-off")
+    }
+    :reload => tab.reload()
+  }
+}
+
+fn rows(tab: BrowserTab) -> List<Text> {
+  tab.click("All claims")
+  table_rows(tab, ".claims")
+}
+
+fn sent_among(all: [Text]) -> List<Text> { all.filter(row => row.contains("| 2027-")) }
+
+test "whatever two tabs do as storage fills and empties, each shows what's saved, or warns" (
+  is_sent: Bool,
+  turns: Turns,
+) {
+  set_time_limit(120s)
+  (tabs, reader) = ([open_tab("/"), open_tab("/")], open_tab("/"))
+  change_job_card(tabs[0])
+  if is_sent { send(tabs[0]) }
+
+  for index, turn in turns {
+    (tab, other) = if turn.is_second_tab { (tabs[1], tabs[0]) } else { (tabs[0], tabs[1]) }
+    (text, other_warned) = (reader.stored(:local, "claims"), warns(other))
+    tab.set_storage_full(turn.is_full)
+    perform(tab, turn.deed, index)
+    has_saved = reader.stored(:local, "claims") != text
+
+    reader.reload()
+    saved = rows(reader)
+    for it in tabs {
+      expect warns(it) or rows(it) == saved
+      expect sent_among(rows(it)) == sent_among(saved)
+    }
+
+    // A save leaves no tab with unsaved changes, and only the other one can have lost any.
+    if has_saved { expect not warns(tab) and not warns(other) }
+    expect not tab.is_visible(dropped) and other.is_visible(dropped) == (has_saved and other_warned)
+    if other.is_visible(dropped) { _ = dismiss_all(other) }
+
+    // With room, a change is saved.
+    if turn.deed == :start and not turn.is_full { expect not warns(tab) }
+  }
 }
