@@ -31,6 +31,8 @@ It's written in Stet, whose pages are experimental. It has only been tried in Ch
 - **The garage's details are saved together, or not at all.** Both are optional, and saving a blank one clears it. A customer number is 4 to 10 digits, with its leading zeros and without the spaces around it. An IBAN is DE and 20 digits, whose check digits are right (modulo 97, from 02 to 98), in any case and with any spaces. No statement shows one that was turned down.
 - **An unsent claim's statement shows the details that are saved now,** after the garage's name, even if it's a draft. A sent one shows those that it was sent with. A blank detail is left off, and an unchanged example shows neither.
 - **The garage's details never change a claim's figures or its state.**
+- **Whatever a tab shows is either saved, or under a warning that it isn't.** Sending, a withdrawal, a credit note, a write-off, or taking either back, happens only if it's saved. Otherwise the page says so, each time, and the claim stays as it was. Other unsaved changes stay in the tab, and every screen warns of them until the next change that can be saved saves them too.
+- **When another tab saves, what's saved wins.** A tab that drops its unsaved changes for that says so.
 
 The brief leaves the rest open, so these were decided here. A real distributor might choose otherwise.
 
@@ -52,6 +54,8 @@ The brief leaves the rest open, so these were decided here. A real distributor m
 - A claim that's sent a third time names just its second number. A part that several sent claims have names the one that was started first.
 - Credit notes' numbers are compared without their case or the spaces around them. An amount may have a euro sign.
 - If the browser can't save a claim as sent, it stays unsent and gets no number.
+- Saving the garage's details, or opening another claim, saves a tab's unsaved changes too. Opening another claim also counts as a save for the other tabs. If only that can't be saved, there's no warning, and the warning is never printed.
+- The notice of dropped changes stays until it's dismissed. Any Undo that was on offer goes with them, and a claim that was never saved is closed. A tab that was frozen finds out at its next change, which is dropped too, unless it starts a new claim.
 - If the browser can't save the garage's details, it says so, and statements keep the ones from before. Closing Garage details without saving drops what was typed.
 - The details go on a claim whatever garage it names, since they're this browser's. If two tabs have Garage details open, the later Save replaces both.
 - If the saved details are damaged, unsent statements show none, and Garage details says so.
@@ -129,7 +133,8 @@ The proofs run from the saved claims to each one's amount due, and what's outsta
 
 - **One field's text.** The proofs rely on `find_part`, `read_km`, `read_minutes` and `read_euros` to turn it into a part or a number. Tests read back every part number, every time, and generated mileages and amounts.
 - **Which claims are for one visit, and which came first.** The claims share with the code the list of examples, and `bare`, which takes the case, spaces and hyphens out of a registration. They take the lowest id for the first. It's proved that a claim has the latest id when it's started, but only tested that no two have the same one. Drawn lists of claims are compared with a plain model.
-- **Following a sent claim.** It's only tested, against a plain model, that a withdrawal goes through when it may, and that a credit note or a write-off reaches the right claim and stays there. That a saved statement says what the page showed, and is drawn without the catalog, is tested on the page. So are the confirmation, and sending when storage is full or damaged. Nothing tests a crash, or other changes to claims when storage is full, and those can be lost (see REVIEWS.md).
+- **Following a sent claim.** It's only tested, against a plain model, that a withdrawal goes through when it may, and that a credit note or a write-off reaches the right claim and stays there. That a saved statement says what the page showed, and is drawn without the catalog, is tested on the page. So are the confirmation, and sending when storage is full or damaged. Nothing tests a crash.
+- **Saving.** That a tab shows what's saved or warns, and follows the others, is tested on drawn runs of two tabs while storage fills and empties.
 - **The garage's details.** The claims share with the code how an IBAN's case and spaces are taken out, and how it's put in fours. Those are tested. So is that the page saves only what was accepted, passes it to the statement and to sending, and follows another tab. A wrong detail can't be held at all, since its type is checked when it's made or read from storage.
 - **The catalog and the labor guide.** The proofs take the listings, successors, prices, warranty limits, models and steps as given. Tests compare them with a second copy, so a real change has to be made in both. Both copies are ours, since the distributor is invented.
 - **Reading a step's minutes from an account.** The claims share `Account.paid_for` with the code. It's proved that its answers add up to the account's total.
@@ -141,6 +146,6 @@ The proofs run from the saved claims to each one's amount due, and what's outsta
 
 ## The code
 
-site/src/rules/ has the catalog and the rules, with no state or views, and its proofs/ has the longer lemmas. site/src/desk.stet has the state, and site/src/views/ draws it.
+site/src/rules/ has the catalog and the rules, with no state or views, and its proofs/ has the longer lemmas. site/src/desk.stet has the state, site/src/store.stet saves the claims, and site/src/views/ draws them.
 
-The page uses Stet's look, icons, tabs, menus, combobox, toasts, dialog and data tables. It has no tooltips, since every figure is written out. The two charts are drawn by hand, because Stet has no part for charts here.
+The page uses Stet's look, icons, tabs, menus, combobox, toasts, dialog and data tables. It has no tooltips, since every figure is written out. The two charts are drawn by hand, because Stet has no part for charts here. The claims aren't in a `storage.slot`, because one whose save has failed stops following the other tabs, and one that's only read makes typing twice as slow.

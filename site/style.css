@@ -63,6 +63,11 @@ html, body { background: var(--desk) }
   html, body { background: none }
 }
 
-/* A field that takes the focus is scrolled clear of the running total. */
-html { scroll-padding-block: 1rem 4.5rem }
+/* This much of the window's top is covered by the warning of unsaved changes. */
+html { --covered: 0rem }
+html:has(.unsaved) { --covered: 3rem }
+@media (max-width: 68rem) { html:has(.unsaved) { --covered: 6rem } }
+
+/* A field that takes the focus is scrolled clear of that, and of the running total. */
+html { scroll-padding-block: calc(1rem + var(--covered)) 4.5rem }
 @media (max-width: 68rem) { .toasts { --toasts-inset: auto 1rem 4rem auto } }

@@ -34,6 +34,9 @@ main { max-width: 82.5rem; margin: 0 auto; padding: 1.25rem 1.25rem 4rem }
 .new { border-color: transparent; background: var(--signal); color: var(--navy); font-weight: 700 }
 main > .alert { margin-bottom: 1rem }
 
+/* It stays in sight however far down the form someone is typing. */
+.unsaved { position: sticky; top: 0; z-index: 10; margin: 0; padding-inline: max(1.25rem, 50% - 40rem); border-radius: 0 }
+
 @media (max-width: 64rem) {
   .masthead { gap: 0.5rem; padding-inline: 0.75rem }
   .screens { order: 1; width: 100% }
@@ -47,6 +50,6 @@ main > .alert { margin-bottom: 1rem }
 }
 
 @media print {
-  .masthead { display: none }
+  .masthead, .unsaved { display: none }
   main { padding: 0 }
 }

@@ -40,6 +40,11 @@ view Page() {
       <Starters/>
     </div>
   </header>
+  if desk.has_unsaved {
+    <p class="alert danger unsaved" role="alert">
+      "This tab has unsaved changes, since the browser's storage is full or blocked. Once there's room, your next change here saves them."
+    </p>
+  }
   <main>
     if desk.is_unreadable {
       <p class="alert warning">
@@ -57,7 +62,7 @@ view Page() {
         <div class="panel empty">
           <h2>"No claim is open"</h2>
           <p>
-            "The one that was open has been deleted. Start a new one, or pick one under All claims."
+            "The one that was open has been deleted, or wasn't saved. Start a new one, or pick one under All claims."
           </p>
         </div>
       }

@@ -69,6 +69,20 @@ test "on a phone, the total stays in sight and a refusal is explained at its rep
   expect tab.bounding_box(css("#summary .paid")).y < 680.0
 }
 
+test "on a phone, the warning of unsaved changes stays in sight on every screen" {
+  tab = open_tab("/")
+  tab.resize(360, 740)
+  tab.set_storage_full(true)
+  tab.type(css("#field-minutes-2"), "90")
+  for screen in ["Statement", "All claims", "Catalog", "Claim form"] {
+    box = tab.bounding_box(css(".unsaved"))
+    expect box.y >= 0.0
+      and box.y + box.height <= 300.0
+      and not tab.overflows_horizontally(css("html"))
+    tab.click(screen)
+  }
+}
+
 test "random clicking and typing never breaks the page" {
   set_time_limit(120s)
   open_tab("/").run_random_steps(80)

@@ -1,4 +1,5 @@
-// The page's state: the saved claims, and which of them is open. Each change is saved as it's made.
+// The page's state: the saved claims, and which of them is open. Each change is saved as it's made,
+// if the browser has room.
 import json
 import locale
 import storage
@@ -7,11 +8,11 @@ import widgets/dialog
 import widgets/toasts
 import ./rules/details { Details }
 import ./rules/drawer { Drawer }
-import ./rules/examples { Example }
 import ./rules/form { Entry, Form }
 import ./rules/numbers { Number, Numbers }
 import ./rules/sent { TypedNote }
 import ./rules/visits { Visits }
+import ./store { Outcome, saved_claims }
 
 pub table Screen | label: Str {
   editor         | "Claim form"
@@ -20,13 +21,18 @@ pub table Screen | label: Str {
   catalog        | "Catalog"
 }
 
-live store = storage.slot("claims", Drawer.holding(Example.shared_work.form()))
+live store = saved_claims(on.drop: forget_unsaved(value))
+
+// These two slots are only read. They hear of a `Storage.set`, whereas their own `set` would hold
+// on to what wasn't saved, and then miss what another tab saves.
+live saved_details = storage.slot("details", Details {})
 
 // A second record of the numbers that were given, for when the claims are damaged, or a crash has
 // taken their last save.
 live spare_numbers = storage.slot("numbers", Numbers(), area: :unsent)
 
-live saved_details = storage.slot("details", Details {})
+// Ids start at 1.
+const no_claim = 0
 
 // Each tab can have a different claim open.
 pub var open_id = @store.value.last_opened
@@ -37,6 +43,7 @@ var started_here = List<Int>()
 pub live files = @store.value.files
 pub live visits = Visits(@files)
 pub live is_unreadable = @store.is_unreadable
+pub live has_unsaved = @store.has_unsaved
 pub live open_claim = @store.value.find(@open_id)
 pub live open_form = @open_claim?.form
 pub live details = @saved_details.value
@@ -52,6 +59,18 @@ task follow_the_date {
   }
 }
 
+// The other tab may have given an unsaved claim's id to one of its own, so nothing here may go on
+// using that id.
+fn forget_unsaved(was_saved: Drawer) {
+  if was_saved.find(@open_id) is none { @open_id = no_claim }
+  @started_here.clear()
+  delete.stop()
+  remove_entry.stop()
+
+  notice = "Another tab has saved the claims, so this tab's unsaved changes were dropped."
+  toasts.show(notice, kind: :warning, duration: 0s)
+}
+
 pub fn show(next: Screen) {
   @screen = next
   Window.scroll_into_view("top")
@@ -61,13 +80,15 @@ pub fn is_sent(id: Int) -> Bool { @store.value.find(id)?.sent is not none }
 
 pub fn open(id: Int) {
   @open_id = id
-  @store.change(drawer => drawer.last_opened = id)
+  _ = @store.change(drawer => drawer.last_opened = id)
   show(if is_sent(id) { :statement } else { :editor })
 }
 
 pub fn start(form: Form) {
+  // A new claim doesn't rest on unsaved changes, so it needn't be dropped with them.
+  _ = @store.catch_up()
   own = copy @started_here
-  id = @store.change(drawer => drawer.file(form, own: own))
+  id = @store.change(drawer => drawer.file(form, own: own)) else return
   @started_here.push(id)
   open(id)
 }
@@ -81,9 +102,9 @@ pub fn start_blank() {
 pub action delete(id: Int) {
   overlap if running
 
-  filed = @store.change(drawer => drawer.remove(id)) else return
+  some(some(filed)) = @store.change(drawer => drawer.remove(id)) else return
   if await toasts.show_with_button("The claim was deleted.", "Undo") {
-    @store.change(drawer => drawer.put_back(filed))
+    _ = @store.change(drawer => drawer.put_back(filed))
   }
 }
 
@@ -112,15 +133,20 @@ pub action remove_entry(id: Int) {
   removed = entries[position]
   var notice = "Repair {position + 1} was removed."
   while await toasts.show_with_button(notice, "Undo") {
-    if @store.change(drawer => drawer.change(form_id, form => form.put_back(removed))) { return }
+    is_back = @store.change(drawer => drawer.change(form_id, form => form.put_back(removed)))
+    if is_back != false { return }
     until = if is_sent(form_id) { "is withdrawn" } else { "does" }
     notice = "Repair {position + 1} can't come back until its claim {until}."
   }
 }
 
-// Returns false if the browser couldn't save them. The slot hears of this write. Its own `set`
-// would hold on to details that weren't saved, and then miss those that another tab saves.
-pub fn save_details(next: Details) -> Bool { Storage.set(:local, "details", json.encode(next)) }
+// Returns false if the browser couldn't save them. If it could, it may have room for the claims
+// too.
+pub fn save_details(next: Details) -> Bool {
+  if not Storage.set(:local, "details", json.encode(next)) { return false }
+  _ = @store.change(_ => {})
+  true
+}
 
 // `today` can be a minute behind, which won't do for a date that's kept.
 fn refresh_today() -> time.Date {
@@ -128,24 +154,34 @@ fn refresh_today() -> time.Date {
   @today
 }
 
+// A number that isn't saved could be given again, so nobody may see it.
 pub fn send() {
+  @spare_numbers.read_again()
   (id, date, spare) = (@open_id, refresh_today(), copy @spare_numbers.value)
   current = copy @details
-  (before, given) = @store.change(drawer => {
-    was = copy drawer
-    (was, drawer.send(id, date, spare, current))
-  })
+  match @store.change_if_saved(drawer => drawer.send(id, date, spare, current) is not none) {
+    :done => keep_spare(@open_claim?.sent?.stamp.number else panic("the claim has just been sent"))
+    :not_saved =>
+      toasts.show("This browser couldn't save the claim, so it isn't marked as sent.", kind: :error)
+    :refused => {}
+  }
+}
 
-  number = given else return
+// If there's no room for this, the number is still on record with the claims.
+fn keep_spare(given: Number) {
+  var numbers = copy @spare_numbers.value
+  numbers.note(given)
+  _ = Storage.set(:unsent, "numbers", json.encode(numbers))
+}
 
-  // A number that isn't saved could be given again, so nobody may see it.
-  if @store.has_failed {
-    @store.change(drawer => drawer = copy before)
-    toasts.show("This browser couldn't save the claim, so it isn't marked as sent.", kind: :error)
-    return
+// A sent claim only changes if that's saved. `what` names the change, for when it can't be.
+fn change_sent(number: Number, what: Str, make_change: pure fn(edit Drawer) -> Bool) -> Outcome {
+  outcome = @store.change_if_saved(make_change)
+  if outcome == :not_saved {
+    toasts.show("{what} couldn't be saved, so {number.label()} stays as it was.", kind: :error)
   }
 
-  @spare_numbers.change(numbers => numbers.note(number))
+  outcome
 }
 
 pub action withdraw(number: Number) {
@@ -157,7 +193,7 @@ pub action withdraw(number: Number) {
     return
   }
 
-  if not @store.change(drawer => drawer.withdraw(number)) {
+  if change_sent(number, "The withdrawal", drawer => drawer.withdraw(number)) == :refused {
     toasts.show("{number.label()} has changed in another tab, so nothing was done.", kind: :warning)
   }
 }
@@ -165,15 +201,26 @@ pub action withdraw(number: Number) {
 // Returns false if nothing was recorded.
 pub fn record(number: Number, typed: TypedNote) -> Bool {
   date = refresh_today()
-  @store.change(drawer => drawer.record(number, typed, date))
+  change_sent(number, "The credit note", drawer => drawer.record(number, typed, date)) == :done
 }
 
 pub fn remove_note(number: Number, note_number: Str) {
-  @store.change(drawer => drawer.remove_note(number, note_number))
+  _ = change_sent(number, "Removing {note_number}", drawer => {
+    drawer.remove_note(number, note_number)
+    true
+  })
 }
 
-pub fn write_off(number: Number) { @store.change(drawer => drawer.write_off(number)) }
+pub fn write_off(number: Number) {
+  _ = change_sent(number, "The write-off", drawer => {
+    drawer.write_off(number)
+    true
+  })
+}
 
 pub fn take_back_write_off(number: Number) {
-  @store.change(drawer => drawer.take_back_write_off(number))
+  _ = change_sent(number, "Taking back the write-off", drawer => {
+    drawer.take_back_write_off(number)
+    true
+  })
 }

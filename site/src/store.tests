@@ -1,7 +1,8 @@
+import random
 import test_tabs { BrowserTab, css, open_tab, wait }
 import ./views/helpers {
-  balance, change_job_card, dismiss_all, record_note, remove_note, send, stamp,
-  tab_with_a_sent_claim, table_rows, withdraw, write_off,
+  balance, change_job_card, dismiss_all, open_row, record_note, save_details, remove_note, send,
+  stamp, tab_with_a_sent_claim, table_rows, withdraw, write_off,
 }
 
 with test_tabs
@@ -92,6 +93,114 @@ test "a tab whose save failed takes what another tab saves, says so, and saves a
   for tab in [first, second] { expect listed(tab) == ["K-N 1", "", "K-MS 2041", "B-1"] }
 }
 
+test "removing a credit note or taking back a write-off is refused if it can't be saved" {
+  tab = tab_with_a_sent_claim()
+  record_note(tab, "G-1", "400")
+  write_off(tab)
+  tab.set_storage_full(true)
+  remove_note(tab, "G-1")
+  tab.click("Take back the write-off")
+  expect balance(tab) == ["€400.00", "€68.50", "€0.00"] and not warns(tab)
+  expect dismiss_all(tab) == [
+    "Removing G-1 couldn't be saved, so 2027-001 stays as it was.",
+    "Taking back the write-off couldn't be saved, so 2027-001 stays as it was.",
+  ]
+}
+
+test "unsaved changes outlast a refused credit note, and any kind of change then saves them" {
+  tab = tab_with_a_sent_claim()
+  tab.set_storage_full(true)
+  tab.click("New claim")
+  tab.type("Registration", "K-N 1")
+  open_row(tab, 2)
+  record_note(tab, "G-1", "100")
+  expect warns(tab) and balance(tab)[2] == "€468.50"
+
+  tab.set_storage_full(false)
+  each(record_note(tab, "G-1", "100"), save_details(tab), open_row(tab, 1))
+  expect not warns(tab)
+  tab.reload()
+  expect listed(tab) == ["K-N 1", "", "K-MS 2041", "B-1"]
+}
+
+test "there's no warning for opening a claim, or for a change that's been typed back" {
+  tab = tab_with_a_sent_claim()
+  tab.click("New claim")
+  tab.set_storage_full(true)
+  tab.type("Registration", "K")
+  expect warns(tab)
+  tab.type("Registration", "")
+  open_row(tab, 2)
+  expect not warns(tab) and stamp(tab)[0] == "2027-001"
+}
+
+// This tab has an unsaved claim for K-N 1, whose id is the one that any other tab would give next.
+fn tab_with_an_unsaved_claim() -> BrowserTab {
+  tab = open_tab("/")
+  change_job_card(tab)
+  tab.set_storage_full(true)
+  tab.click("New claim")
+  tab.type("Registration", "K-N 1")
+  tab
+}
+
+test "another tab's new claim doesn't take a dropped one's place, in the form or for Undo" {
+  tab = tab_with_an_unsaved_claim()
+  tab.click("Remove repair 1")
+  if each(false, true) {
+    tab.click("All claims")
+    tab.click("Delete K-N 1")
+  }
+
+  tab.set_storage_full(false)
+  other = open_tab("/")
+  other.click("New claim")
+  tab.click("Claim form")
+  expect tab.is_visible("No claim is open") and dismiss_all(tab) == [dropped]
+  tab.click("New claim")
+  tab.type("Registration", "K-N 2")
+  expect listed(other) == ["K-N 2", "", "No registration", "", "K-MS 2041", "B-1"]
+}
+
+test "a tab that was frozen doesn't save over what it missed" {
+  other = open_tab("/", browser: "elsewhere")
+  other.click("New claim")
+  other.type("Registration", "M-BB 2")
+  missed = other.stored(:local, "claims")
+
+  tab = tab_with_an_unsaved_claim()
+  tab.set_storage_full(false)
+  tab.store(:local, "claims", missed, is_heard: false)
+  each(tab.type("Registration", "K-N 12"), tab.click("Remove repair 1"))
+  expect tab.stored(:local, "claims") == missed and dismiss_all(tab) == [dropped]
+  expect listed(tab) == ["M-BB 2", "", "K-MS 2041", "A-4471"] and not warns(tab)
+}
+
+test "a tab that was frozen doesn't send a claim other than the one that it shows" {
+  tab = open_tab("/")
+  change_job_card(tab)
+  missed = tab.stored(:local, "claims")?.replace("B-1", "B-2")
+  tab.set_storage_full(true)
+  tab.type("Job card (optional)", "B-1234")
+  tab.set_storage_full(false)
+  tab.store(:local, "claims", missed, is_heard: false)
+  send(tab)
+  expect tab.stored(:local, "claims") == missed and dismiss_all(tab) == [dropped]
+}
+
+test "damaged claims are put aside before they're saved over, though the first try fails" {
+  tab = open_tab("/")
+  tab.store(:local, "claims", "damaged")
+  tab.set_storage_full(true)
+  change_job_card(tab)
+  expect warns(tab) and tab.stored(:local, "claims") == "damaged"
+  tab.set_storage_full(false)
+  tab.type("Job card (optional)", "B-12")
+  expect tab.stored(:local, "claims.unread") == "damaged" and tab.count(css(".alert")) == 0
+  tab.reload()
+  expect listed(tab) == ["K-MS 2041", "B-12"]
+}
+
 type Deed =
   | retype
   | start
@@ -105,9 +214,6 @@ type Deed =
   | write_off
   | take_back
   | reload
-
-data Turn { is_second_tab: Bool, is_full: Bool, deed: Deed }
-type Turns = List<Turn> where it.size <= 12
 
 // Shows a screen, and returns whether it offers the control.
 fn offers(tab: BrowserTab, screen: Str, control: Str) -> Bool {
@@ -149,20 +255,20 @@ fn rows(tab: BrowserTab) -> List<Text> {
 
 fn sent_among(all: [Text]) -> List<Text> { all.filter(row => row.contains("| 2027-")) }
 
-test "whatever two tabs do as storage fills and empties, each shows what's saved, or warns" (
-  is_sent: Bool,
-  turns: Turns,
-) {
+test "whatever two tabs do as storage fills and empties, each shows what's saved, or warns" {
   set_time_limit(120s)
+
+  // A few long runs get further than many short ones would in the time.
+  var dice = random.new(each(1..=6))
   (tabs, reader) = ([open_tab("/"), open_tab("/")], open_tab("/"))
   change_job_card(tabs[0])
-  if is_sent { send(tabs[0]) }
 
-  for index, turn in turns {
-    (tab, other) = if turn.is_second_tab { (tabs[1], tabs[0]) } else { (tabs[0], tabs[1]) }
+  for turn in 0..40 {
+    (tab, other) = if dice.below(2) == 0 { (tabs[0], tabs[1]) } else { (tabs[1], tabs[0]) }
+    (is_full, deed) = (dice.below(3) == 0, Deed.all[dice.below(Deed.all.size)])
     (text, other_warned) = (reader.stored(:local, "claims"), warns(other))
-    tab.set_storage_full(turn.is_full)
-    perform(tab, turn.deed, index)
+    tab.set_storage_full(is_full)
+    perform(tab, deed, turn)
     has_saved = reader.stored(:local, "claims") != text
 
     reader.reload()
@@ -178,6 +284,6 @@ test "whatever two tabs do as storage fills and empties, each shows what's saved
     if other.is_visible(dropped) { _ = dismiss_all(other) }
 
     // With room, a change is saved.
-    if turn.deed == :start and not turn.is_full { expect not warns(tab) }
+    if deed == :start and not is_full { expect not warns(tab) }
   }
 }

@@ -35,7 +35,7 @@ pub type Drawer {
     if is_sound(old @files, old @numbers) { is_sound(@files, @numbers) }
   }
 
-pub Drawer is Json
+pub Drawer is Json { is_saved = true }
 
 pub fn Drawer.holding(form: Form) -> Drawer {
   claim is_sound(result.files, result.numbers)
@@ -44,6 +44,11 @@ pub fn Drawer.holding(form: Form) -> Drawer {
 }
 
 pub fn Drawer.find(self, id: Int) -> Filed? { @files.first_where(filed => filed.id == id) }
+
+// Which one was last opened doesn't count.
+pub fn Drawer.has_same_claims(self, other: Drawer) -> Bool {
+  @files == other.files and @next_id == other.next_id and @numbers == other.numbers
+}
 
 fn Drawer.place_of_unsent(self, id: Int) -> Size? {
   @files.find_where(filed => filed.id == id and filed.sent is none)

@@ -63,11 +63,10 @@ pub fn remove_note(tab: BrowserTab, number: Str) { tab.click("Remove {number}") 
 // What's credited, written off and outstanding.
 pub fn balance(tab: BrowserTab) -> List<Text> { tab.texts(css(".follow-up dd")) }
 
-// Dismisses every notice that can be dismissed, and returns what the toasts said.
+// Dismisses every toast, and returns what they said, oldest first.
 pub fn dismiss_all(tab: BrowserTab) -> List<Text> {
-  said = tab.texts(css(".toast")).map(text => Text(text.trim()))
+  said = tab.texts(css(".toast")).reversed().map(text => text.replace(" ×", ""))
   for _ in said { tab.click(css(".toast:first-of-type [aria-label=Dismiss]")) }
-  if tab.is_visible("Dismiss") { tab.click("Dismiss") }
   said
 }
 

@@ -31,5 +31,5 @@ li { margin: 0 }
 footer { display: grid; padding: 0 1.25rem 1.25rem }
 
 @media (min-width: 68rem) {
-  aside { position: sticky; top: 1.25rem; max-height: calc(100dvh - 2.5rem) }
+  aside { position: sticky; top: calc(1.25rem + var(--covered)); max-height: calc(100dvh - 2.5rem - var(--covered)) }
 }
