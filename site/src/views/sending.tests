@@ -1,7 +1,7 @@
 import test_tabs { BrowserTab, css, open_tab, wait }
 import ./helpers {
-  change_job_card, open_example, open_row, send, stamp, tab_with_a_sent_claim, table_rows, withdraw,
-  wording,
+  change_job_card, open_example, open_row, record_note, send, stamp, tab_with_a_sent_claim,
+  table_rows, withdraw, wording,
 }
 
 with test_tabs
@@ -270,4 +270,100 @@ test "a number isn't given again after the saved claims are damaged" {
   change_job_card(tab)
   send(tab)
   expect stamp(tab)[0] == "2027-002"
+}
+
+// Starts the first example again, under another job card and this registration.
+fn start_another(tab: BrowserTab, plate: Str) {
+  open_example(tab, "Two repairs that share work")
+  change_job_card(tab)
+  tab.type("Registration", plate)
+}
+
+// The newest claim's state, and what's claimed and allowed.
+fn newest(tab: BrowserTab) -> List<Text> {
+  tab.click("All claims")
+  cells = tab.texts(css(".claims tbody tr:first-child > *"))[4..7]
+  tab.click("Claim form")
+  cells
+}
+
+test "a stray character in a registration doesn't get a visit or its parts paid again" {
+  tab = tab_with_a_sent_claim()
+  start_another(
+    tab,
+    each(
+      "K-MS\u{200b} 2041",
+      "K-MS 2041\u{200e}",
+      "\u{202a}K-MS 2041\u{202c}",
+      "K.MS 2041",
+      "k:ms/2041",
+    ),
+  )
+  expect newest(tab) == ["Draft", "€0.00", "€0.00"] and tab.is_visible("Open that claim")
+
+  tab.type("Repair date", "2026-11-26")
+  expect newest(tab) == ["Nothing due", "€611.00", "€0.00"]
+  expect tab.texts(css(".refusal p"))
+    == [pump_was_paid, pump_was_paid.replace("water pump", "thermostat")]
+  tab.type("Registration", "K-MS 2042")
+  expect newest(tab) == ["Complete", "€611.00", "€468.50"]
+}
+
+fn is_plate_marked(tab: BrowserTab) -> Bool {
+  tab.count(css("#field-plate-0[aria-invalid=true]")) == 1
+    and tab.texts(css(".mistake")) == ["That has no letter or digit."]
+}
+
+test "a registration with no letter or digit is marked, and its claim is a draft" {
+  tab = open_tab("/")
+  change_job_card(tab)
+  tab.type("Registration", each("-", "?", "\u{200b}"))
+  expect newest(tab) == ["Draft", "€611.00", "€468.50"] and is_plate_marked(tab)
+  expect why_not(tab) == ["This is a draft, so it can't be marked as sent."]
+}
+
+test "an umlaut makes another car, in either case" {
+  tab = open_tab("/")
+  start_another(tab, "TÖL-A 1")
+  send(tab)
+  start_another(tab, "töl a1")
+  expect newest(tab) == ["Draft", "€0.00", "€0.00"]
+  tab.type("Registration", "TOL-A 1")
+  expect newest(tab) == ["Complete", "€611.00", "€468.50"]
+}
+
+// The release that allowed it saved these: the first example, sent as K-MS 2041, K.MS 2041 and "-".
+// The statement is the first one's, as it was copied then.
+const three_for_one_visit: [u8] = embed "saved_before/three_for_one_visit.json"
+const their_statement: [u8] = embed "saved_before/statement.txt"
+
+fn tab_with_saved(claims: [u8]) -> BrowserTab {
+  tab = open_tab("/")
+  tab.store(:local, "claims", claims.utf8_lossy())
+  tab.reload()
+  tab
+}
+
+fn outstanding(tab: BrowserTab) -> Text {
+  tab.click("All claims")
+  tab.texts(css(".claims .stats dd"))[0]
+}
+
+test "claims that couldn't be sent now stay as they were sent, and can still be credited" {
+  tab = tab_with_saved(three_for_one_visit)
+  expect outstanding(tab) == "€1,405.50"
+  expect tab.texts(css(".claims .badge")) == ["Sent", "Sent", "Sent"]
+  for index, plate in ["K-MS 2041", "K.MS 2041", "-"] {
+    open_row(tab, 3 - index)
+    expect wording(tab)[1] + "\n"
+      == their_statement.utf8_lossy().replace("K-MS 2041", plate).replace("-001", "-00{index + 1}")
+  }
+
+  open_row(tab, 2)
+  record_note(tab, "G-1", "400")
+  tab.reload()
+  expect outstanding(tab) == "€1,005.50"
+  open_row(tab, 1)
+  withdraw(tab)
+  expect newest(tab)[0] == "Draft" and is_plate_marked(tab)
 }
