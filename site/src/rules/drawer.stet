@@ -2,7 +2,7 @@
 import json { Json }
 import time { Date }
 import ./details { Details }
-import ./drawer_terms { clash, is_kept, is_sent_as, is_sound }
+import ./drawer_terms { clash, is_claimed_once, is_kept, is_sent_as, is_sound }
 import ./examples { Example, is_unchanged_example }
 import ./form { Form }
 import ./numbers { Number, Numbers }
@@ -29,6 +29,11 @@ pub type Drawer {
     every number: Number {
       if old @numbers.has_given(number) { @numbers.has_given(number) }
     }
+  }
+  // Nothing is sent for a visit or a failed part that a sent claim has, even if some that an earlier
+  // release sent have the same.
+  claim every method {
+    every now in @files { is_kept(now, old @files) or is_claimed_once(now, old @files) }
   }
   // This isn't a claim on the value, which would compare every pair of claims each time it's read.
   claim every method {

@@ -15,13 +15,23 @@ pub spec fn is_sound(files: [Filed], numbers: Numbers) -> Bool {
 }
 
 pub spec fn clash(one: Filed, other: Filed) -> Bool {
+  overlap(one, other)
+    or (one.sent is some(a) and other.sent is some(b) and a.stamp.number == b.stamp.number)
+}
+
+// Both are sent, and they have the same visit or the same failed part.
+pub spec fn overlap(one: Filed, other: Filed) -> Bool {
   one.sent is some(a)
     and other.sent is some(b)
-    and (a.stamp.number == b.stamp.number
-      or share_a_visit(one, other)
+    and (share_a_visit(one, other)
       or (share_a_car(one, other) and any x in a.parts {
         any y in b.parts { x.is_same(y.kind, y.fitted_on, y.repaired_on) }
       }))
+}
+
+// It overlaps none of the others, and a copy of it would be caught.
+pub spec fn is_claimed_once(filed: Filed, others: [Filed]) -> Bool {
+  overlap(filed, filed) and every other in others { not overlap(other, filed) }
 }
 
 pub spec fn is_sent_as(filed: Filed, number: Number) -> Bool {
