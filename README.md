@@ -20,11 +20,13 @@ It's written in Stet, whose pages are experimental. It has only been tried in Ch
 - **A step that repairs share on one visit is paid once.**
 - **Cover ends at the time limit or the distance limit, whichever comes first.**
 - **A successor is never assumed to fit.** Each part has its own listing of engines and build months.
-- **A visit has one claim.** Saved claims are for the same visit if they have the same repair date and the same registration, ignoring case, spaces and hyphens. A sent one stands, and otherwise the one that was started first, even while it's a draft. Each of the others keeps what was typed, but is a draft in which no repair counts. Its form and its statement say why, and the form offers to open the one that stands.
+- **A visit has one claim.** Saved claims are for the same visit if they have the same repair date and the same registration. A sent one stands, and otherwise the one that was started first, even while it's a draft. Each of the others keeps what was typed, but is a draft in which no repair counts. Its form and its statement say why, and the form offers to open the one that stands.
+- **Registrations are compared by their letters and digits alone,** in any case, for visits and for failed parts. Ö isn't O. One with no letter or digit is marked, and makes the claim a draft, as a blank one does.
 - **A car has one odometer.** A reading is a date with its mileage, at fitting or at failure. Two readings from different repairs on a claim disagree if the later day has the lower mileage, or if they differ by more than 2,000 km for each day, counting both days. Both mileages are marked, and both repairs count for nothing. There's no chart of cover beside a marked mileage.
 - **A sent claim is fixed.** A complete claim with an amount due can be marked as sent, unless it's an unchanged example. It gets today's date and that year's next number, such as 2027-001, and no number is given twice. It can't then be changed or deleted, and its statement stays word for word, whatever happens to other claims, the catalog, the labor rate or the garage's details.
+- **No claim is sent for a visit or a failed part that a sent claim already has.** Claims that an earlier release let through stay as they are, and can still be credited.
 - **A sent claim can be withdrawn** while it has no credit note or write-off. It's then an ordinary unsent claim. Sent again, it gets a new number, and its statement names the one that it replaces.
-- **A failed part is paid once.** A repair is refused, part and labor, if a sent claim for that registration accepted one of the same kind, and each failed part was fitted before the other's repair date. The reason gives that claim's number. Registrations match as they do for visits, and without a repair date nothing is compared.
+- **A failed part is paid once.** A repair is refused, part and labor, if a sent claim for that registration accepted one of the same kind, and each failed part was fitted before the other's repair date. The reason gives that claim's number. Without a repair date nothing is compared.
 - **What's credited, written off and outstanding adds up to the amount due,** and none is negative. A credit note has a number that isn't blank or already on the claim, a date from the day of sending to today, and an amount above zero and no more than is outstanding. That's in euros before VAT, with at most two decimals after a comma or a point, and no thousands separator. A credit note can be removed, and a write-off taken back.
 - **A write-off keeps its amount when a credit note is removed.** The removed amount is outstanding again, until that's credited or written off too.
 - **A claim's state is the first that applies.** A sent one is "Paid" if it's wholly credited, "Written off", "Overdue" once more than 30 days have passed since sending, or "Sent". An unsent one is "Draft", "Nothing due" or "Complete".
@@ -47,7 +49,7 @@ The brief leaves the rest open, so these were decided here. A real distributor m
 - The car is built, the part is fitted, it fails and it's replaced, in that order, and one day can have them all. A model's first and last years are included.
 - A date that's unfinished or doesn't exist, such as 31 November, counts as blank. So does one whose year isn't written in full.
 - A mileage is in whole kilometers, with one kind of separator for thousands. One that might be a fraction, such as 84.2, 0,500 or 1.084,200, is turned down.
-- A blank repair date or registration matches no other claim's, and nor does a registration that's only hyphens.
+- A blank repair date or registration matches no other claim's, and nor does a registration with no letter or digit. A character that's invisible never counts, even if Unicode calls it a letter.
 - An example that nobody has changed is left out of the comparison, so picking one always shows its own figures. One whose fields are typed back to just what they were counts as unchanged.
 - Readings are only compared between repairs that have no blank or impossible entry of their own. That includes a repair that would be refused. A mileage that disagrees with several names the first.
 - A sent claim opens on its statement. Its form isn't shown, since that would use today's catalog. A repair that was removed before sending can only come back after a withdrawal.
@@ -64,6 +66,7 @@ The brief leaves the rest open, so these were decided here. A real distributor m
 ## Limits
 
 - **Only the claims in this browser can be compared.** A second claim for a visit or a part isn't caught if the first is in another browser, or has been deleted. Each browser has its own numbers, which start again if its data is cleared.
+- **A look-alike letter from another alphabet makes another car,** such as a Cyrillic К for a K. The visit and its parts can then be sent again.
 - **For a replaced odometer, enter the car's true total distance,** and not what the new one shows. Otherwise its readings may disagree.
 - **The saved claims are one value in the browser's storage.** A browser that crashes can lose its last minute of changes, and if two tabs save within a few milliseconds, one change may be lost. If any of what's saved is damaged, none of it is shown, and the warning goes at the next change. The damaged text is kept under `claims.unread`, but the page can't open it. The last numbers are also kept apart from the claims, so that they aren't given again after that.
 - **There's room for about 1,200 sent claims,** since each keeps its statement, at about 4 KB with two repairs, and can't be deleted. A key takes about 20 ms with 200 of them, and 80 ms near the limit.
@@ -79,7 +82,7 @@ The proofs run from the saved claims to each one's amount due, and what's outsta
 - The repair that's ruled on has the car, the parts, the dates, the mileages, the steps and the time that were entered for it.
 - A repair is held up just when it has a blank or impossible entry, or one of its mileages disagrees with that of another, fully entered repair on the claim. Nothing is paid for it if they disagree (`odometer.stet`).
 - A repair is ruled on, which means accepted or refused, just when it isn't held up, the car is a possible one, and the visit has no earlier claim.
-- A claim is complete just when it has a garage, a registration, a repair date that has come and at least one repair, and every repair was ruled on.
+- A claim is complete just when it has a garage, a registration with a letter or a digit, a repair date that has come and at least one repair, and every repair was ruled on.
 
 **One claim for a visit** (`visits.stet`)
 
@@ -92,7 +95,8 @@ The proofs run from the saved claims to each one's amount due, and what's outsta
 
 - An unsent claim is sent just when it's complete, has an amount due and isn't an unchanged example. It keeps that amount and the parts that were accepted, and gets the day's date and a number for that year that isn't on record. A number never leaves the record (`numbers.stet`).
 - Starting, editing, deleting, sending or crediting claims never changes or removes a sent one's form, number, date or saved statement. Only withdrawing that very claim does, and never while it has a credit note or a write-off.
-- None of these leads to two sent claims with the same number, the same visit or the same failed part.
+- None of these sends a claim for a visit or a failed part that a sent claim has, or one whose copy wouldn't be caught. That holds whatever was sent before.
+- None leads to two sent claims with the same number, unless what was saved already had two with the same number, visit or failed part.
 
 **Credit notes and what's outstanding** (`sent.stet`, `state.stet`)
 
@@ -132,7 +136,7 @@ The proofs run from the saved claims to each one's amount due, and what's outsta
 ## Where the proofs stop, and what's only tested
 
 - **One field's text.** The proofs rely on `find_part`, `read_km`, `read_minutes` and `read_euros` to turn it into a part or a number. Tests read back every part number, every time, and generated mileages and amounts.
-- **Which claims are for one visit, and which came first.** The claims share with the code the list of examples, and `bare`, which takes the case, spaces and hyphens out of a registration. They take the lowest id for the first. It's proved that a claim has the latest id when it's started, but only tested that no two have the same one. Drawn lists of claims are compared with a plain model.
+- **Which claims are for one visit, and which came first.** The claims share with the code the list of examples, and `bare`, which picks out a registration's letters and digits, and is tested on every assigned character outside Unicode's private use. They take the lowest id for the first. It's proved that a claim has the latest id when it's started, but only tested that no two have the same one. Drawn lists of claims are compared with a plain model.
 - **Following a sent claim.** It's only tested, against a plain model, that a withdrawal goes through when it may, and that a credit note or a write-off reaches the right claim and stays there. That a saved statement says what the page showed, and is drawn without the catalog, is tested on the page. So are the confirmation, and sending when storage is full or damaged. Nothing tests a crash.
 - **Saving.** That a tab shows what's saved or warns, and follows the others, is tested on drawn runs of two tabs while storage fills and empties.
 - **The garage's details.** The claims share with the code how an IBAN's case and spaces are taken out, and how it's put in fours. Those are tested. So is that the page saves only what was accepted, passes it to the statement and to sending, and follows another tab. A wrong detail can't be held at all, since its type is checked when it's made or read from storage.

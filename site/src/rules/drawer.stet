@@ -30,8 +30,8 @@ pub type Drawer {
       if old @numbers.has_given(number) { @numbers.has_given(number) }
     }
   }
-  // Nothing is sent for a visit or a failed part that a sent claim has, even if some that an earlier
-  // release sent have the same.
+  // Nothing is sent for a visit or a failed part that a sent claim has, even if some that an
+  // earlier release sent have the same.
   claim every method {
     every now in @files { is_kept(now, old @files) or is_claimed_once(now, old @files) }
   }

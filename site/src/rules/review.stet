@@ -16,7 +16,7 @@ import ./paid_parts { PaidPart, claim_that_paid, names_its_payer }
 import ./ruling { Repair }
 import ./settlement { Settlement, settle }
 import ./steps { Step, standard_minutes, standard_steps, swap_step }
-import ./typed { read_km, read_minutes }
+import ./typed { bare, read_km, read_minutes }
 import ./words
 
 pub table Field   | label: Str {
@@ -201,8 +201,14 @@ fn check(field: Field, is_blank: Bool, mistakes: [(Bool, Str)] = []) -> List<Gap
 
 fn is_after(date: Date?, other: Date?) -> Bool { date is some(a) and other is some(b) and a > b }
 
+// A pasted character that can't be seen is marked, though `is_blank` would take it for nothing.
+fn plate_gaps(plate: Str) -> List<Gap> {
+  if not bare(plate).is_empty() { return [] }
+  check(:plate, plate.trim().is_empty(), [(true, "That has no letter or digit.")])
+}
+
 fn car_gaps(form: Form) -> List<Gap> {
-  var gaps = check(:plate, form.plate.is_blank()) + check(:model, form.model is none)
+  var gaps = plate_gaps(form.plate) + check(:model, form.model is none)
   model = form.model
     else return gaps + check(:engine, form.engine is none) + check(:built_on, form.built_on is none)
 

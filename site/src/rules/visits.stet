@@ -1,25 +1,14 @@
 // Compares the saved claims, so that only the first for each visit is paid, and no part that a sent
 // claim has.
 import time { Date }
-import unicode
 import ./drawer { Filed }
 import ./examples { is_unchanged_example }
 import ./paid_parts { PaidPart }
 import ./review { Review, review }
 import ./ruling { Repair }
+import ./typed { bare }
 
 data Visit { plate: Text, repaired_on: Date }
-
-// A registration without its case, spaces and hyphens. One that's pasted may have unusual ones.
-fn bare(plate: Str) -> Text {
-  var kept = ""
-  for char in unicode.name_key(plate).chars {
-    is_hyphen = char is '-' | '\u{ad}' | '\u{2010}'..='\u{2015}' | '\u{2212}'
-    if not char.is_space() and not is_hyphen { kept.push_char(char) }
-  }
-
-  kept
-}
 
 // This is none for a claim that isn't compared with any other.
 fn visit_of(filed: Filed) -> Visit? {

@@ -3,16 +3,18 @@ import ./examples { Example }
 import ./form { Form }
 import ./helpers { day }
 
-// Registrations with the same `car` differ only in case, spaces and hyphens.
-table Plate | typed: Str       | car: Int? {
-  example   | "K-MS 2041"      | 1
-  squeezed  | " kms2041"       | 1
-  pasted    | "K–MS\u{a0}2041" | 1
-  umlaut    | "TÖL-A 1"        | 2
-  lowered   | "töl a-1"        | 2
-  no_umlaut | "TOL-A 1"        | 3
-  blank     | " "              | none
-  dash      | " - "            | none
+// Registrations with the same `car` have the same letters and digits, in any case.
+table Plate | typed: Str           | car: Int? {
+  example   | "K-MS 2041"          | 1
+  squeezed  | " kms2041"           | 1
+  pasted    | "K–MS\u{a0}2041"     | 1
+  strayed   | "k.m\u{200b}s/2041?" | 1
+  umlaut    | "TÖL-A 1"            | 2
+  lowered   | "töl a-1"            | 2
+  no_umlaut | "TOL-A 1"            | 3
+  blank     | " "                  | none
+  dash      | " - "                | none
+  query     | "?"                  | none
 }
 
 // The first example, as it is or with another job card, registration and repair date.
@@ -73,8 +75,9 @@ test "every example is left out until it's changed" {
 }
 
 test "a pasted registration may have another hyphen or space, or an umlaut in two characters" {
-  expect bare(each("TÖL\u{2011}A\u{202f}1", "TÖL\u{2212}A\t1", "TO\u{308}L\u{ad}A1"))
-    == bare("töla1")
+  expect bare(
+    each("TÖL\u{2011}A\u{202f}1", "TÖL\u{2212}A\t1", "TO\u{308}L\u{ad}A1", "TO\u{34f}\u{308}L A1")
+  ) == bare("töla1")
 }
 
 test "of all the characters there are, just the letters and digits that show tell cars apart" {
