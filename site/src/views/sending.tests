@@ -367,3 +367,38 @@ test "claims that couldn't be sent now stay as they were sent, and can still be 
   withdraw(tab)
   expect newest(tab)[0] == "Draft" and is_plate_marked(tab)
 }
+
+// Starts a claim for a pump that was fitted, and failed, on 25 Nov.
+fn claim_a_days_pump(tab: BrowserTab, repaired_on: Str) {
+  start_another(tab, "K-MS 2041")
+  tab.click("Remove repair 2")
+  tab.type("Fitted on", "2026-11-25")
+  tab.type("Mileage at fitting", "152,890")
+  tab.type("Failed on", "2026-11-25")
+  tab.type("Repair date", repaired_on)
+}
+
+// That claim, sent with each repair date by a release that didn't keep a part's day of failure.
+const pump_on_25_nov: [u8] = embed "saved_before/pump_on_25_nov.json"
+const pump_on_26_nov: [u8] = embed "saved_before/pump_on_26_nov.json"
+
+test "a pump that failed on the day it was fitted is paid once, and its replacement is paid too" {
+  (first, second) = each(("2026-11-25", "2026-11-26"), ("2026-11-26", "2026-11-25"))
+  tab = if each(false, true) {
+    tab_with_saved(if first == "2026-11-25" { pump_on_25_nov } else { pump_on_26_nov })
+  } else {
+    sender = open_tab("/")
+    claim_a_days_pump(sender, first)
+    send(sender)
+    sender
+  }
+
+  expect newest(tab) == ["Sent", "€422.10", "€384.60"]
+  claim_a_days_pump(tab, second)
+  expect newest(tab) == ["Nothing due", "€422.10", "€0.00"]
+  expect tab.texts(css(".refusal p")) == [pump_was_paid]
+
+  // A pump that was fitted on 25 Nov can't be the replacement for one that came out a day later.
+  claim_a_pump(tab, "WP-2186", ["2026-11-25", "2027-01-07", "2027-01-08"], ["152,900", "155,000"])
+  expect newest(tab)[2] == if first == "2026-11-25" { "€384.60" } else { "€0.00" }
+}
