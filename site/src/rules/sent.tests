@@ -16,18 +16,20 @@ table Plate | typed: Str  | car: Int {
   other     | "K-MS 2042" | 2
 }
 
-// Parts are fitted and replaced on a few days in November, so that they often meet or overlap.
+// Parts are fitted, fail and are replaced on a few days in November, so that they often meet or
+// overlap.
 type Few = Int where 0 <= it <= 2
-data Typed { plate: Plate, work: Work, fitted: Few, days_on_car: Few }
+data Typed { plate: Plate, work: Work, fitted: Few, days_working: Few, days_waiting: Few }
 
-fn Typed.repaired(self) -> Int { @fitted + @days_on_car }
+fn Typed.failed(self) -> Int { @fitted + @days_working }
+fn Typed.repaired(self) -> Int { @failed() + @days_waiting }
 
 fn Typed.form(self) -> Form {
   var form = Form { ..Example.shared_work.form(), job_card: "B-1", plate: @plate.typed }
   form.repaired_on = day("2026-11-1{@repaired()}")
   for edit entry in form.entries {
     (entry.fitted_on, entry.fitted_km) = (some(day("2026-11-1{@fitted}")), "152,900")
-    entry.failed_on = form.repaired_on
+    entry.failed_on = day("2026-11-1{@failed()}")
   }
 
   if @work != :both {
@@ -110,7 +112,9 @@ fn payable(place: Size, rows: [Row]) -> (Bool, Bool) {
     other = row.typed
     if i == place or not row.is_kept or other.plate.car != own.plate.car { continue }
     if other.repaired() == own.repaired() and (row.is_sent or i < place) { return (false, false) }
-    if row.is_sent and own.fitted < other.repaired() and other.fitted < own.repaired() {
+    were_on_together = own.fitted < other.repaired() and other.fitted < own.repaired()
+    have_same_days = own.fitted == other.fitted and own.failed() == other.failed()
+    if row.is_sent and (were_on_together or have_same_days) {
       pump = pump and not row.paid_for.0
       thermostat = thermostat and not row.paid_for.1
     }
@@ -204,4 +208,13 @@ test "whatever is done to three claims, they agree with a plain model" (
       }
     }
   }
+}
+
+test "whenever a part was fitted and failed, no repair date gets it paid a second time" {
+  (fitted, days_working) = (1, each(0, 1, 2))
+  sent = Typed { plate: :plain, work: :both, fitted, days_working, days_waiting: each(0, 1, 2) }
+  again = Typed { ..sent, work: each(Work.all), days_waiting: each(0, 1, 2) }
+  var drawer = Drawer.holding(sent.form())
+  expect drawer.send(1, today, Numbers(), Details {}) is not none
+  expect drawer.send(drawer.file(again.form()), today, Numbers(), Details {}) is none
 }
