@@ -26,7 +26,7 @@ It's written in Stet, whose pages are experimental. It has only been tried in Ch
 - **A sent claim is fixed.** A complete claim with an amount due can be marked as sent, unless it's an unchanged example. It gets today's date and that year's next number, such as 2027-001, and no number is given twice. It can't then be changed or deleted, and its statement stays word for word, whatever happens to other claims, the catalog, the labor rate or the garage's details.
 - **No claim is sent for a visit or a failed part that a sent claim already has.** Claims that an earlier release let through stay as they are, and can still be credited.
 - **A sent claim can be withdrawn** while it has no credit note or write-off. It's then an ordinary unsent claim. Sent again, it gets a new number, and its statement names the one that it replaces.
-- **A failed part is paid once.** A repair is refused, part and labor, if a sent claim for that registration accepted one of the same kind, and each failed part was fitted before the other's repair date. The reason gives that claim's number. Without a repair date nothing is compared.
+- **A failed part is paid once.** A repair is refused, part and labor, if a sent claim for that registration accepted one of the same kind, and either each failed part was fitted before the other's repair date, or both were fitted on the same day and failed on the same day. That includes claims that an earlier release sent. The reason gives that claim's number. Without a repair date nothing is compared.
 - **What's credited, written off and outstanding adds up to the amount due,** and none is negative. A credit note has a number that isn't blank or already on the claim, a date from the day of sending to today, and an amount above zero and no more than is outstanding. That's in euros before VAT, with at most two decimals after a comma or a point, and no thousands separator. A credit note can be removed, and a write-off taken back.
 - **A write-off keeps its amount when a credit note is removed.** The removed amount is outstanding again, until that's credited or written off too.
 - **A claim's state is the first that applies.** A sent one is "Paid" if it's wholly credited, "Written off", "Overdue" once more than 30 days have passed since sending, or "Sent". An unsent one is "Draft", "Nothing due" or "Complete".
@@ -54,6 +54,7 @@ The brief leaves the rest open, so these were decided here. A real distributor m
 - Readings are only compared between repairs that have no blank or impossible entry of their own. That includes a repair that would be refused. A mileage that disagrees with several names the first.
 - A sent claim opens on its statement. Its form isn't shown, since that would use today's catalog. A repair that was removed before sending can only come back after a withdrawal.
 - A claim that's sent a third time names just its second number. A part that several sent claims have names the one that was started first.
+- A replacement that was fitted before a sent claim's repair date counts as that claim's part, whenever it failed.
 - Credit notes' numbers are compared without their case or the spaces around them. An amount may have a euro sign.
 - If the browser can't save a claim as sent, it stays unsent and gets no number.
 - Saving the garage's details, or opening another claim, saves a tab's unsaved changes too. Opening another claim also counts as a save for the other tabs. If only that can't be saved, there's no warning, and the warning is never printed.
@@ -67,6 +68,7 @@ The brief leaves the rest open, so these were decided here. A real distributor m
 
 - **Only the claims in this browser can be compared.** A second claim for a visit or a part isn't caught if the first is in another browser, or has been deleted. Each browser has its own numbers, which start again if its data is cleared.
 - **A look-alike letter from another alphabet makes another car,** such as a Cyrillic К for a K. The visit and its parts can then be sent again.
+- **Two parts of one kind, fitted and failed on the same days, count as one.** So a replacement that fails on the very day that both were fitted isn't paid.
 - **For a replaced odometer, enter the car's true total distance,** and not what the new one shows. Otherwise its readings may disagree.
 - **The saved claims are one value in the browser's storage.** A browser that crashes can lose its last minute of changes, and if two tabs save within a few milliseconds, one change may be lost. If any of what's saved is damaged, none of it is shown, and the warning goes at the next change. The damaged text is kept under `claims.unread`, but the page can't open it. The last numbers are also kept apart from the claims, so that they aren't given again after that.
 - **There's room for about 1,200 sent claims,** since each keeps its statement, at about 4 KB with two repairs, and can't be deleted. A key takes about 20 ms with 200 of them, and 80 ms near the limit.
@@ -88,7 +90,7 @@ The proofs run from the saved claims to each one's amount due, and what's outsta
 
 - Only a visit's first claim can have an amount due, unchanged examples aside. That's the sent one, or else the one that was started first.
 - Each of the others is a draft with nothing due, and points to the first.
-- A repair that's ruled on is refused as paid just when a sent claim for its registration has its failed part. That goes by kind and dates alone, so a part that was fitted and replaced on one day can be paid again under a later repair date.
+- A repair that's ruled on is refused as paid just when a sent claim for its registration has its failed part. That goes by its kind and its days of fitting, failure and repair.
 - A visit's first claim, if nothing has been sent for its car, gets just the figures that it would if nothing else were saved.
 
 **Sent claims** (`drawer.stet`, in the terms of `drawer_terms.stet`)
@@ -137,6 +139,7 @@ The proofs run from the saved claims to each one's amount due, and what's outsta
 
 - **One field's text.** The proofs rely on `find_part`, `read_km`, `read_minutes` and `read_euros` to turn it into a part or a number. Tests read back every part number, every time, and generated mileages and amounts.
 - **Which claims are for one visit, and which came first.** The claims share with the code the list of examples, and `bare`, which picks out a registration's letters and digits, and is tested on every assigned character outside Unicode's private use. They take the lowest id for the first. It's proved that a claim has the latest id when it's started, but only tested that no two have the same one. Drawn lists of claims are compared with a plain model.
+- **Parts that an earlier release sent** were saved without their day of failure, which is now found from the claim's form and statement. That it's the right day is only tested.
 - **Following a sent claim.** It's only tested, against a plain model, that a withdrawal goes through when it may, and that a credit note or a write-off reaches the right claim and stays there. That a saved statement says what the page showed, and is drawn without the catalog, is tested on the page. So are the confirmation, and sending when storage is full or damaged. Nothing tests a crash.
 - **Saving.** That a tab shows what's saved or warns, and follows the others, is tested on drawn runs of two tabs while storage fills and empties.
 - **The garage's details.** The claims share with the code how an IBAN's case and spaces are taken out, and how it's put in fours. Those are tested. So is that the page saves only what was accepted, passes it to the statement and to sending, and follows another tab. A wrong detail can't be held at all, since its type is checked when it's made or read from storage.

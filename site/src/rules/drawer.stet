@@ -2,16 +2,22 @@
 import json { Json }
 import time { Date }
 import ./details { Details }
-import ./drawer_terms { clash, is_claimed_once, is_kept, is_sent_as, is_sound }
+import ./drawer_terms { clash, is_claimed_once, is_kept, is_sent_as, is_sound, overlap }
 import ./examples { Example, is_unchanged_example }
 import ./form { Form }
 import ./numbers { Number, Numbers }
-import ./paid_parts { accepted_parts, are_accepted }
+import ./paid_parts { PaidPart, accepted_parts, are_accepted, with_failure_days }
 import ./sent { Sent, TypedNote, obstacle_to_sending }
 import ./statement { Stamp, sheet_of, shows }
-import ./visits { Visits, a_part_is_paid_once, share_a_visit }
+import ./visits { Visits, a_part_is_paid_once, has_paid_for, share_a_visit }
 
 pub data Filed { key id: Int, form: Form, sent: Sent? = none, last_withdrawn: Number? = none }
+
+// The failed parts that the claim accepted, if it has been sent.
+pub fn Filed.paid_parts(self) -> List<PaidPart> {
+  sent = @sent else return []
+  with_failure_days(sent.parts, sent.sheet.repairs, @form.entries)
+}
 
 // Only this file can change the claims, so no other can go around a sent one's lock.
 pub type Drawer {
@@ -129,7 +135,16 @@ pub fn Drawer.send(edit self, id: Int, today: Date, spare: Numbers, details: Det
   // The review has compared it with each sent claim.
   proof a_part_is_paid_once(@files, filed, today)
   spec now = Filed { ..filed, sent }
+  prove now.paid_parts() == sent.parts
   prove every other in @files { other.sent is none or not share_a_visit(other, now) }
+  prove every ruling in reviewed.settlement.rulings {
+    if ruling is :accepted(repair) {
+      every other in @files { not has_paid_for(other, repair, filed) }
+    }
+  }
+
+  prove every other in @files { not overlap(other, now) }
+  prove every other in @files { not overlap(now, other) }
   prove every other in @files {
     not was_sound or not (clash(other, now) or clash(now, other))
   }

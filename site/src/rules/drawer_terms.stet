@@ -21,11 +21,11 @@ pub spec fn clash(one: Filed, other: Filed) -> Bool {
 
 // Both are sent, and they have the same visit or the same failed part.
 pub spec fn overlap(one: Filed, other: Filed) -> Bool {
-  one.sent is some(a)
-    and other.sent is some(b)
+  one.sent is not none
+    and other.sent is not none
     and (share_a_visit(one, other)
-      or (share_a_car(one, other) and any x in a.parts {
-        any y in b.parts { x.is_same(y.kind, y.fitted_on, y.repaired_on) }
+      or (share_a_car(one, other) and any x in one.paid_parts() {
+        any y in other.paid_parts() { x.is_same(y.kind, y.fitted_on, y.failed_on, y.repaired_on) }
       }))
 }
 

@@ -172,7 +172,7 @@ fn read_repair(entry: Entry, known_car: Car?, repaired_on: Date?, paid: [PaidPar
     new_part: try find_part(entry.new_part),
     life,
     job: Job(booked, steps),
-    paid_under: claim_that_paid(old_part.kind, life.fitted.date, repaired_on, paid),
+    paid_under: claim_that_paid(old_part.kind, life, repaired_on, paid),
   }
 }
 

@@ -1,8 +1,10 @@
 import ./details { Details }
 import ./drawer { Drawer, Filed }
 import ./examples { Example }
+import ./form { Entry }
 import ./helpers { day }
 import ./numbers { Number, Numbers }
+import ./paid_parts { with_failure_days }
 import ./state { owed }
 import ./statement { Sheet }
 import ./visits { Visits }
@@ -217,4 +219,33 @@ test "whenever a part was fitted and failed, no repair date gets it paid a secon
   var drawer = Drawer.holding(sent.form())
   expect drawer.send(1, today, Numbers(), Details {}) is not none
   expect drawer.send(drawer.file(again.form()), today, Numbers(), Details {}) is none
+}
+
+// A repair that fails on its own day of November. A second one of a kind is refused, and so is one
+// whose new part doesn't fit.
+table Attempt | old_part: Str | new_part: Str {
+  pump        | "WP-2041"     | "WP-2186"
+  misfit      | "WP-2041"     | "WP-4415"
+  thermostat  | "TH-3105"     | "TH-3220"
+}
+
+test "a part that was saved without its day of failure gets that of the accepted repair" (
+  attempts: [Attempt; 4],
+) {
+  var form =
+    Typed { plate: :plain, work: :pump, fitted: 0, days_working: 2, days_waiting: 2 }.form()
+  form.entries = List.filled_by(attempts.size, i => Entry {
+    ..form.entries[0],
+    id: i + 1,
+    old_part: attempts[i].old_part,
+    new_part: attempts[i].new_part,
+    failed_on: day("2026-11-1{i}"),
+  })
+
+  var drawer = Drawer.holding(form)
+  _ = drawer.send(1, today, Numbers(), Details {})
+  expect (drawer.files[0].sent is none) == attempts.all(attempt => attempt == :misfit)
+  sent = drawer.files[0].sent else return
+  undated = sent.parts.map(part => PaidPart { ..part, failed_on: none })
+  expect with_failure_days(undated, sent.sheet.repairs, form.entries) == sent.parts
 }

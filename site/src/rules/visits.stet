@@ -48,9 +48,9 @@ fn paid_parts_in(files: [Filed]) -> Map<Text, List<PaidPart>> {
   for done, filed in files {
     invariant are_the_paid(found, files[..done])
 
-    sent = filed.sent else continue
+    if filed.sent is none { continue }
     visit = visit_of(filed) else continue
-    found.get_or_insert(visit.plate, []).extend(sent.parts)
+    found.get_or_insert(visit.plate, []).extend(filed.paid_parts())
   }
 
   found
@@ -58,19 +58,18 @@ fn paid_parts_in(files: [Filed]) -> Map<Text, List<PaidPart>> {
 
 spec fn are_the_paid(paid_parts: Map<Text, List<PaidPart>>, files: [Filed]) -> Bool {
   (every filed in files {
-    if filed.sent is some(sent) and visit_of(filed) is some(visit) {
-      paid_parts.get(visit.plate) is some(parts) and every part in sent.parts { parts.has(part) }
+    if filed.sent is not none and visit_of(filed) is some(visit) {
+      paid_parts.get(visit.plate) is some(parts)
+        and every part in filed.paid_parts() { parts.has(part) }
     }
   })
     and (every plate, parts in paid_parts {
       every part in parts {
-        any filed in files { has_part(filed, part) and visit_of(filed)?.plate == plate }
+        any filed in files {
+          filed.paid_parts().has(part) and visit_of(filed)?.plate == plate
+        }
       }
     })
-}
-
-spec fn has_part(filed: Filed, part: PaidPart) -> Bool {
-  filed.sent is some(sent) and sent.parts.has(part)
 }
 
 spec fn are_the_first(first_claims: Map<Visit, Rank>, files: [Filed]) -> Bool {
@@ -152,12 +151,17 @@ pub proof fn the_first_claim_stands(files: [Filed], first: Filed, today: Date) {
   claim if every other in files { other.sent is none or not share_a_car(other, first) } {
     identical(found, review(first.form, today, none))
   }
+
+  prove every _part in Visits(files).paid_for_car(first) {
+    any other in files { other.sent is not none and share_a_car(other, first) }
+  }
 }
 
 // Whether `other` is a sent claim for the same car, which accepted this repair's failed part.
 pub spec fn has_paid_for(other: Filed, repair: Repair, filed: Filed) -> Bool {
-  share_a_car(other, filed) and other.sent is some(sent) and any part in sent.parts {
-    part.is_same(repair.old_part.kind, repair.life.fitted.date, filed.form.repaired_on)
+  (fitted_on, failed_on) = (repair.life.fitted.date, repair.life.failed.date)
+  share_a_car(other, filed) and any part in other.paid_parts() {
+    part.is_same(repair.old_part.kind, fitted_on, failed_on, filed.form.repaired_on)
   }
 }
 
