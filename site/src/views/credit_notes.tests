@@ -1,7 +1,7 @@
-import test_tabs { css, open_tab, wait }
+import test_tabs { BrowserTab, css, open_tab, wait }
 import ./helpers {
-  balance, change_job_card, open_example, record_note, send, tab_with_a_sent_claim, table_rows,
-  wording,
+  balance, change_job_card, dismiss_all, open_example, record_note, remove_note, write_off, send,
+  tab_with_a_sent_claim, table_rows, wording,
 }
 
 with test_tabs
@@ -100,4 +100,33 @@ test "removing a credit note doesn't add to a write-off, which by itself stops a
   expect balance(tab) == ["€0.00", "€468.50", "€0.00"]
   tab.click("Take back the write-off")
   expect balance(tab) == ["€0.00", "€0.00", "€468.50"] and tab.is_visible("Withdraw…")
+}
+
+fn question(tab: BrowserTab) -> List<Text> { tab.texts(css("dialog h2")) }
+
+const changed = "2027-001 has changed in another tab, so nothing was done."
+
+test "a write-off and a removal each ask first, and only do what they asked about" {
+  tab = tab_with_a_sent_claim()
+  tab.click("Write off the rest")
+  expect balance(tab)[2] == "€468.50" and question(tab) == ["Write off €468.50?"]
+  tab.click("Cancel")
+  expect tab.texts(css(".follow-up .badge")) == ["Sent"]
+
+  record_note(tab, "G-1", "400")
+  tab.click("Remove G-1")
+  expect question(tab) == ["Remove credit note G-1, for €400.00?"]
+  tab.press("escape")
+  expect balance(tab) == ["€400.00", "€0.00", "€68.50"]
+
+  other = open_tab("/")
+  other.click("Statement")
+  tab.click("Write off the rest")
+  remove_note(other, "G-1")
+  expect question(tab) == ["Write off €68.50?"]
+  tab.click("Write off")
+  expect balance(tab) == ["€0.00", "€0.00", "€468.50"] and dismiss_all(tab) == [changed]
+
+  write_off(tab)
+  expect tab.texts(css(".follow-up .badge")) == ["Written off"] and balance(tab)[1] == "€468.50"
 }
