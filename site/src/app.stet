@@ -8,7 +8,7 @@ import ./desk { Screen }
 import ./rules/drawer { Filed }
 import ./rules/examples { Example }
 import ./rules/review { read_car }
-import ./rules/sent { obstacle_to_sending }
+import ./rules/sent { Sent, obstacle_to_sending }
 import ./rules/statement as wording { sheet_of }
 import ./views/catalog { Catalog }
 import ./views/claims { Claims }
@@ -16,6 +16,10 @@ import ./views/details { DetailsDialog }
 import ./views/editor { Editor }
 import ./views/sending { FollowUp, Locked, Sending }
 import ./views/statement { Statement }
+
+// Nothing is written off, and no credit note is removed, without a yes.
+claim before Sent.write_off() { dialog.confirm returned true }
+claim before Sent.remove_note() { dialog.confirm returned true }
 
 view Page() {
   var is_editing_details = false

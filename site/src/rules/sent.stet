@@ -29,6 +29,11 @@ pub type Sent {
   claim every method {
     identical((@stamp, @sheet, @parts), old (@stamp, @sheet, @parts))
   }
+  // Only these two give anything up, and app.stet says when they may.
+  claim every method except [write_off] { @written_off <= old @written_off }
+  claim every method except [remove_note] {
+    every note in old @notes { @notes.has(note) }
+  }
 
 pub Sent is Json
 
