@@ -28,6 +28,7 @@ It's written in Stet, whose pages are experimental. It has only been tried in Ch
 - **A sent claim can be withdrawn** while it has no credit note or write-off. It's then an ordinary unsent claim. Sent again, it gets a new number, and its statement names the one that it replaces.
 - **A failed part is paid once.** A repair is refused, part and labor, if a sent claim for that registration accepted one of the same kind, and either each failed part was fitted before the other's repair date, or both were fitted on the same day and failed on the same day. That includes claims that an earlier release sent. The reason gives that claim's number. Without a repair date nothing is compared.
 - **What's credited, written off and outstanding adds up to the amount due,** and none is negative. A credit note has a number that isn't blank or already on the claim, a date from the day of sending to today, and an amount above zero and no more than is outstanding. That's in euros before VAT, with at most two decimals after a comma or a point, and no thousands separator. A credit note can be removed, and a write-off taken back.
+- **Nothing is written off, and no credit note is removed, but what the user agreed to.** Both ask first, naming the amount, and the credit note's number. Declining changes nothing. If another tab has changed what the question named, nothing is done, and the page says so.
 - **A write-off keeps its amount when a credit note is removed.** The removed amount is outstanding again, until that's credited or written off too.
 - **A claim's state is the first that applies.** A sent one is "Paid" if it's wholly credited, "Written off", "Overdue" once more than 30 days have passed since sending, or "Sent". An unsent one is "Draft", "Nothing due" or "Complete".
 - **The garage's details are saved together, or not at all.** Both are optional, and saving a blank one clears it. A customer number is 4 to 10 digits, with its leading zeros and without the spaces around it. An IBAN is DE and 20 digits, whose check digits are right (modulo 97, from 02 to 98), in any case and with any spaces. No statement shows one that was turned down.
@@ -105,6 +106,7 @@ The proofs run from the saved claims to each one's amount due, and what's outsta
 - What's credited, written off and outstanding adds up to the amount due, to the cent, and none is negative.
 - A credit note is recorded just when its number, date and amount are within the rules. Otherwise a field is marked, and nothing is recorded.
 - Removing a credit note leaves the write-off as it was.
+- The page only writes off an amount, or removes a credit note, after a yes to the question for that amount and that note's number (site/src/app.stet). A write-off goes through just when that's the amount outstanding, and a removal just when the claim has that note. The question's wording is only tested.
 - A sent claim's state follows the rule above, and one with anything outstanding is never "Paid" or "Written off".
 - The two totals are the sums of what's outstanding on all sent claims, and on those that are over 30 days old.
 

@@ -17,9 +17,14 @@ import ./views/editor { Editor }
 import ./views/sending { FollowUp, Locked, Sending }
 import ./views/statement { Statement }
 
-// Nothing is written off, and no credit note is removed, without a yes.
-claim before Sent.write_off() { dialog.confirm returned true }
-claim before Sent.remove_note() { dialog.confirm returned true }
+// Nothing is written off, and no credit note is removed, but what a question named and got a yes.
+claim before Sent.write_off(_, amount) {
+  dialog.confirm returned true and desk.ask_to_write_off(amount) returned true
+}
+
+claim before Sent.remove_note(_, number, amount) {
+  dialog.confirm returned true and desk.ask_to_remove(number, amount) returned true
+}
 
 view Page() {
   var is_editing_details = false

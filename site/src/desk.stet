@@ -6,12 +6,14 @@ import storage
 import time
 import widgets/dialog
 import widgets/toasts
+import ./rules/catalog { Euros }
 import ./rules/details { Details }
 import ./rules/drawer { Drawer }
 import ./rules/form { Entry, Form }
 import ./rules/numbers { Number, Numbers }
 import ./rules/sent { TypedNote }
 import ./rules/visits { Visits }
+import ./rules/words
 import ./store { Outcome, saved_claims }
 
 pub table Screen | label: Str {
@@ -184,6 +186,13 @@ fn change_sent(number: Number, what: Str, make_change: pure fn(edit Drawer) -> B
   outcome
 }
 
+// Another tab may have changed the claim while a question about it was open.
+fn change_as_agreed(number: Number, what: Str, make_change: pure fn(edit Drawer) -> Bool) {
+  if change_sent(number, what, make_change) == :refused {
+    toasts.show("{number.label()} has changed in another tab, so nothing was done.", kind: :warning)
+  }
+}
+
 pub action withdraw(number: Number) {
   skip if running
 
@@ -193,9 +202,7 @@ pub action withdraw(number: Number) {
     return
   }
 
-  if change_sent(number, "The withdrawal", drawer => drawer.withdraw(number)) == :refused {
-    toasts.show("{number.label()} has changed in another tab, so nothing was done.", kind: :warning)
-  }
+  change_as_agreed(number, "The withdrawal", drawer => drawer.withdraw(number))
 }
 
 // Returns false if nothing was recorded.
@@ -204,18 +211,34 @@ pub fn record(number: Number, typed: TypedNote) -> Bool {
   change_sent(number, "The credit note", drawer => drawer.record(number, typed, date)) == :done
 }
 
-pub fn remove_note(number: Number, note_number: Str) {
-  _ = change_sent(number, "Removing {note_number}", drawer => {
-    drawer.remove_note(number, note_number)
-    true
-  })
+fn ask_to_remove(note_number: Str, amount: Euros) -> Bool {
+  question = "Remove credit note {note_number}, for {words.euros(amount)}?"
+  detail = "That amount is then outstanding again. This can't be undone."
+  await dialog.confirm(question, detail: detail, accept: "Remove", is_destructive: true)
 }
 
-pub fn write_off(number: Number) {
-  _ = change_sent(number, "The write-off", drawer => {
-    drawer.write_off(number)
-    true
-  })
+pub action remove_note(number: Number, note_number: Text, amount: Euros) {
+  skip if running
+
+  if not await ask_to_remove(note_number, amount) { return }
+  change_as_agreed(
+    number,
+    "Removing {note_number}",
+    drawer => drawer.remove_note(number, note_number, amount),
+  )
+}
+
+fn ask_to_write_off(amount: Euros) -> Bool {
+  question = "Write off {words.euros(amount)}?"
+  detail = "It's then no longer outstanding, and never shows as overdue. You can take that back."
+  await dialog.confirm(question, detail: detail, accept: "Write off", is_destructive: true)
+}
+
+pub action write_off(number: Number, amount: Euros) {
+  skip if running
+
+  if not await ask_to_write_off(amount) { return }
+  change_as_agreed(number, "The write-off", drawer => drawer.write_off(number, amount))
 }
 
 pub fn take_back_write_off(number: Number) {

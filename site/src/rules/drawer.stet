@@ -1,6 +1,7 @@
 // All the claims that are kept in this browser.
 import json { Json }
 import time { Date }
+import ./catalog { Euros }
 import ./details { Details }
 import ./drawer_terms { clash, is_claimed_once, is_kept, is_sent_as, is_sound, overlap }
 import ./examples { Example, is_unchanged_example }
@@ -201,14 +202,14 @@ pub fn Drawer.record(edit self, number: Number, typed: TypedNote, today: Date) -
   if edit @files[index].sent is some(sent) { sent.record(typed, today) } else { false }
 }
 
-pub fn Drawer.remove_note(edit self, number: Number, note_number: Str) {
-  index = @place_of_sent(number) else return
-  if edit @files[index].sent is some(sent) { sent.remove_note(note_number) }
+pub fn Drawer.remove_note(edit self, number: Number, note_number: Str, amount: Euros) -> Bool {
+  index = @place_of_sent(number) else return false
+  if edit @files[index].sent is some(sent) { sent.remove_note(note_number, amount) } else { false }
 }
 
-pub fn Drawer.write_off(edit self, number: Number) {
-  index = @place_of_sent(number) else return
-  if edit @files[index].sent is some(sent) { sent.write_off() }
+pub fn Drawer.write_off(edit self, number: Number, amount: Euros) -> Bool {
+  index = @place_of_sent(number) else return false
+  if edit @files[index].sent is some(sent) { sent.write_off(amount) } else { false }
 }
 
 pub fn Drawer.take_back_write_off(edit self, number: Number) {

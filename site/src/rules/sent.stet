@@ -98,17 +98,26 @@ pub fn Sent.record(edit self, typed: TypedNote, today: Date) -> Bool {
   true
 }
 
-pub fn Sent.remove_note(edit self, number: Str) {
-  claim @notes == (old @notes).filter(note => note.number != number)
+// Returns false, and removes nothing, unless the claim has a note with that number and amount.
+pub fn Sent.remove_note(edit self, number: Str, amount: Euros) -> Bool {
+  claim result == any note in old @notes { note.number == number and note.amount == amount }
+  claim @notes == (old @notes).filter(note => note.number != number or note.amount != amount)
     and @written_off == old @written_off
 
-  @notes.retain(note => note.number != number)
+  is_there = @notes.any(note => note.number == number and note.amount == amount)
+  @notes.retain(note => note.number != number or note.amount != amount)
+  is_there
 }
 
-pub fn Sent.write_off(edit self) {
-  claim @cents_outstanding() == 0 and @notes == old @notes
+// Returns false, and writes nothing off, unless just that amount is outstanding.
+pub fn Sent.write_off(edit self, amount: Euros) -> Bool {
+  claim result == (amount.units == old @cents_outstanding()) and @notes == old @notes
+  claim @written_off.units == old @written_off.units + if result { amount.units } else { 0 }
+  claim if result { @cents_outstanding() == 0 }
 
-  @written_off += @outstanding()
+  if amount != @outstanding() { return false }
+  @written_off += amount
+  true
 }
 
 pub fn Sent.take_back_write_off(edit self) {

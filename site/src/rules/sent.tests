@@ -68,6 +68,8 @@ fn details_on(sheet: Sheet) -> Text {
   sheet.facts[1..sheet.facts.size - 6].map(fact => "{fact.label}: {fact.value}").join(", ")
 }
 
+// A removal or a write-off may have been agreed to for an amount that's out of date. With none, it
+// was for the amount that's there.
 type Action =
   | retype(Few, Typed)
   | delete(Few)
@@ -75,8 +77,8 @@ type Action =
   | send(Few, Saved)
   | withdraw(Few)
   | record(Few, Few, Amount)
-  | remove_note(Few, Few)
-  | write_off(Few)
+  | remove_note(Few, Few, Amount?)
+  | write_off(Few, Amount?)
   | take_back(Few)
 
 // The model's claim. Its serial is that of its latest sending.
@@ -148,13 +150,20 @@ fn act_on_model(edit rows: List<Row>, action: Action) {
     :record(i, note, amount) => if 0 < amount.cents <= rows[i].outstanding() {
       if rows[i].notes.all(other => other.0 != note) { rows[i].notes.push((note, amount.cents)) }
     }
-    :remove_note(i, note) => rows[i].notes.retain(other => other.0 != note)
-    :write_off(i) => rows[i].written_off += rows[i].outstanding()
+    :remove_note(i, note, amount) =>
+      rows[i].notes.retain(other => other != (note, amount?.cents else other.1))
+    :write_off(i, amount) => if amount is none or amount?.cents == rows[i].outstanding() {
+      rows[i].written_off += rows[i].outstanding()
+    }
     :take_back(i) => rows[i].written_off = 0
   }
 }
 
 const today = day("2027-03-01")
+
+fn agreed(amount: Amount?, there: Euros?) -> Euros {
+  if amount is some(named) { Euros.units(named.cents) } else { there else 0 }
+}
 
 fn act(edit drawer: Drawer, edit deleted: Map<Int, Filed>, action: Action, numbers: [Number]) {
   match action {
@@ -167,8 +176,14 @@ fn act(edit drawer: Drawer, edit deleted: Map<Int, Filed>, action: Action, numbe
       typed = TypedNote { number: "G-{note}", dated: today, amount: "{Euros.units(amount.cents)}" }
       _ = drawer.record(numbers[i], typed, today)
     }
-    :remove_note(i, note) => drawer.remove_note(numbers[i], "G-{note}")
-    :write_off(i) => drawer.write_off(numbers[i])
+    :remove_note(i, note, amount) => {
+      there = drawer.find(i + 1)?.sent?.notes.first_where(it => it.number == "G-{note}")?.amount
+      _ = drawer.remove_note(numbers[i], "G-{note}", agreed(amount, there))
+    }
+    :write_off(i, amount) => {
+      there = drawer.find(i + 1)?.sent?.outstanding()
+      _ = drawer.write_off(numbers[i], agreed(amount, there))
+    }
     :take_back(i) => drawer.take_back_write_off(numbers[i])
   }
 }

@@ -1,7 +1,7 @@
 import test_tabs { BrowserTab, css, open_blank_tab, open_tab, wait }
 import ./helpers {
-  cells_not_found, change_job_card, open_example, record_note, send, stamp, tab_with_a_sent_claim,
-  table_rows, withdraw,
+  cells_not_found, change_job_card, open_example, record_note, remove_note, send, stamp,
+  tab_with_a_sent_claim, table_rows, withdraw, write_off,
 }
 
 with test_tabs
@@ -454,7 +454,7 @@ test "a sent claim is found by whatever its row shows, in any browser's language
   change_job_card(tab)
   send(tab)
   record_note(tab, "G-1", "400")
-  if each(false, true) { tab.click("Write off the rest") }
+  if each(false, true) { write_off(tab) }
   tab.click("All claims")
   expect cells_not_found(tab, ".claims") == []
 }
@@ -492,9 +492,9 @@ test "a claim's state follows its credit notes and its write-off" {
   expect standing(list) == "Sent €68.50 €0.00"
   record_note(tab, "G-2", "68.5")
   expect standing(list) == "Paid €0.00 €0.00" and tab.texts(css(".follow-up .badge")) == ["Paid"]
-  tab.click("Remove G-2")
+  remove_note(tab, "G-2")
   expect standing(list) == "Sent €68.50 €0.00"
-  tab.click("Write off the rest")
+  write_off(tab)
   expect standing(list) == "Written off €0.00 €0.00"
   tab.click("Take back the write-off")
   expect standing(list) == "Sent €68.50 €0.00"
@@ -523,7 +523,7 @@ test "a claim is overdue after 30 days, and the numbers start again in a new yea
   tab.click("All claims")
   expect standing(tab) == "Sent Overdue €450.00 €68.50"
   tab.click("Open K-MS 2041")
-  tab.click("Write off the rest")
+  write_off(tab)
   tab.click("All claims")
   expect standing(tab) == "Sent Written off €381.50 €0.00"
 }

@@ -26,13 +26,18 @@ pub view CreditNotes(sent: Sent) {
   live one_page = data_table.Query { page_size: @rows.size }
   live table = data_table.table(@rows, row => row.number, @columns, @one_page)
 
+  fn remove(number: Str) {
+    note = sent.notes.first_where(it => it.number == number) else panic("each row is a note's")
+    desk.remove_note(sent.stamp.number, note.number, note.amount)
+  }
+
   <data_table.Table table={@table} label="Credit notes" class="notes">
     view cell(row, field) {
       if field == "actions" {
         <button
           class="ghost icon small"
           aria-label="Remove {row.number}"
-          on.click={desk.remove_note(sent.stamp.number, row.number)}
+          on.click={remove(row.number)}
         >
           <Icon name={icons.trash_2}/>
         </button>

@@ -1,7 +1,7 @@
 import test_tabs { BrowserTab, css, open_tab, wait }
 import ./helpers {
   balance, change_job_card, dismiss_all, open_example, record_note, remove_note, write_off, send,
-  tab_with_a_sent_claim, table_rows, wording,
+  tab_with_a_sent_claim, table_rows, withdraw, wording,
 }
 
 with test_tabs
@@ -18,9 +18,9 @@ test "credit notes are listed outside the statement, and stop a withdrawal until
   expect table_rows(tab, ".notes")
     == ["G-1 | 1 Mar 2027 | €400.00 | ", "G-2 | 1 Mar 2027 | €68.50 | "]
 
-  tab.click("Remove G-2")
+  remove_note(tab, "G-2")
   expect balance(tab) == ["€400.00", "€0.00", "€68.50"]
-  tab.click("Remove G-1")
+  remove_note(tab, "G-1")
   expect balance(tab) == ["€0.00", "€0.00", "€468.50"] and tab.is_visible("Withdraw…")
   expect wording(tab) == before
 }
@@ -81,7 +81,7 @@ test "the rest can be written off and taken back, and the statement stays the sa
   tab = tab_with_a_sent_claim()
   before = wording(tab)
   record_note(tab, "G-1", "400,00")
-  tab.click("Write off the rest")
+  write_off(tab)
   tab.reload()
   expect wording(tab) == before and balance(tab) == ["€400.00", "€68.50", "€0.00"]
   expect not tab.is_visible("Record credit note")
@@ -92,11 +92,11 @@ test "the rest can be written off and taken back, and the statement stays the sa
 test "removing a credit note doesn't add to a write-off, which by itself stops a withdrawal" {
   tab = tab_with_a_sent_claim()
   record_note(tab, "G-1", "400")
-  tab.click("Write off the rest")
-  tab.click("Remove G-1")
+  write_off(tab)
+  remove_note(tab, "G-1")
   expect balance(tab) == ["€0.00", "€68.50", "€400.00"] and not tab.is_visible("Withdraw…")
   expect tab.texts(css(".follow-up .badge")) == ["Sent"]
-  tab.click("Write off the rest")
+  write_off(tab)
   expect balance(tab) == ["€0.00", "€468.50", "€0.00"]
   tab.click("Take back the write-off")
   expect balance(tab) == ["€0.00", "€0.00", "€468.50"] and tab.is_visible("Withdraw…")
@@ -129,4 +129,49 @@ test "a write-off and a removal each ask first, and only do what they asked abou
 
   write_off(tab)
   expect tab.texts(css(".follow-up .badge")) == ["Written off"] and balance(tab)[1] == "€468.50"
+}
+
+test "a credit note that another tab has removed or replaced during the question isn't removed" {
+  tab = tab_with_a_sent_claim()
+  record_note(tab, "G-1", "400")
+  other = open_tab("/")
+  other.click("Statement")
+  tab.click("Remove G-1")
+  remove_note(other, "G-1")
+  (number, amount) = each(("G-1", "40"), ("G-2", "400"))
+  record_note(other, number, amount)
+  tab.click(css("dialog button", text: "Remove"))
+  expect table_rows(tab, ".notes") == ["{number} | 1 Mar 2027 | €{amount}.00 | "]
+  expect dismiss_all(tab) == [changed]
+}
+
+test "a yes doesn't write off less than it named, nor a claim that's been sent again" {
+  tab = tab_with_a_sent_claim()
+  other = open_tab("/")
+  other.click("Statement")
+  tab.click("Write off the rest")
+  if each(false, true) {
+    record_note(other, "G-1", "400")
+  } else {
+    withdraw(other)
+    send(other)
+  }
+
+  tab.click("Write off")
+  expect balance(tab)[1] == "€0.00" and dismiss_all(tab) == [changed]
+}
+
+test "a slow double click sends a claim, and writes nothing off" {
+  tab = open_tab("/")
+  tab.resize(1280, 800)
+  change_job_card(tab)
+  tab.click("Statement")
+  tab.point_at("Mark as sent", 60.0, 16.0)
+  for _ in 0..2 {
+    tab.pointer_down()
+    tab.pointer_up()
+    wait(600ms)
+  }
+
+  expect question(tab) == ["Write off €468.50?"] and balance(tab)[2] == "€468.50"
 }

@@ -56,9 +56,15 @@ pub fn withdraw(tab: BrowserTab) {
   tab.click("Withdraw")
 }
 
-pub fn write_off(tab: BrowserTab) { tab.click("Write off the rest") }
+pub fn write_off(tab: BrowserTab) {
+  tab.click("Write off the rest")
+  tab.click("Write off")
+}
 
-pub fn remove_note(tab: BrowserTab, number: Str) { tab.click("Remove {number}") }
+pub fn remove_note(tab: BrowserTab, number: Str) {
+  tab.click("Remove {number}")
+  tab.click(css("dialog button", text: "Remove"))
+}
 
 // What's credited, written off and outstanding.
 pub fn balance(tab: BrowserTab) -> List<Text> { tab.texts(css(".follow-up dd")) }

@@ -53,7 +53,7 @@ view Actions(sent: Sent) {
       <button on.click={desk.take_back_write_off(@number)}>"Take back the write-off"</button>
     }
     if sent.outstanding() > 0 {
-      <button on.click={desk.write_off(@number)}>"Write off the rest"</button>
+      <button on.click={desk.write_off(@number, sent.outstanding())}>"Write off the rest"</button>
     }
   </div>
 }
