@@ -52,6 +52,7 @@ html, body { background: var(--desk) }
 }
 
 .fields :is(input, select) { width: 100%; min-width: 0 }
+dialog h2 { overflow-wrap: anywhere }
 .code { font-family: var(--font-code); font-weight: 600; white-space: nowrap }
 
 @media (max-width: 40rem) {

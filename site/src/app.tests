@@ -32,6 +32,11 @@ test "a sent claim and its credit notes fit a phone, and an unsent one's card ha
     expect not tab.overflows_horizontally(css("html"))
   }
 
+  tab.click("Statement")
+  tab.click(css(".notes tbody button"))
+  expect tab.is_visible("Cancel") and not tab.overflows_horizontally(css("dialog h2"))
+  tab.click("Cancel")
+
   tab.click("New claim")
   tab.click("All claims")
   expect tab.texts(css(".claims tbody tr:nth-child(1) > *"))
