@@ -11,10 +11,6 @@ It's written in Stet, whose pages are experimental. It has only been tried in Ch
     stet test           # runs the tests, some of them in Chromium
     stet release        # writes the site to site/dist
 
-## A question for the owner
-
-- **Should a claim that's already sent show a new IBAN?** The ticket says that every statement does, but a sent statement must never change, and the ticket doesn't lift that rule. So here it keeps the customer number and the IBAN that went to Falkenrath, or none if it was sent without them. To change them, withdraw it and send it again. That can't be done while it has a credit note or a write-off, so Falkenrath then has to be told of a new bank separately.
-
 ## The rules
 
 - **A step that repairs share on one visit is paid once.**
@@ -32,7 +28,8 @@ It's written in Stet, whose pages are experimental. It has only been tried in Ch
 - **A write-off keeps its amount when a credit note is removed.** The removed amount is outstanding again, until that's credited or written off too.
 - **A claim's state is the first that applies.** A sent one is "Paid" if it's wholly credited, "Written off", "Overdue" once more than 30 days have passed since sending, or "Sent". An unsent one is "Draft", "Nothing due" or "Complete".
 - **The garage's details are saved together, or not at all.** Both are optional, and saving a blank one clears it. A customer number is 4 to 10 digits, with its leading zeros and without the spaces around it. An IBAN is DE and 20 digits, whose check digits are right (modulo 97, from 02 to 98), in any case and with any spaces. No statement shows one that was turned down.
-- **An unsent claim's statement shows the details that are saved now,** after the garage's name, even if it's a draft. A sent one shows those that it was sent with. A blank detail is left off, and an unchanged example shows neither.
+- **An unsent claim's statement shows the details that are saved now,** after the garage's name, even if it's a draft. A blank detail is left off, and an unchanged example shows neither.
+- **A sent claim keeps the details that it was sent with,** or none if it was sent without them.
 - **The garage's details never change a claim's figures or its state.**
 - **Whatever a tab shows is either saved, or under a warning that it isn't.** Sending, a withdrawal, a credit note, a write-off, or taking either back, happens only if it's saved. Otherwise the page says so, each time, and the claim stays as it was. Other unsaved changes stay in the tab, and every screen warns of them until the next change that can be saved saves them too.
 - **When another tab saves, what's saved wins.** A tab that drops its unsaved changes for that says so.
@@ -57,7 +54,7 @@ The brief leaves the rest open, so these were decided here. A real distributor m
 - A claim that's sent a third time names just its second number. A part that several sent claims have names the one that was started first.
 - A replacement that was fitted before a sent claim's repair date counts as that claim's part, whenever it failed.
 - Credit notes' numbers are compared without their case or the spaces around them. An amount may have a euro sign.
-- If the browser can't save a claim as sent, it stays unsent and gets no number.
+- A claim that can't be saved as sent gets no number.
 - Saving the garage's details, or opening another claim, saves a tab's unsaved changes too. Opening another claim also counts as a save for the other tabs. If only that can't be saved, there's no warning, and the warning is never printed.
 - The notice of dropped changes stays until it's dismissed. Any Undo that was on offer goes with them, and a claim that was never saved is closed. A tab that was frozen finds out at its next change, which is dropped too, unless it starts a new claim.
 - If the browser can't save the garage's details, it says so, and statements keep the ones from before. Closing Garage details without saving drops what was typed.
@@ -67,12 +64,40 @@ The brief leaves the rest open, so these were decided here. A real distributor m
 
 ## Limits
 
-- **Only the claims in this browser can be compared.** A second claim for a visit or a part isn't caught if the first is in another browser, or has been deleted. Each browser has its own numbers, which start again if its data is cleared.
-- **A look-alike letter from another alphabet makes another car,** such as a Cyrillic К for a K. The visit and its parts can then be sent again.
+These could cost a garage money. REVIEWS.md has steps for most of them.
+
+**A claim that's refused, though it's owed**
+
+- **Two cars can count as one,** since K-MS 2041 and KM-S 2041 have the same letters and digits. The second's visit or parts may then be taken for the first's.
 - **Two parts of one kind, fitted and failed on the same days, count as one.** So a replacement that fails on the very day that both were fitted isn't paid.
 - **For a replaced odometer, enter the car's true total distance,** and not what the new one shows. Otherwise its readings may disagree.
-- **The saved claims are one value in the browser's storage.** A browser that crashes can lose its last minute of changes, and if two tabs save within a few milliseconds, one change may be lost. If any of what's saved is damaged, none of it is shown, and the warning goes at the next change. The damaged text is kept under `claims.unread`, but the page can't open it. The last numbers are also kept apart from the claims, so that they aren't given again after that.
-- **There's room for about 1,200 sent claims,** since each keeps its statement, at about 4 KB with two repairs, and can't be deleted. A key takes about 20 ms with 200 of them, and 80 ms near the limit.
+
+**A claim that asks for too much, which Falkenrath may turn down or take back**
+
+- **Only the claims in this browser can be compared.** A second claim for a visit or a part isn't caught if the first is in another browser, or has been deleted. Nor is a part under a second repair date, until one of the claims is marked as sent. Each browser has its own numbers, which start again if its data is cleared.
+- **A look-alike letter from another alphabet makes another car,** such as a Cyrillic К for a K. The visit and its parts can then be sent again.
+- **A visit that's split over two repair dates is paid its shared labor twice.** For a minute after a computer wakes, New claim can also have the date on which it went to sleep.
+- **Mileages aren't compared between claims.**
+- **Only the withdrawn claim itself names its old number.** If the visit is sent on another one, Falkenrath has two claims for it, and neither says "Replaces".
+- **An example counts as changed once a repair has been added and removed.** It can then be sent, with this garage's IBAN under another garage's name.
+
+**A payment that goes wrong**
+
+- **A sent claim keeps an old IBAN,** unless it's withdrawn and sent again. That can't be done while it has a credit note or a write-off, so Falkenrath then has to be told of a new bank separately.
+- **Check the IBAN before sending.** Saving Garage details that were opened before another tab changed them brings the old ones back. If the saved details are damaged, a claim is sent without them, and only Garage details warns of that.
+- **The copied statement doesn't say that its amounts are before VAT,** as the screen and the printout do. It also lacks the table of steps.
+
+**Records that are lost**
+
+- **A browser that crashes can lose its last minute of changes, and the page can't tell.** That includes a sending, a credit note or a new IBAN. Sent again, the claim has a new number and no "Replaces".
+- **If two tabs save at nearly the same moment, one change may be lost without a warning.** That was seen 5 ms apart with 5 sent claims, and 200 ms apart with 1,100.
+- **Unsaved changes go when their tab is closed or reloaded,** or when another tab saves. So make room from the tab that has them.
+- **If any of what's saved is damaged, no claim is shown, and there's no backup or export.** The next change puts the damaged text under `claims.unread`, which the page can't open. If there's no room for that, nothing can be saved. The last numbers are also kept apart from the claims, so that they aren't given again.
+- **There's room for about 1,200 sent claims,** since each keeps its statement, at about 4 KB with two repairs, and even a paid one can't be deleted or archived. Once storage is full and the drafts are gone, no claim can be sent, and no credit note recorded.
+
+These are the other limits.
+
+- **A key takes about 20 ms with 200 sent claims,** and 80 ms near the limit.
 - **All claims fits a window 900 px wide,** and its rows are cards below about 770 px. In between, wide rows can still make it scroll sideways, and so can a very long job card in a wide window.
 - **Don't go back to a release from before sending was added.** It would treat sent claims as unsent.
 
@@ -98,7 +123,7 @@ The proofs run from the saved claims to each one's amount due, and what's outsta
 
 - An unsent claim is sent just when it's complete, has an amount due and isn't an unchanged example. It keeps that amount and the parts that were accepted, and gets the day's date and a number for that year that isn't on record. A number never leaves the record (`numbers.stet`).
 - Starting, editing, deleting, sending or crediting claims never changes or removes a sent one's form, number, date or saved statement. Only withdrawing that very claim does, and never while it has a credit note or a write-off.
-- None of these sends a claim for a visit or a failed part that a sent claim has, or one whose copy wouldn't be caught. That holds whatever was sent before.
+- None of these sends a claim for a visit or a failed part that a sent claim has, or one without a registration and a repair date to compare. That holds whatever was sent before.
 - None leads to two sent claims with the same number, unless what was saved already had two with the same number, visit or failed part.
 
 **Credit notes and what's outstanding** (`sent.stet`, `state.stet`)
@@ -142,8 +167,8 @@ The proofs run from the saved claims to each one's amount due, and what's outsta
 - **One field's text.** The proofs rely on `find_part`, `read_km`, `read_minutes` and `read_euros` to turn it into a part or a number. Tests read back every part number, every time, and generated mileages and amounts.
 - **Which claims are for one visit, and which came first.** The claims share with the code the list of examples, and `bare`, which picks out a registration's letters and digits, and is tested on every assigned character outside Unicode's private use. They take the lowest id for the first. It's proved that a claim has the latest id when it's started, but only tested that no two have the same one. Drawn lists of claims are compared with a plain model.
 - **Parts that an earlier release sent** were saved without their day of failure, which is now found from the claim's form and statement. That it's the right day is only tested.
-- **Following a sent claim.** It's only tested, against a plain model, that a withdrawal goes through when it may, and that a credit note or a write-off reaches the right claim and stays there. That a saved statement says what the page showed, and is drawn without the catalog, is tested on the page. So are the confirmation, and sending when storage is full or damaged. Nothing tests a crash.
-- **Saving.** That a tab shows what's saved or warns, and follows the others, is tested on drawn runs of two tabs while storage fills and empties.
+- **Following a sent claim.** It's only tested, against a plain model, that a withdrawal goes through when it may, and that a credit note or a write-off reaches the right claim and stays there. That a saved statement says what the page showed, and is drawn without the catalog, is tested on the page. So are the question before a withdrawal, and sending when storage is full or damaged. Nothing tests a crash.
+- **Saving.** That a tab shows what's saved or warns, and follows the others, is tested on drawn runs of two tabs while storage fills and empties. Page tests also cover a frozen tab, damaged claims, and claims that the last release saved. Nothing tests a full storage for the spare record of numbers alone.
 - **The garage's details.** The claims share with the code how an IBAN's case and spaces are taken out, and how it's put in fours. Those are tested. So is that the page saves only what was accepted, passes it to the statement and to sending, and follows another tab. A wrong detail can't be held at all, since its type is checked when it's made or read from storage.
 - **The catalog and the labor guide.** The proofs take the listings, successors, prices, warranty limits, models and steps as given. Tests compare them with a second copy, so a real change has to be made in both. Both copies are ours, since the distributor is invented.
 - **Reading a step's minutes from an account.** The claims share `Account.paid_for` with the code. It's proved that its answers add up to the account's total.
