@@ -126,13 +126,21 @@ pub fn review(form: Form, today: Date, earlier_claim: Int?, paid: [PaidPart] = [
     repairs.push(if counts { read_repair(entry, car, form.repaired_on, paid) } else { none })
   }
 
-  Review {
-    earlier_claim,
-    car,
-    gaps: car_gaps(form) + visit_gaps(form, today),
-    entry_gaps,
-    settlement: settle(repairs),
+  (gaps, settlement) = (car_gaps(form) + visit_gaps(form, today), settle(repairs))
+
+  // If every repair is ruled on, the first one shows that the visit and the car allow that.
+  spec all_are_ruled_on = every ruling in settlement.rulings { ruling is not :incomplete }
+  prove if all_are_ruled_on and repairs.size > 0 {
+    settlement.rulings[0] is not :incomplete and earlier_claim is none and names_a_real_car(form)
   }
+
+  prove if all_are_ruled_on {
+    every i in 0..repairs.size {
+      settlement.rulings[i] is not :incomplete and entry_gaps[i].is_empty()
+    }
+  }
+
+  Review { earlier_claim, car, gaps, entry_gaps, settlement }
 }
 
 pub fn read_car(form: Form) -> Car? {
@@ -203,6 +211,9 @@ fn is_after(date: Date?, other: Date?) -> Bool { date is some(a) and other is so
 
 // A pasted character that can't be seen is marked, though `is_blank` would take it for nothing.
 fn plate_gaps(plate: Str) -> List<Gap> {
+  claim result.is_empty() == not bare(plate).is_empty()
+  claim every gap in result { gap.field == :plate }
+
   if not bare(plate).is_empty() { return [] }
   check(:plate, plate.trim().is_empty(), [(true, "That has no letter or digit.")])
 }

@@ -172,4 +172,16 @@ pub proof fn a_part_is_paid_once(files: [Filed], filed: Filed, today: Date) {
       (repair.paid_under is not none) == any other in files { has_paid_for(other, repair, filed) }
     }
   }
+
+  // The review is given just the parts of this car's sent claims.
+  spec paid = Visits(files).paid_for_car(filed)
+  prove every part in paid {
+    any other in files { share_a_car(other, filed) and other.paid_parts().has(part) }
+  }
+
+  prove every other in files {
+    if share_a_car(other, filed) {
+      every part in other.paid_parts() { paid.has(part) }
+    }
+  }
 }
