@@ -1,20 +1,14 @@
 import random
 import test_tabs { BrowserTab, css, open_tab, wait }
 import ./views/helpers {
-  balance, change_job_card, dismiss_all, open_row, record_note, save_details, remove_note, send,
-  stamp, tab_with_a_sent_claim, table_rows, withdraw, write_off,
+  balance, change_job_card, dismiss_all, listed, open_row, record_note, remove_note, save_details,
+  send, stamp, tab_with_a_sent_claim, table_rows, withdraw, write_off,
 }
 
 with test_tabs
 
 fn warns(tab: BrowserTab) -> Bool {
   tab.count(css("[role=alert]"), showing: "unsaved changes") > 0
-}
-
-// The registration and job card of each claim, newest first.
-fn listed(tab: BrowserTab) -> List<Text> {
-  tab.click("All claims")
-  tab.texts(css(".claims tbody :is(.code, .job-card)"))
 }
 
 fn expect_refused(tab: BrowserTab, what: Str) {
@@ -65,7 +59,7 @@ test "every screen warns of unsaved changes, until the next change that can be s
   expect not warns(tab)
   tab.reload()
   expect tab.value("Registration") == "K-N 1"
-  expect listed(tab) == ["K-N 1", "C-1", "K-MS 2041", "B-12"]
+  expect listed(tab, [:plate, :job_card]) == ["K-N 1", "C-1", "K-MS 2041", "B-12"]
 }
 
 const dropped = "Another tab has saved the claims, so this tab's unsaved changes were dropped."
@@ -90,7 +84,9 @@ test "a tab whose save failed takes what another tab saves, says so, and saves a
   first.click("New claim")
   first.type("Registration", "K-N 1")
   first.reload()
-  for tab in [first, second] { expect listed(tab) == ["K-N 1", "", "K-MS 2041", "B-1"] }
+  for tab in [first, second] {
+    expect listed(tab, [:plate, :job_card]) == ["K-N 1", "", "K-MS 2041", "B-1"]
+  }
 }
 
 test "removing a credit note or taking back a write-off is refused if it can't be saved" {
@@ -120,7 +116,7 @@ test "unsaved changes outlast a refused credit note, and any kind of change then
   each(record_note(tab, "G-1", "100"), save_details(tab), open_row(tab, 1))
   expect not warns(tab)
   tab.reload()
-  expect listed(tab) == ["K-N 1", "", "K-MS 2041", "B-1"]
+  expect listed(tab, [:plate, :job_card]) == ["K-N 1", "", "K-MS 2041", "B-1"]
 }
 
 test "there's no warning for opening a claim, or for a change that's been typed back" {
@@ -159,7 +155,8 @@ test "another tab's new claim doesn't take a dropped one's place, in the form or
   expect tab.is_visible("No claim is open") and dismiss_all(tab) == [dropped]
   tab.click("New claim")
   tab.type("Registration", "K-N 2")
-  expect listed(other) == ["K-N 2", "", "No registration", "", "K-MS 2041", "B-1"]
+  expect listed(other, [:plate, :job_card])
+    == ["K-N 2", "", "No registration", "", "K-MS 2041", "B-1"]
 }
 
 test "a tab that was frozen doesn't save over what it missed" {
@@ -173,7 +170,8 @@ test "a tab that was frozen doesn't save over what it missed" {
   tab.store(:local, "claims", missed, is_heard: false)
   each(tab.type("Registration", "K-N 12"), tab.click("Remove repair 1"))
   expect tab.stored(:local, "claims") == missed and dismiss_all(tab) == [dropped]
-  expect listed(tab) == ["M-BB 2", "", "K-MS 2041", "A-4471"] and not warns(tab)
+  expect listed(tab, [:plate, :job_card]) == ["M-BB 2", "", "K-MS 2041", "A-4471"]
+    and not warns(tab)
 }
 
 test "a tab that was frozen doesn't send a claim other than the one that it shows" {
@@ -198,7 +196,7 @@ test "damaged claims are put aside before they're saved over, though the first t
   tab.type("Job card (optional)", "B-12")
   expect tab.stored(:local, "claims.unread") == "damaged" and tab.count(css(".alert")) == 0
   tab.reload()
-  expect listed(tab) == ["K-MS 2041", "B-12"]
+  expect listed(tab, [:plate, :job_card]) == ["K-MS 2041", "B-12"]
 }
 
 type Deed =

@@ -1,18 +1,10 @@
 import test_tabs { BrowserTab, css, open_blank_tab, open_tab, wait }
 import ./helpers {
-  cells_not_found, change_job_card, open_example, record_note, remove_note, send, stamp,
-  tab_with_a_sent_claim, table_rows, withdraw, write_off,
+  cells_not_found, change_job_card, listed, open_example, record_note, remove_note, send, stamp,
+  summary, tab_with_a_sent_claim, table_rows, totals, withdraw, write_off,
 }
 
 with test_tabs
-
-fn plates(tab: BrowserTab) -> List<Text> {
-  tab.click("All claims")
-  tab.texts(css(".claims tbody .code"))
-}
-
-// The total that's outstanding, and how much of it is overdue.
-fn totals(tab: BrowserTab) -> List<Text> { tab.texts(css(".claims .stats dd")) }
 
 test "each example comes to what was worked out by hand" {
   tab = open_tab("/")
@@ -33,8 +25,7 @@ test "each example comes to what was worked out by hand" {
 test "a complete claim with nothing due isn't green" {
   tab = open_tab("/")
   open_example(tab, "A successor that doesn't fit")
-  tab.click("All claims")
-  expect tab.texts(css(".claims .badge")) == ["Nothing due", "Complete"]
+  expect listed(tab, [:state]) == ["Nothing due", "Complete"]
   expect tab.texts(css(".claims .badge.success")) == ["Complete"]
 }
 
@@ -73,7 +64,7 @@ test "a new claim is filled in from nothing, and the next one remembers the gara
 
   tab.click("New claim")
   expect tab.value("Garage") == "Auto Lenz" and tab.value("Registration") == ""
-  expect plates(tab) == ["No registration", "M-XY 77", "K-MS 2041"]
+  expect listed(tab, [:plate]) == ["No registration", "M-XY 77", "K-MS 2041"]
 }
 
 test "starting the same claim twice files it once, and never overwrites an edited one" {
@@ -82,7 +73,7 @@ test "starting the same claim twice files it once, and never overwrites an edite
   for _ in 0..2 { open_example(tab, "A successor that doesn't fit") }
   tab.type("Registration", "K-AA 1")
   open_example(tab, "A successor that doesn't fit")
-  expect plates(tab) == ["DO-LE 160", "K-AA 1", "No registration", "K-MS 2041"]
+  expect listed(tab, [:plate]) == ["DO-LE 160", "K-AA 1", "No registration", "K-MS 2041"]
   tab.click("Open K-AA 1")
   expect tab.value("Registration") == "K-AA 1"
 }
@@ -159,7 +150,7 @@ test "two tabs keep each other's changes" {
 
   second.click("New claim")
   first.type("Registration", "K-AA 1")
-  expect plates(second) == ["No registration", "K-AA 1"]
+  expect listed(second, [:plate]) == ["No registration", "K-AA 1"]
   second.click("Delete K-AA 1")
   expect first.is_visible("No claim is open")
 }
@@ -171,7 +162,7 @@ test "a new claim in each of two tabs makes two claims" {
   first.type("Registration", "K-AA 1")
   second.type("Registration", "M-BB 2")
   expect first.value("Registration") == "K-AA 1"
-  expect plates(first) == ["M-BB 2", "K-AA 1", "K-MS 2041"]
+  expect listed(first, [:plate]) == ["M-BB 2", "K-AA 1", "K-MS 2041"]
 }
 
 fn start(tab: BrowserTab, label: Str) {
@@ -202,7 +193,8 @@ test "whatever two tabs start, each has a claim of its own" {
   first.click("All claims")
   first.type(css(".claims input[type=search]"), "X")
   wait(1s)
-  expect plates(first).filter(plate => plate.starts_with("X")).sorted() == entered.sorted()
+  expect listed(first, [:plate]).filter(plate => plate.starts_with("X")).sorted()
+    == entered.sorted()
 }
 
 test "the page says so if what was saved can't be read" {
@@ -218,7 +210,7 @@ test "a search for drafts finds them, and no complete claim" {
   tab.click("All claims")
   tab.type(css(".claims input[type=search]"), "draft")
   wait(1s)
-  expect tab.texts(css(".claims tbody .code")) == ["No registration"]
+  expect listed(tab, [:plate]) == ["No registration"]
 }
 
 // German writes October and an amount of over €1,000 differently from the page.
@@ -267,24 +259,19 @@ test "a visit that's split into two claims isn't paid its shared labor twice" {
 
 const notice = "This visit already has a claim, and these repairs belong on that one."
 
-// What the form says is due, and whether that's final.
-fn due(tab: BrowserTab) -> Text {
-  tab.texts(css("#summary .top :is(.eyebrow, .paid)")).join(" ")
-}
-
-const nothing_due = "So far, Falkenrath pays €0.00"
+const nothing_due = "So far, Falkenrath pays €0.00 of €0.00 claimed"
 
 test "a later claim's form says that the visit has a claim, and opens that one" {
   tab = open_tab("/")
   split_the_visit(tab)
   tab.reload()
-  expect due(tab) == nothing_due and tab.is_visible(notice)
+  expect summary(tab) == nothing_due and tab.is_visible(notice)
   expect tab.texts(css(".ruling")) == ["Not counted"]
   expect tab.texts(css(".to-do li")) == ["Enter these repairs on the visit's first claim"]
   expect tab.value("Registration") == "k ms2041" and tab.value("New part") == "TH-3220"
 
   tab.click("Open that claim")
-  expect due(tab) == "Falkenrath pays €384.60" and not tab.is_visible(notice)
+  expect summary(tab) == "Falkenrath pays €384.60 of €422.10 claimed" and not tab.is_visible(notice)
 }
 
 test "a later claim's statement says so too, on the screen, on paper and as text" {
@@ -319,11 +306,11 @@ test "a claim for another day or another car stands by itself" {
   tab = open_tab("/")
   split_the_visit(tab)
   tab.type("Repair date", "2026-11-26")
-  expect due(tab) == "Falkenrath pays €188.90"
+  expect summary(tab) == "Falkenrath pays €188.90 of €188.90 claimed"
   tab.type("Repair date", "2026-11-25")
-  expect due(tab) == nothing_due
+  expect summary(tab) == nothing_due
   tab.type("Registration", "K-MS 2042")
-  expect due(tab) == "Falkenrath pays €188.90"
+  expect summary(tab) == "Falkenrath pays €188.90 of €188.90 claimed"
 }
 
 test "a later claim follows at once when another tab deletes, brings back or changes the first" {
@@ -332,41 +319,38 @@ test "a later claim follows at once when another tab deletes, brings back or cha
   other = open_tab("/")
   tab.click("All claims")
   tab.click("Delete K-MS 2041")
-  expect due(other) == "Falkenrath pays €188.90"
+  expect summary(other) == "Falkenrath pays €188.90 of €188.90 claimed"
   expect table_rows(tab, ".claims")
     == ["K MS2041 | Thermostat |  | 25 Nov 2026 | Complete | €188.90 | €188.90 |  |  |  | "]
 
   undo(tab, "The claim was deleted.")
-  expect due(other) == nothing_due
-  expect tab.texts(css(".claims tbody :is(.badge, strong)"))
-    == ["Draft", "€0.00", "Complete", "€384.60"]
+  expect summary(other) == nothing_due
+  expect listed(tab, [:state, :allowed]) == ["Draft", "€0.00", "Complete", "€384.60"]
 
   tab.click("Open K-MS 2041")
   tab.type("Registration", "K-MS 2042")
-  expect due(other) == "Falkenrath pays €188.90"
+  expect summary(other) == "Falkenrath pays €188.90 of €188.90 claimed"
 }
 
 test "an example shows its own figures until it's changed" {
   tab = open_tab("/")
   tab.type(css("#field-minutes-1"), "200")
   open_example(tab, "Two repairs that share work")
-  expect due(tab) == "Falkenrath pays €468.50"
-  tab.click("All claims")
-  states = css(".claims tbody :is(.badge, strong)")
-  expect tab.texts(states) == ["Complete", "€468.50", "Complete", "€468.50"]
+  expect summary(tab) == "Falkenrath pays €468.50 of €611.00 claimed"
+  expect listed(tab, [:state, :allowed]) == ["Complete", "€468.50", "Complete", "€468.50"]
 
   tab.click("Claim form")
   tab.type("Job card (optional)", "B-9")
-  expect due(tab) == nothing_due
-  tab.click("All claims")
-  expect tab.texts(states) == ["Draft", "€0.00", "Complete", "€468.50"]
+  expect summary(tab) == nothing_due
+  expect listed(tab, [:state, :allowed]) == ["Draft", "€0.00", "Complete", "€468.50"]
 }
 
 test "of three tabs on one visit, the one that started first stands, though it typed last" {
   tabs = [open_tab("/"), open_tab("/"), open_tab("/")]
   for tab in tabs { open_example(tab, "Two repairs that share work") }
   for index, tab in reverse tabs { tab.type("Job card (optional)", "Tab {index + 1}") }
-  expect tabs.map(tab => due(tab)) == ["Falkenrath pays €468.50", nothing_due, nothing_due]
+  expect tabs.map(tab => summary(tab))
+    == ["Falkenrath pays €468.50 of €611.00 claimed", nothing_due, nothing_due]
   tabs[2].click("Open that claim")
   expect tabs[2].value("Job card (optional)") == "Tab 1"
 }
@@ -392,19 +376,17 @@ test "a sent claim stands for its visit against an older one, until it's withdra
   change_job_card(tab)
   send(tab)
   older.type("Registration", "k ms2041")
-  expect due(older) == nothing_due and older.is_visible(notice)
+  expect summary(older) == nothing_due and older.is_visible(notice)
   expect older.texts(css(".to-do li"))
     == ["Withdraw the visit's sent claim, and put all its repairs on one claim"]
 
   older.click("Open that claim")
   expect stamp(older) == ["2027-001", "1 Mar 2027", "€468.50"]
-  tab.click("All claims")
-  states = css(".claims tbody :is(.badge, strong)")
-  expect tab.texts(states) == ["Sent", "€468.50", "Draft", "€0.00"]
+  expect listed(tab, [:state, :allowed]) == ["Sent", "€468.50", "Draft", "€0.00"]
   expect totals(tab) == ["€468.50", "€0.00"]
   withdraw(older)
   expect totals(tab) == ["€0.00", "€0.00"]
-  expect tab.texts(states) == ["Draft", "€0.00", "Complete", "€468.50"]
+  expect listed(tab, [:state, :allowed]) == ["Draft", "€0.00", "Complete", "€468.50"]
 }
 
 // One visit on two claims, in the layout that's already in people's browsers.
@@ -417,13 +399,11 @@ test "claims that were saved earlier still open, and are compared without being 
   tab = open_tab("/")
   tab.store(:local, "claims", saved_earlier)
   tab.reload()
-  expect tab.value("Job card (optional)") == "A-2" and due(tab) == nothing_due
+  expect tab.value("Job card (optional)") == "A-2" and summary(tab) == nothing_due
   expect tab.stored(:local, "claims") == saved_earlier
   tab.click("Open that claim")
-  expect due(tab) == "Falkenrath pays €384.60"
-  tab.click("All claims")
-  expect tab.texts(css(".claims .badge")) == ["Draft", "Complete"]
-    and totals(tab) == ["€0.00", "€0.00"]
+  expect summary(tab) == "Falkenrath pays €384.60 of €422.10 claimed"
+  expect listed(tab, [:state]) == ["Draft", "Complete"] and totals(tab) == ["€0.00", "€0.00"]
 }
 
 fn send_the_van(tab: BrowserTab) {
@@ -472,17 +452,15 @@ test "the list sorts by number, date of sending and what's outstanding, with uns
   tab.click("All claims")
   for column in ["Number", "Sent on"] {
     tab.click(css(".claims th button", text: column))
-    expect plates(tab) == ["HH-PK 884", "K-MS 2041", "No registration"]
+    expect listed(tab, [:plate]) == ["HH-PK 884", "K-MS 2041", "No registration"]
   }
 
   tab.click(css(".claims th button", text: "Outstanding"))
-  expect plates(tab) == ["K-MS 2041", "HH-PK 884", "No registration"]
+  expect listed(tab, [:plate]) == ["K-MS 2041", "HH-PK 884", "No registration"]
 }
 
 // The one claim's state, and then the totals.
-fn standing(list: BrowserTab) -> Text {
-  (list.texts(css(".claims .badge")) + totals(list)).join(" ")
-}
+fn standing(list: BrowserTab) -> Text { (listed(list, [:state]) + totals(list)).join(" ") }
 
 test "a claim's state follows its credit notes and its write-off" {
   tab = tab_with_a_sent_claim()
@@ -520,10 +498,8 @@ test "a claim is overdue after 30 days, and the numbers start again in a new yea
   tab = reopened(tab, 275)
   send_the_van(tab)
   expect stamp(tab) == ["2028-001", "1 Jan 2028", "€381.50"]
-  tab.click("All claims")
   expect standing(tab) == "Sent Overdue €450.00 €68.50"
   tab.click("Open K-MS 2041")
   write_off(tab)
-  tab.click("All claims")
   expect standing(tab) == "Sent Written off €381.50 €0.00"
 }

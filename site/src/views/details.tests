@@ -1,6 +1,7 @@
 import test_tabs { BrowserTab, css, open_tab }
 import ./helpers {
-  change_job_card, record_note, save_details, send, stamp, tab_with_a_sent_claim, withdraw, wording,
+  change_job_card, newest, record_note, save_details, send, stamp, tab_with_a_sent_claim, withdraw,
+  wording,
 }
 
 with test_tabs
@@ -29,12 +30,6 @@ fn shown(tab: BrowserTab) -> List<Text> {
 }
 
 const both: List<Text> = ["Customer number: 004711", "IBAN: {first_iban}"]
-
-// The newest claim's state, and what's claimed and allowed.
-fn listed(tab: BrowserTab) -> List<Text> {
-  tab.click("All claims")
-  tab.texts(css(".claims tbody tr:first-child > *"))[4..7]
-}
 
 fn tab_with_details() -> BrowserTab {
   tab = open_tab("/")
@@ -153,7 +148,7 @@ test "a saved claim gets the details on the screen, on paper and as text, and ke
   ]
   expect shown(tab) == both
   expect_both_in_print(tab)
-  expect listed(tab) == ["Complete", "€611.00", "€468.50"]
+  expect newest(tab) == ["Complete", "€611.00", "€468.50"]
 }
 
 test "an unchanged example shows no details and stays unchanged, but a blank draft shows them" {
@@ -165,7 +160,7 @@ test "an unchanged example shows no details and stays unchanged, but a blank dra
   change_job_card(tab)
   expect shown(tab) == both and tab.is_visible("Mark as sent")
   tab.click("New claim")
-  expect shown(tab) == both and listed(tab)[0] == "Draft"
+  expect shown(tab) == both and newest(tab)[0] == "Draft"
 }
 
 test "a new IBAN shows at once in another tab, and a blank detail is left off" {
@@ -176,9 +171,9 @@ test "a new IBAN shows at once in another tab, and a blank detail is left off" {
   expect other.is_visible(second_iban)
   expect shown(other) == ["Customer number: 004711", "IBAN: {second_iban}"]
   save_details(tab, iban: "")
-  expect shown(other) == ["Customer number: 004711"] and listed(other)[0] == "Complete"
+  expect shown(other) == ["Customer number: 004711"] and newest(other)[0] == "Complete"
   save_details(tab, customer_number: "")
-  expect shown(other) == ["IBAN: {first_iban}"] and listed(other)[0] == "Complete"
+  expect shown(other) == ["IBAN: {first_iban}"] and newest(other)[0] == "Complete"
 }
 
 test "a sent statement has both details, printed and copied too, and fits a phone" {

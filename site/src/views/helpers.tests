@@ -27,6 +27,11 @@ pub fn open_example(tab: BrowserTab, label: Str) {
 // Turns the open example into a claim of the garage's own.
 pub fn change_job_card(tab: BrowserTab) { tab.type("Job card (optional)", "B-1") }
 
+// What the form says is due and was claimed, and whether that's final.
+pub fn summary(tab: BrowserTab) -> Text {
+  tab.texts(css("#summary .top :is(.eyebrow, .paid, .asked)")).join(" ")
+}
+
 pub fn send(tab: BrowserTab) {
   tab.click("Statement")
   tab.click("Mark as sent")
@@ -74,6 +79,29 @@ pub fn dismiss_all(tab: BrowserTab) -> List<Text> {
   said = tab.texts(css(".toast")).reversed().map(text => text.replace(" ×", ""))
   for _ in said { tab.click(css(".toast:first-of-type [aria-label=Dismiss]")) }
   said
+}
+
+// The columns of All claims, in their order.
+pub type Column = plate | repairs | job_card | repaired_on | state | claimed | allowed
+
+// What All claims has in these columns, one row after another.
+pub fn listed(tab: BrowserTab, columns: [Column]) -> List<Text> {
+  tab.click("All claims")
+  places = columns.map(column => ":nth-child({Int(column) + 1})").join(", ")
+  tab.texts(css(".claims tbody tr > :is({places})"))
+}
+
+// The newest claim's state, and what's claimed and allowed. It ends on the claim form.
+pub fn newest(tab: BrowserTab) -> List<Text> {
+  cells = listed(tab, [:state, :claimed, :allowed])[..3]
+  tab.click("Claim form")
+  cells
+}
+
+// The total that's outstanding, and how much of it is overdue.
+pub fn totals(tab: BrowserTab) -> List<Text> {
+  tab.click("All claims")
+  tab.texts(css(".claims .stats dd"))
 }
 
 // Opens the claim in this row of the list, where the newest is row 1.

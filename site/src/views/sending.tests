@@ -1,7 +1,7 @@
 import test_tabs { BrowserTab, css, open_tab, wait }
 import ./helpers {
-  change_job_card, open_example, open_row, record_note, send, stamp, tab_with_a_sent_claim,
-  table_rows, withdraw, wording,
+  change_job_card, listed, newest, open_example, open_row, record_note, send, stamp, summary,
+  tab_with_a_sent_claim, table_rows, totals, withdraw, wording,
 }
 
 with test_tabs
@@ -165,8 +165,6 @@ test "a yes to withdrawing one number doesn't withdraw the next, which another t
   expect stamp(tab)[0] == "2027-002"
 }
 
-fn figures(tab: BrowserTab) -> Text { tab.texts(css("#summary :is(.paid, .asked)")).join(" ") }
-
 const pump_was_paid =
   "This water pump is already on claim 2027-001, and a failed part is paid once."
 
@@ -175,9 +173,9 @@ test "a sent pump is refused under another repair date, and that statement outla
   tab.click("Remove repair 2")
   send(tab)
   open_example(tab, "Two repairs that share work")
-  expect figures(tab) == "€468.50 of €611.00 claimed"
+  expect summary(tab) == "Falkenrath pays €468.50 of €611.00 claimed"
   tab.type("Repair date", "2026-11-26")
-  expect figures(tab) == "€188.90 of €611.00 claimed"
+  expect summary(tab) == "Falkenrath pays €188.90 of €611.00 claimed"
   expect tab.texts(css("#repair-1 .refusal p")) == [pump_was_paid]
   expect table_rows(tab, ".labor").last() == "Total | 100 min | 100 min"
 
@@ -216,23 +214,23 @@ test "the replacement's own failure can be claimed, but not a pump that was fitt
   sender = tab_with_a_sent_claim()
   tab = open_tab("/")
   claim_a_pump(tab, "WP-2186", ["2026-11-25", "2027-02-08", "2027-02-10"], ["152,900", "156,000"])
-  expect figures(tab) == "€384.60 of €384.60 claimed"
+  expect summary(tab) == "Falkenrath pays €384.60 of €384.60 claimed"
   tab.type("Fitted on", "2026-11-24")
-  expect figures(tab) == "€0.00 of €384.60 claimed"
+  expect summary(tab) == "Falkenrath pays €0.00 of €384.60 claimed"
     and tab.texts(css(".refusal p")) == [pump_was_paid]
   withdraw(sender)
-  expect figures(tab) == "€384.60 of €384.60 claimed"
+  expect summary(tab) == "Falkenrath pays €384.60 of €384.60 claimed"
 }
 
 test "the pump before a sent one can be claimed, but not if it was replaced a day later" {
   tab = tab_with_a_sent_claim()
   claim_a_pump(tab, "WP-2041", ["2024-03-01", "2025-06-16", "2025-06-17"], ["90,000", "118,400"])
-  expect figures(tab) == "€372.40 of €372.40 claimed"
+  expect summary(tab) == "Falkenrath pays €372.40 of €372.40 claimed"
   tab.type("Repair date", "2025-06-18")
-  expect figures(tab) == "€0.00 of €372.40 claimed"
+  expect summary(tab) == "Falkenrath pays €0.00 of €372.40 claimed"
     and tab.texts(css(".refusal p")) == [pump_was_paid]
   tab.type("Registration", "K-MS 2042")
-  expect figures(tab) == "€372.40 of €372.40 claimed"
+  expect summary(tab) == "Falkenrath pays €372.40 of €372.40 claimed"
 }
 
 test "a paid part's other reasons still show, and without a repair date nothing is compared" {
@@ -277,14 +275,6 @@ fn start_another(tab: BrowserTab, plate: Str) {
   open_example(tab, "Two repairs that share work")
   change_job_card(tab)
   tab.type("Registration", plate)
-}
-
-// The newest claim's state, and what's claimed and allowed.
-fn newest(tab: BrowserTab) -> List<Text> {
-  tab.click("All claims")
-  cells = tab.texts(css(".claims tbody tr:first-child > *"))[4..7]
-  tab.click("Claim form")
-  cells
 }
 
 test "a stray character in a registration doesn't get a visit or its parts paid again" {
@@ -344,15 +334,10 @@ fn tab_with_saved(claims: [u8]) -> BrowserTab {
   tab
 }
 
-fn outstanding(tab: BrowserTab) -> Text {
-  tab.click("All claims")
-  tab.texts(css(".claims .stats dd"))[0]
-}
-
 test "claims that couldn't be sent now stay as they were sent, and can still be credited" {
   tab = tab_with_saved(three_for_one_visit)
-  expect outstanding(tab) == "€1,405.50"
-  expect tab.texts(css(".claims .badge")) == ["Sent", "Sent", "Sent"]
+  expect totals(tab) == ["€1,405.50", "€0.00"]
+  expect listed(tab, [:state]) == ["Sent", "Sent", "Sent"]
   for index, plate in ["K-MS 2041", "K.MS 2041", "-"] {
     open_row(tab, 3 - index)
     expect wording(tab)[1] + "\n"
@@ -362,7 +347,7 @@ test "claims that couldn't be sent now stay as they were sent, and can still be 
   open_row(tab, 2)
   record_note(tab, "G-1", "400")
   tab.reload()
-  expect outstanding(tab) == "€1,005.50"
+  expect totals(tab) == ["€1,005.50", "€0.00"]
   open_row(tab, 1)
   withdraw(tab)
   expect newest(tab)[0] == "Draft" and is_plate_marked(tab)
