@@ -6,8 +6,7 @@ with test_tabs
 test "every screen fits a phone" {
   tab = open_tab("/")
   tab.resize(360, 740)
-  tab.click("Examples")
-  tab.click("Three repairs, and one a day too late")
+  open_example(tab, "Three repairs, and one a day too late")
   for screen in ["Claim form", "Statement", "All claims", "Catalog"] {
     tab.click(screen)
     expect not tab.overflows_horizontally(css("html"))

@@ -1,7 +1,8 @@
 import test_tabs { BrowserTab, css, open_blank_tab, open_tab, wait }
 import ./helpers {
-  cells_not_found, change_job_card, listed, open_example, record_note, remove_note, send, stamp,
-  summary, tab_with_a_sent_claim, table_rows, totals, withdraw, write_off,
+  cells_not_found, change_job_card, fill_in, listed, open_example, record_note, remove_note, send,
+  send_the_van, stamp, start_another, summary, tab_with_a_sent_claim, table_rows, totals, withdraw,
+  write_off,
 }
 
 with test_tabs
@@ -42,7 +43,7 @@ test "a new claim is filled in from nothing, and the next one remembers the gara
   tab = open_tab("/")
   tab.click("New claim")
   expect tab.value("Garage") == ""
-  for (label, text) in [
+  fill_in(tab, [
     ("Registration", "m-xy 77"),
     ("Model", "Oderland Dachs van"),
     ("Engine", "K22 · 2.2 diesel"),
@@ -54,9 +55,7 @@ test "a new claim is filled in from nothing, and the next one remembers the gara
     ("Mileage at fitting", "90.000"),
     ("Failed on", "2027-02-27"),
     ("Mileage at failure", "150.000"),
-  ] {
-    tab.type(label, text)
-  }
+  ])
 
   // The pump is €99.30, and with a timing chain the job's standard time is 130 minutes.
   tab.reload()
@@ -228,7 +227,7 @@ test "a claim is found by whatever its row shows, in any browser's language" {
 fn split_the_visit(tab: BrowserTab) {
   tab.click("Remove repair 2")
   tab.click("New claim")
-  for (label, text) in [
+  fill_in(tab, [
     ("Registration", "k ms2041"),
     ("Model", "Havelwerk Kranich estate"),
     ("Engine", "D20 · 2.0 diesel"),
@@ -242,9 +241,7 @@ fn split_the_visit(tab: BrowserTab) {
     ("Failed on", "2026-11-23"),
     ("Mileage at failure", "152,900"),
     ("Time booked", "100"),
-  ] {
-    tab.type(label, text)
-  }
+  ])
 }
 
 test "a visit that's split into two claims isn't paid its shared labor twice" {
@@ -372,8 +369,7 @@ test "a sent claim stands for its visit against an older one, until it's withdra
   older = open_tab("/")
   older.type("Registration", "K-MS 2042")
   tab = open_tab("/")
-  open_example(tab, "Two repairs that share work")
-  change_job_card(tab)
+  start_another(tab)
   send(tab)
   older.type("Registration", "k ms2041")
   expect summary(older) == nothing_due and older.is_visible(notice)
@@ -404,12 +400,6 @@ test "claims that were saved earlier still open, and are compared without being 
   tab.click("Open that claim")
   expect summary(tab) == "Falkenrath pays €384.60 of €422.10 claimed"
   expect listed(tab, [:state]) == ["Draft", "Complete"] and totals(tab) == ["€0.00", "€0.00"]
-}
-
-fn send_the_van(tab: BrowserTab) {
-  open_example(tab, "Out of kilometers, with time to spare")
-  change_job_card(tab)
-  send(tab)
 }
 
 test "sent claims are listed with their numbers, and the total doesn't follow the search" {
@@ -444,8 +434,7 @@ test "the list sorts by number, date of sending and what's outstanding, with uns
   tab.store(:local, "claims", `{"numbers":{"last_serials":[[2027,998]]}}`)
   send_the_van(tab)
   wait(24h * 9)
-  open_example(tab, "Two repairs that share work")
-  change_job_card(tab)
+  start_another(tab)
   send(tab)
   record_note(tab, "G-1", "400", date: "2027-03-10")
   tab.click("New claim")

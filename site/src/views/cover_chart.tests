@@ -1,4 +1,5 @@
 import test_tabs { BrowserTab, css, open_tab }
+import ./helpers { open_example }
 
 with test_tabs
 
@@ -53,8 +54,7 @@ test "there's no chart for a failure that comes before the fitting" {
 
 test "each chart goes by its own part's limits, and only a covered failure is drawn as covered" {
   tab = open_tab("/")
-  tab.click("Examples")
-  tab.click("Out of kilometers, with time to spare")
+  open_example(tab, "Out of kilometers, with time to spare")
   expect tab.texts(css("figcaption")) == [
     "Distance ran out first, 7,300 km before the failure.",
     "Within cover, with 671 days and 32,700 km to spare.",
@@ -67,8 +67,7 @@ test "each chart goes by its own part's limits, and only a covered failure is dr
 
 test "there's no verdict beside a marked mileage, and the other repairs keep theirs" {
   tab = open_tab("/")
-  tab.click("Examples")
-  tab.click("Three repairs, and one a day too late")
+  open_example(tab, "Three repairs, and one a day too late")
   (field, lower, higher) =
     each(("fitted_km", "94,500", "97,500"), ("failed_km", "116,000", "119,000"))
   tab.type(css("#field-{field}-2"), lower)

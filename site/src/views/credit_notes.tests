@@ -1,7 +1,7 @@
 import test_tabs { BrowserTab, css, open_tab, wait }
 import ./helpers {
-  balance, change_job_card, dismiss_all, open_example, record_note, remove_note, write_off, send,
-  tab_with_a_sent_claim, table_rows, withdraw, wording,
+  balance, change_job_card, dismiss_all, record_note, remove_note, send, send_the_van,
+  tab_with_a_sent_claim, table_rows, withdraw, wording, write_off,
 }
 
 with test_tabs
@@ -53,9 +53,7 @@ test "a bad entry is marked at its own field with its reason, and nothing is rec
 test "one credit note can cover two claims, and be dated on any day since sending" {
   tab = tab_with_a_sent_claim()
   other = open_tab("/")
-  open_example(other, "Out of kilometers, with time to spare")
-  change_job_card(other)
-  send(other)
+  send_the_van(other)
   wait(48h)
   record_note(tab, "G-1", "400", date: "2027-03-02")
   record_note(other, "G-1", "81.50", date: "2027-03-03")

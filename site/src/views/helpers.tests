@@ -24,8 +24,46 @@ pub fn open_example(tab: BrowserTab, label: Str) {
   tab.click(label)
 }
 
+// Types each text into the field with that label.
+pub fn fill_in(tab: BrowserTab, entries: [(Str, Str)]) {
+  for (label, text) in entries { tab.type(label, text) }
+}
+
 // Turns the open example into a claim of the garage's own.
 pub fn change_job_card(tab: BrowserTab) { tab.type("Job card (optional)", "B-1") }
+
+// Starts the first example again, as a claim of the garage's own.
+pub fn start_another(tab: BrowserTab, plate: Str? = none) {
+  open_example(tab, "Two repairs that share work")
+  change_job_card(tab)
+  if plate is some(text) { tab.type("Registration", text) }
+}
+
+// The fitting and the failure each have a date and a mileage.
+pub data Pump {
+  old_part: Str = "WP-2041",
+  new_part: Str = "WP-2041",
+  fitted: (Str, Str),
+  failed: (Str, Str),
+  repaired_on: Str,
+  minutes: Str = "",
+}
+
+// Starts a claim for the first example's car, with just this pump.
+pub fn claim_a_pump(tab: BrowserTab, pump: Pump) {
+  start_another(tab)
+  tab.click("Remove repair 2")
+  fill_in(tab, [
+    ("Failed part", pump.old_part),
+    ("New part", pump.new_part),
+    ("Fitted on", pump.fitted.0),
+    ("Mileage at fitting", pump.fitted.1),
+    ("Failed on", pump.failed.0),
+    ("Mileage at failure", pump.failed.1),
+    ("Repair date", pump.repaired_on),
+    ("Time booked", pump.minutes),
+  ])
+}
 
 // What the form says is due and was claimed, and whether that's final.
 pub fn summary(tab: BrowserTab) -> Text {
@@ -43,6 +81,13 @@ pub fn tab_with_a_sent_claim() -> BrowserTab {
   change_job_card(tab)
   send(tab)
   tab
+}
+
+// Sends the example with the van under another job card, for €381.50.
+pub fn send_the_van(tab: BrowserTab) {
+  open_example(tab, "Out of kilometers, with time to spare")
+  change_job_card(tab)
+  send(tab)
 }
 
 // The statement's number, date and amount due.

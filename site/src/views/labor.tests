@@ -1,5 +1,5 @@
 import test_tabs { css, open_tab }
-import ./helpers { table_rows }
+import ./helpers { open_example, table_rows }
 
 with test_tabs
 
@@ -67,8 +67,7 @@ test "a shared step that nobody booked time for isn't called paid" {
 
 test "a step that three repairs share is paid under one of them" {
   tab = open_tab("/")
-  tab.click("Examples")
-  tab.click("Three repairs, and one a day too late")
+  open_example(tab, "Three repairs, and one a day too late")
   tab.type(css("#field-fitted_on-3"), "2025-09-15")
   expect table_rows(tab, ".labor")[1]
     == "Raise the car shared | 10 min | 10 min | already paid | already paid"

@@ -1,4 +1,5 @@
 import test_tabs { BrowserTab, css, open_tab }
+import ./helpers { open_example }
 
 with test_tabs
 
@@ -70,8 +71,7 @@ test "a refused repair shows every one of its reasons" {
 
 test "a pump on an engine with a chain has its own steps, and each is unticked by itself" {
   tab = open_tab("/")
-  tab.click("Examples")
-  tab.click("Out of kilometers, with time to spare")
+  open_example(tab, "Out of kilometers, with time to spare")
   tab.click(css("#repair-1 summary", text: "8 of 8 standard steps done, worth 130 min"))
   tab.click(css("#repair-1 [aria-label='Fan shroud off and on']"))
   tab.click(css("#repair-1 [aria-label='Raise the car']"))
@@ -106,8 +106,7 @@ test "correcting one repair's mileage doesn't leave the other paid at the old on
 
 test "a repair that agrees with two that disagree still counts, on a draft" {
   tab = open_tab("/")
-  tab.click("Examples")
-  tab.click("Three repairs, and one a day too late")
+  open_example(tab, "Three repairs, and one a day too late")
   tab.type(css("#field-failed_km-2"), "116,000")
   tab.type(css("#field-failed_km-3"), "119,000")
   expect marked(tab) == ["failed_km-2", "failed_km-3"]
@@ -118,8 +117,7 @@ test "a repair that agrees with two that disagree still counts, on a draft" {
 
 test "a mark names a repair by its number on the form, after another is removed" {
   tab = open_tab("/")
-  tab.click("Examples")
-  tab.click("Three repairs, and one a day too late")
+  open_example(tab, "Three repairs, and one a day too late")
   tab.click("Remove repair 1")
   tab.type(css("#field-fitted_km-3"), "99,000")
   expect marked(tab) == ["fitted_km-2", "fitted_km-3"]

@@ -1,7 +1,8 @@
 import test_tabs { BrowserTab, css, open_tab, wait }
 import ./helpers {
-  change_job_card, listed, newest, open_example, open_row, record_note, send, stamp, summary,
-  tab_with_a_sent_claim, table_rows, totals, withdraw, wording,
+  Pump, change_job_card, claim_a_pump, listed, newest, open_example, open_row, record_note, send,
+  send_the_van, stamp, start_another, summary, tab_with_a_sent_claim, table_rows, totals, withdraw,
+  wording,
 }
 
 with test_tabs
@@ -60,9 +61,7 @@ test "sending adds the number and the date, and changes no other word" {
 test "a claim that's sent from another tab gets the next number" {
   other = open_tab("/")
   tab = tab_with_a_sent_claim()
-  open_example(other, "Out of kilometers, with time to spare")
-  change_job_card(other)
-  send(other)
+  send_the_van(other)
   expect stamp(other) == ["2027-002", "1 Mar 2027", "€381.50"]
   expect stamp(tab) == ["2027-001", "1 Mar 2027", "€468.50"]
 }
@@ -148,8 +147,7 @@ test "a number isn't given again after its claim is withdrawn and deleted" {
   withdraw(tab)
   tab.click("All claims")
   tab.click("Delete K-MS 2041")
-  open_example(tab, "Two repairs that share work")
-  change_job_card(tab)
+  start_another(tab)
   send(tab)
   expect stamp(tab) == ["2027-002", "1 Mar 2027", "€468.50"]
 }
@@ -192,28 +190,23 @@ test "a sent pump is refused under another repair date, and that statement outla
   expect stamp(tab) == ["2027-003", "1 Mar 2027", "2027-001", "€384.60"]
 }
 
-// Starts a claim for the first example's car, whose pump is replaced by one with the same number.
-fn claim_a_pump(tab: BrowserTab, part: Str, dates: [Str], mileages: [Str]) {
-  open_example(tab, "Two repairs that share work")
-  tab.click("Remove repair 2")
-  for (label, text) in [
-    ("Failed part", part),
-    ("New part", part),
-    ("Fitted on", dates[0]),
-    ("Failed on", dates[1]),
-    ("Repair date", dates[2]),
-    ("Mileage at fitting", mileages[0]),
-    ("Mileage at failure", mileages[1]),
-    ("Time booked", ""),
-  ] {
-    tab.type(label, text)
-  }
+// The pump that was fitted at the first example's visit, and then failed too.
+fn replacement(failed: (Str, Str), repaired_on: Str) -> Pump {
+  fitted = ("2026-11-25", "152,900")
+  Pump { old_part: "WP-2186", new_part: "WP-2186", fitted, failed, repaired_on }
+}
+
+// The pump that came out when the first example's was fitted.
+const earlier_pump = Pump {
+  fitted: ("2024-03-01", "90,000"),
+  failed: ("2025-06-16", "118,400"),
+  repaired_on: "2025-06-17",
 }
 
 test "the replacement's own failure can be claimed, but not a pump that was fitted a day sooner" {
   sender = tab_with_a_sent_claim()
   tab = open_tab("/")
-  claim_a_pump(tab, "WP-2186", ["2026-11-25", "2027-02-08", "2027-02-10"], ["152,900", "156,000"])
+  claim_a_pump(tab, replacement(("2027-02-08", "156,000"), "2027-02-10"))
   expect summary(tab) == "Falkenrath pays €384.60 of €384.60 claimed"
   tab.type("Fitted on", "2026-11-24")
   expect summary(tab) == "Falkenrath pays €0.00 of €384.60 claimed"
@@ -224,7 +217,7 @@ test "the replacement's own failure can be claimed, but not a pump that was fitt
 
 test "the pump before a sent one can be claimed, but not if it was replaced a day later" {
   tab = tab_with_a_sent_claim()
-  claim_a_pump(tab, "WP-2041", ["2024-03-01", "2025-06-16", "2025-06-17"], ["90,000", "118,400"])
+  claim_a_pump(tab, earlier_pump)
   expect summary(tab) == "Falkenrath pays €372.40 of €372.40 claimed"
   tab.type("Repair date", "2025-06-18")
   expect summary(tab) == "Falkenrath pays €0.00 of €372.40 claimed"
@@ -270,18 +263,11 @@ test "a number isn't given again after the saved claims are damaged" {
   expect stamp(tab)[0] == "2027-002"
 }
 
-// Starts the first example again, under another job card and this registration.
-fn start_another(tab: BrowserTab, plate: Str) {
-  open_example(tab, "Two repairs that share work")
-  change_job_card(tab)
-  tab.type("Registration", plate)
-}
-
 test "a stray character in a registration doesn't get a visit or its parts paid again" {
   tab = tab_with_a_sent_claim()
   start_another(
     tab,
-    each(
+    plate: each(
       "K-MS\u{200b} 2041",
       "K-MS 2041\u{200e}",
       "\u{202a}K-MS 2041\u{202c}",
@@ -314,9 +300,9 @@ test "a registration with no letter or digit is marked, and its claim is a draft
 
 test "an umlaut makes another car, in either case" {
   tab = open_tab("/")
-  start_another(tab, "TÖL-A 1")
+  start_another(tab, plate: "TÖL-A 1")
   send(tab)
-  start_another(tab, "töl a1")
+  start_another(tab, plate: "töl a1")
   expect newest(tab) == ["Draft", "€0.00", "€0.00"]
   tab.type("Registration", "TOL-A 1")
   expect newest(tab) == ["Complete", "€611.00", "€468.50"]
@@ -353,14 +339,11 @@ test "claims that couldn't be sent now stay as they were sent, and can still be 
   expect newest(tab)[0] == "Draft" and is_plate_marked(tab)
 }
 
-// Starts a claim for a pump that was fitted, and failed, on 25 Nov.
-fn claim_a_days_pump(tab: BrowserTab, repaired_on: Str) {
-  start_another(tab, "K-MS 2041")
-  tab.click("Remove repair 2")
-  tab.type("Fitted on", "2026-11-25")
-  tab.type("Mileage at fitting", "152,890")
-  tab.type("Failed on", "2026-11-25")
-  tab.type("Repair date", repaired_on)
+// A pump that was fitted, and failed, on 25 Nov.
+fn days_pump(repaired_on: Str) -> Pump {
+  fitted = ("2026-11-25", "152,890")
+  failed = ("2026-11-25", "152,900")
+  Pump { new_part: "WP-2186", fitted, failed, repaired_on, minutes: "225" }
 }
 
 // That claim, sent with each repair date by a release that didn't keep a part's day of failure.
@@ -373,17 +356,17 @@ test "a pump that failed on the day it was fitted is paid once, and its replacem
     tab_with_saved(if first == "2026-11-25" { pump_on_25_nov } else { pump_on_26_nov })
   } else {
     sender = open_tab("/")
-    claim_a_days_pump(sender, first)
+    claim_a_pump(sender, days_pump(first))
     send(sender)
     sender
   }
 
   expect newest(tab) == ["Sent", "€422.10", "€384.60"]
-  claim_a_days_pump(tab, second)
+  claim_a_pump(tab, days_pump(second))
   expect newest(tab) == ["Nothing due", "€422.10", "€0.00"]
   expect tab.texts(css(".refusal p")) == [pump_was_paid]
 
   // A pump that was fitted on 25 Nov can't be the replacement for one that came out a day later.
-  claim_a_pump(tab, "WP-2186", ["2026-11-25", "2027-01-07", "2027-01-08"], ["152,900", "155,000"])
+  claim_a_pump(tab, replacement(("2027-01-07", "155,000"), "2027-01-08"))
   expect newest(tab)[2] == if first == "2026-11-25" { "€384.60" } else { "€0.00" }
 }
