@@ -186,6 +186,13 @@ test "a tab that was frozen doesn't send a claim other than the one that it show
   expect tab.stored(:local, "claims") == missed and dismiss_all(tab) == [dropped]
 }
 
+test "the page says so if what was saved can't be read" {
+  tab = open_tab("/")
+  tab.store(:local, "claims", "damaged")
+  tab.reload()
+  expect tab.is_visible("The claims that were saved here couldn't be read, so this is an example.")
+}
+
 test "damaged claims are put aside before they're saved over, though the first try fails" {
   tab = open_tab("/")
   tab.store(:local, "claims", "damaged")

@@ -1,8 +1,8 @@
 import test_tabs { BrowserTab, css, open_blank_tab, open_tab, wait }
 import ./helpers {
   cells_not_found, change_job_card, fill_in, listed, open_example, record_note, remove_note, send,
-  send_the_van, stamp, start_another, summary, tab_with_a_sent_claim, table_rows, totals, withdraw,
-  write_off,
+  send_the_van, stamp, start_another, summary, tab_with_a_sent_claim, table_rows, totals, undo,
+  withdraw, write_off,
 }
 
 with test_tabs
@@ -37,170 +37,6 @@ test "a claim with an incomplete repair is listed as a draft" {
   expect table_rows(tab, ".claims") == [
     "K-MS 2041 | Water pump, Thermostat | A-4471 | 25 Nov 2026 | Draft | €422.10 | €384.60 |  |  |  | ",
   ]
-}
-
-test "a new claim is filled in from nothing, and the next one remembers the garage" {
-  tab = open_tab("/")
-  tab.click("New claim")
-  expect tab.value("Garage") == ""
-  fill_in(tab, [
-    ("Registration", "m-xy 77"),
-    ("Model", "Oderland Dachs van"),
-    ("Engine", "K22 · 2.2 diesel"),
-    ("Build date", "2017-05-02"),
-    ("Garage", "Auto Lenz"),
-    ("Failed part", "wp4400"),
-    ("New part", "wp4415"),
-    ("Fitted on", "2025-02-27"),
-    ("Mileage at fitting", "90.000"),
-    ("Failed on", "2027-02-27"),
-    ("Mileage at failure", "150.000"),
-  ])
-
-  // The pump is €99.30, and with a timing chain the job's standard time is 130 minutes.
-  tab.reload()
-  expect tab.is_visible("Falkenrath pays") and tab.texts(css(".paid")) == ["€294.30"]
-
-  tab.click("New claim")
-  expect tab.value("Garage") == "Auto Lenz" and tab.value("Registration") == ""
-  expect listed(tab, [:plate]) == ["No registration", "M-XY 77", "K-MS 2041"]
-}
-
-test "starting the same claim twice files it once, and never overwrites an edited one" {
-  tab = open_tab("/")
-  tab.double_click("New claim")
-  for _ in 0..2 { open_example(tab, "A successor that doesn't fit") }
-  tab.type("Registration", "K-AA 1")
-  open_example(tab, "A successor that doesn't fit")
-  expect listed(tab, [:plate]) == ["DO-LE 160", "K-AA 1", "No registration", "K-MS 2041"]
-  tab.click("Open K-AA 1")
-  expect tab.value("Registration") == "K-AA 1"
-}
-
-test "a deleted claim comes back with Undo" {
-  tab = open_tab("/")
-  tab.click("All claims")
-  tab.click("Delete K-MS 2041")
-  expect tab.is_visible("There are no claims yet. Start a new one, or open an example.")
-  tab.click("Claim form")
-  expect tab.is_visible("No claim is open")
-  tab.click("Undo")
-  expect tab.value("Registration") == "K-MS 2041"
-}
-
-test "Undo puts a repair back in its own claim, though another is open" {
-  tab = open_tab("/")
-  tab.click("Remove repair 2")
-  open_example(tab, "A successor that doesn't fit")
-  tab.click("Undo")
-  expect tab.texts(css(".repair h2")) == ["Water pump"]
-  tab.click("All claims")
-  tab.click("Open K-MS 2041")
-  expect tab.texts(css(".repair h2")) == ["Water pump", "Thermostat"]
-}
-
-fn undo(tab: BrowserTab, showing: Str) {
-  toasts = tab.texts(css(".toast"))
-  place = toasts.find_where(text => text.contains(showing)) else panic("there's no such toast")
-  tab.click(css(".toast:nth-of-type({place + 1}) button", text: "Undo"))
-}
-
-test "a repair isn't lost by pressing its Undo while its claim is deleted" {
-  tab = open_tab("/")
-  tab.click("Remove repair 2")
-  tab.click("All claims")
-  tab.click("Delete K-MS 2041")
-  undo(tab, "Repair 2")
-  undo(tab, "The claim was deleted.")
-  expect tab.count(css(".toast"), showing: "Repair 2") == 1
-  undo(tab, "Repair 2")
-  expect table_rows(tab, ".claims") == [
-    "K-MS 2041 | Water pump, Thermostat | A-4471 | 25 Nov 2026 | Complete | €611.00 | €468.50 |  |  |  | ",
-  ]
-}
-
-test "pressing every Undo that's offered brings everything back, in any order and from any tab" {
-  set_time_limit(120s)
-  tab = open_tab("/")
-  deleting = if each(false, true) { open_tab("/") } else { tab }
-  tab.type("Job card (optional)", "B-9")
-  before = tab.stored(:local, "claims")
-
-  for number in [2, 1] { tab.click("Remove repair {number}") }
-  deleting.click("All claims")
-  deleting.click("Delete K-MS 2041")
-
-  var order: List<Text> = ["Repair 1"]
-  order.insert(each(0, 1), "Repair 2")
-  order.insert(each(0, 1, 2), "The claim was deleted.")
-  for showing in order + order {
-    offering = if showing.starts_with("Repair") { tab } else { deleting }
-    if offering.count(css(".toast"), showing: showing) > 0 { undo(offering, showing) }
-  }
-
-  expect tab.count(css(".toast")) == 0 and tab.stored(:local, "claims") == before
-}
-
-test "two tabs keep each other's changes" {
-  (first, second) = (open_tab("/"), open_tab("/"))
-  first.type("Garage", "Auto Lenz")
-  second.type(css("#field-minutes-1"), "130")
-  expect second.value("Garage") == "Auto Lenz" and first.value(css("#field-minutes-1")) == "130"
-
-  second.click("New claim")
-  first.type("Registration", "K-AA 1")
-  expect listed(second, [:plate]) == ["No registration", "K-AA 1"]
-  second.click("Delete K-AA 1")
-  expect first.is_visible("No claim is open")
-}
-
-test "a new claim in each of two tabs makes two claims" {
-  (first, second) = (open_tab("/"), open_tab("/"))
-  first.click("New claim")
-  second.click("New claim")
-  first.type("Registration", "K-AA 1")
-  second.type("Registration", "M-BB 2")
-  expect first.value("Registration") == "K-AA 1"
-  expect listed(first, [:plate]) == ["M-BB 2", "K-AA 1", "K-MS 2041"]
-}
-
-fn start(tab: BrowserTab, label: Str) {
-  if label == "New claim" { tab.click(label) } else { open_example(tab, label) }
-}
-
-// The page opens on the first of these examples, so that one is saved before either tab starts it.
-const starters = ["New claim", "Two repairs that share work", "A successor that doesn't fit"]
-
-test "whatever two tabs start, each has a claim of its own" {
-  set_time_limit(120s)
-  (first, second) = (open_tab("/"), open_tab("/"))
-  var entered = List<Text>()
-  for one in starters {
-    for other in starters {
-      start(first, one)
-      start(second, other)
-      start(first, one)
-      for tab in [first, second] {
-        plate = "X {entered.size}"
-        tab.type("Registration", plate)
-        entered.push(plate)
-      }
-    }
-  }
-
-  // With the claims that were left unchanged, there are more than fit on one page of the list.
-  first.click("All claims")
-  first.type(css(".claims input[type=search]"), "X")
-  wait(1s)
-  expect listed(first, [:plate]).filter(plate => plate.starts_with("X")).sorted()
-    == entered.sorted()
-}
-
-test "the page says so if what was saved can't be read" {
-  tab = open_tab("/")
-  tab.store(:local, "claims", "damaged")
-  tab.reload()
-  expect tab.is_visible("The claims that were saved here couldn't be read, so this is an example.")
 }
 
 test "a search for drafts finds them, and no complete claim" {

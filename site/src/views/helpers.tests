@@ -149,6 +149,13 @@ pub fn totals(tab: BrowserTab) -> List<Text> {
   tab.texts(css(".claims .stats dd"))
 }
 
+// Presses Undo on the toast that shows this text.
+pub fn undo(tab: BrowserTab, showing: Str) {
+  toasts = tab.texts(css(".toast"))
+  place = toasts.find_where(text => text.contains(showing)) else panic("there's no such toast")
+  tab.click(css(".toast:nth-of-type({place + 1}) button", text: "Undo"))
+}
+
 // Opens the claim in this row of the list, where the newest is row 1.
 pub fn open_row(tab: BrowserTab, row: Int) {
   tab.click("All claims")
