@@ -75,6 +75,13 @@ pub fn send(tab: BrowserTab) {
   tab.click("Mark as sent")
 }
 
+// Why the open claim can't be sent.
+pub fn why_not_sent(tab: BrowserTab) -> List<Text> {
+  tab.click("Statement")
+  expect not tab.is_visible("Mark as sent")
+  tab.texts(css(".sending p"))
+}
+
 // Opens the page, and sends the first example under another job card, for €468.50.
 pub fn tab_with_a_sent_claim() -> BrowserTab {
   tab = open_tab("/")
@@ -179,4 +186,14 @@ pub fn save_details(
   tab.type("Customer number", customer_number)
   tab.type("IBAN", iban)
   tab.click("Save")
+}
+
+// The reason that's given for a failed part that this sent claim has.
+pub fn already_on(number: Str, kind: Str = "water pump") -> Text {
+  "This {kind} is already on claim {number}, and a failed part is paid once."
+}
+
+pub fn is_plate_marked(tab: BrowserTab) -> Bool {
+  tab.count(css("#field-plate-0[aria-invalid=true]")) == 1
+    and tab.texts(css(".mistake")) == ["That has no letter or digit."]
 }

@@ -1,27 +1,20 @@
-import test_tabs { BrowserTab, css, open_tab, wait }
+import test_tabs { css, open_tab, wait }
 import ./helpers {
-  Pump, change_job_card, claim_a_pump, listed, newest, open_example, open_row, record_note, send,
-  send_the_van, stamp, start_another, summary, tab_with_a_sent_claim, table_rows, totals, withdraw,
-  wording,
+  change_job_card, open_example, send, send_the_van, stamp, start_another, tab_with_a_sent_claim,
+  table_rows, why_not_sent, withdraw, wording,
 }
 
 with test_tabs
 
-fn why_not(tab: BrowserTab) -> List<Text> {
-  tab.click("Statement")
-  expect not tab.is_visible("Mark as sent")
-  tab.texts(css(".sending p"))
-}
-
 test "an unchanged example, a draft and a claim with nothing due each say why they can't be sent" {
   tab = open_tab("/")
-  expect why_not(tab) == ["This is an unchanged example, so it can't be marked as sent."]
+  expect why_not_sent(tab) == ["This is an unchanged example, so it can't be marked as sent."]
   tab.click("Claim form")
   tab.type("Garage", "")
-  expect why_not(tab) == ["This is a draft, so it can't be marked as sent."]
+  expect why_not_sent(tab) == ["This is a draft, so it can't be marked as sent."]
   open_example(tab, "A successor that doesn't fit")
   change_job_card(tab)
-  expect why_not(tab) == ["Nothing is due on this claim, so it can't be marked as sent."]
+  expect why_not_sent(tab) == ["Nothing is due on this claim, so it can't be marked as sent."]
 }
 
 test "a sent statement has its number and date, printed and copied, also after a reload" {
@@ -163,82 +156,6 @@ test "a yes to withdrawing one number doesn't withdraw the next, which another t
   expect stamp(tab)[0] == "2027-002"
 }
 
-const pump_was_paid =
-  "This water pump is already on claim 2027-001, and a failed part is paid once."
-
-test "a sent pump is refused under another repair date, and that statement outlasts its reason" {
-  tab = open_tab("/")
-  tab.click("Remove repair 2")
-  send(tab)
-  open_example(tab, "Two repairs that share work")
-  expect summary(tab) == "Falkenrath pays €468.50 of €611.00 claimed"
-  tab.type("Repair date", "2026-11-26")
-  expect summary(tab) == "Falkenrath pays €188.90 of €611.00 claimed"
-  expect tab.texts(css("#repair-1 .refusal p")) == [pump_was_paid]
-  expect table_rows(tab, ".labor").last() == "Total | 100 min | 100 min"
-
-  send(tab)
-  before = wording(tab)
-  expect stamp(tab) == ["2027-002", "1 Mar 2027", "€188.90"]
-    and before.all(text => text.contains(pump_was_paid))
-  open_row(tab, 2)
-  withdraw(tab)
-  open_row(tab, 1)
-  expect wording(tab) == before
-  open_row(tab, 2)
-  send(tab)
-  expect stamp(tab) == ["2027-003", "1 Mar 2027", "2027-001", "€384.60"]
-}
-
-// The pump that was fitted at the first example's visit, and then failed too.
-fn replacement(failed: (Str, Str), repaired_on: Str) -> Pump {
-  fitted = ("2026-11-25", "152,900")
-  Pump { old_part: "WP-2186", new_part: "WP-2186", fitted, failed, repaired_on }
-}
-
-// The pump that came out when the first example's was fitted.
-const earlier_pump = Pump {
-  fitted: ("2024-03-01", "90,000"),
-  failed: ("2025-06-16", "118,400"),
-  repaired_on: "2025-06-17",
-}
-
-test "the replacement's own failure can be claimed, but not a pump that was fitted a day sooner" {
-  sender = tab_with_a_sent_claim()
-  tab = open_tab("/")
-  claim_a_pump(tab, replacement(("2027-02-08", "156,000"), "2027-02-10"))
-  expect summary(tab) == "Falkenrath pays €384.60 of €384.60 claimed"
-  tab.type("Fitted on", "2026-11-24")
-  expect summary(tab) == "Falkenrath pays €0.00 of €384.60 claimed"
-    and tab.texts(css(".refusal p")) == [pump_was_paid]
-  withdraw(sender)
-  expect summary(tab) == "Falkenrath pays €384.60 of €384.60 claimed"
-}
-
-test "the pump before a sent one can be claimed, but not if it was replaced a day later" {
-  tab = tab_with_a_sent_claim()
-  claim_a_pump(tab, earlier_pump)
-  expect summary(tab) == "Falkenrath pays €372.40 of €372.40 claimed"
-  tab.type("Repair date", "2025-06-18")
-  expect summary(tab) == "Falkenrath pays €0.00 of €372.40 claimed"
-    and tab.texts(css(".refusal p")) == [pump_was_paid]
-  tab.type("Registration", "K-MS 2042")
-  expect summary(tab) == "Falkenrath pays €372.40 of €372.40 claimed"
-}
-
-test "a paid part's other reasons still show, and without a repair date nothing is compared" {
-  tab = tab_with_a_sent_claim()
-  open_example(tab, "Two repairs that share work")
-  tab.type("Registration", "k ms2041")
-  tab.type("Repair date", "2026-11-26")
-  tab.type(css("#field-new_part-1"), "WP-4415")
-  misfit = "WP-4415 doesn't fit this car. It isn't listed for the D20 engine."
-  expect tab.texts(css("#repair-1 .refusal p")) == [misfit, pump_was_paid]
-  expect tab.texts(css(".ruling")) == ["Refused", "Refused"]
-  tab.type("Repair date", "")
-  expect tab.texts(css(".refusal p")) == [misfit]
-}
-
 test "no number is shown for a claim that couldn't be saved" {
   tab = open_tab("/")
   change_job_card(tab)
@@ -261,112 +178,4 @@ test "a number isn't given again after the saved claims are damaged" {
   change_job_card(tab)
   send(tab)
   expect stamp(tab)[0] == "2027-002"
-}
-
-test "a stray character in a registration doesn't get a visit or its parts paid again" {
-  tab = tab_with_a_sent_claim()
-  start_another(
-    tab,
-    plate: each(
-      "K-MS\u{200b} 2041",
-      "K-MS 2041\u{200e}",
-      "\u{202a}K-MS 2041\u{202c}",
-      "K.MS 2041",
-      "k:ms/2041",
-    ),
-  )
-  expect newest(tab) == ["Draft", "€0.00", "€0.00"] and tab.is_visible("Open that claim")
-
-  tab.type("Repair date", "2026-11-26")
-  expect newest(tab) == ["Nothing due", "€611.00", "€0.00"]
-  expect tab.texts(css(".refusal p"))
-    == [pump_was_paid, pump_was_paid.replace("water pump", "thermostat")]
-  tab.type("Registration", "K-MS 2042")
-  expect newest(tab) == ["Complete", "€611.00", "€468.50"]
-}
-
-fn is_plate_marked(tab: BrowserTab) -> Bool {
-  tab.count(css("#field-plate-0[aria-invalid=true]")) == 1
-    and tab.texts(css(".mistake")) == ["That has no letter or digit."]
-}
-
-test "a registration with no letter or digit is marked, and its claim is a draft" {
-  tab = open_tab("/")
-  change_job_card(tab)
-  tab.type("Registration", each("-", "?", "\u{200b}"))
-  expect newest(tab) == ["Draft", "€611.00", "€468.50"] and is_plate_marked(tab)
-  expect why_not(tab) == ["This is a draft, so it can't be marked as sent."]
-}
-
-test "an umlaut makes another car, in either case" {
-  tab = open_tab("/")
-  start_another(tab, plate: "TÖL-A 1")
-  send(tab)
-  start_another(tab, plate: "töl a1")
-  expect newest(tab) == ["Draft", "€0.00", "€0.00"]
-  tab.type("Registration", "TOL-A 1")
-  expect newest(tab) == ["Complete", "€611.00", "€468.50"]
-}
-
-// The release that allowed it saved these: the first example, sent as K-MS 2041, K.MS 2041 and "-".
-// The statement is the first one's, as it was copied then.
-const three_for_one_visit: [u8] = embed "saved_before/three_for_one_visit.json"
-const their_statement: [u8] = embed "saved_before/statement.txt"
-
-fn tab_with_saved(claims: [u8]) -> BrowserTab {
-  tab = open_tab("/")
-  tab.store(:local, "claims", claims.utf8_lossy())
-  tab.reload()
-  tab
-}
-
-test "claims that couldn't be sent now stay as they were sent, and can still be credited" {
-  tab = tab_with_saved(three_for_one_visit)
-  expect totals(tab) == ["€1,405.50", "€0.00"]
-  expect listed(tab, [:state]) == ["Sent", "Sent", "Sent"]
-  for index, plate in ["K-MS 2041", "K.MS 2041", "-"] {
-    open_row(tab, 3 - index)
-    expect wording(tab)[1] + "\n"
-      == their_statement.utf8_lossy().replace("K-MS 2041", plate).replace("-001", "-00{index + 1}")
-  }
-
-  open_row(tab, 2)
-  record_note(tab, "G-1", "400")
-  tab.reload()
-  expect totals(tab) == ["€1,005.50", "€0.00"]
-  open_row(tab, 1)
-  withdraw(tab)
-  expect newest(tab)[0] == "Draft" and is_plate_marked(tab)
-}
-
-// A pump that was fitted, and failed, on 25 Nov.
-fn days_pump(repaired_on: Str) -> Pump {
-  fitted = ("2026-11-25", "152,890")
-  failed = ("2026-11-25", "152,900")
-  Pump { new_part: "WP-2186", fitted, failed, repaired_on, minutes: "225" }
-}
-
-// That claim, sent with each repair date by a release that didn't keep a part's day of failure.
-const pump_on_25_nov: [u8] = embed "saved_before/pump_on_25_nov.json"
-const pump_on_26_nov: [u8] = embed "saved_before/pump_on_26_nov.json"
-
-test "a pump that failed on the day it was fitted is paid once, and its replacement is paid too" {
-  (first, second) = each(("2026-11-25", "2026-11-26"), ("2026-11-26", "2026-11-25"))
-  tab = if each(false, true) {
-    tab_with_saved(if first == "2026-11-25" { pump_on_25_nov } else { pump_on_26_nov })
-  } else {
-    sender = open_tab("/")
-    claim_a_pump(sender, days_pump(first))
-    send(sender)
-    sender
-  }
-
-  expect newest(tab) == ["Sent", "€422.10", "€384.60"]
-  claim_a_pump(tab, days_pump(second))
-  expect newest(tab) == ["Nothing due", "€422.10", "€0.00"]
-  expect tab.texts(css(".refusal p")) == [pump_was_paid]
-
-  // A pump that was fitted on 25 Nov can't be the replacement for one that came out a day later.
-  claim_a_pump(tab, replacement(("2027-01-07", "155,000"), "2027-01-08"))
-  expect newest(tab)[2] == if first == "2026-11-25" { "€384.60" } else { "€0.00" }
 }
