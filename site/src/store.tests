@@ -1,8 +1,8 @@
 import random
 import test_tabs { BrowserTab, css, open_tab, wait }
 import ./views/helpers {
-  balance, change_job_card, dismiss_all, listed, open_row, record_note, remove_note, save_details,
-  send, stamp, tab_with_a_sent_claim, table_rows, withdraw, write_off,
+  balance, change_job_card, dismiss_all, listed, newest, open_row, record_note, remove_note,
+  save_details, send, stamp, tab_with_a_sent_claim, table_rows, withdraw, write_off,
 }
 
 with test_tabs
@@ -16,6 +16,20 @@ fn expect_refused(tab: BrowserTab, what: Str) {
   expect tab.texts(css(".follow-up .badge")) == ["Sent"] and stamp(tab)[0] == "2027-001"
   expect dismiss_all(tab) == ["{what} couldn't be saved, so 2027-001 stays as it was."]
   expect not warns(tab)
+}
+
+// Whatever is in people's browsers would be lost if one of these changed. Stet itself checks the
+// keys of the details and the numbers, but not that of the claims, nor any area.
+test "the claims stay under the key \"claims\", and the details and the numbers under theirs" {
+  tab = tab_with_a_sent_claim()
+  save_details(tab)
+  expect tab.stored_keys(:local).sorted() == ["claims", "details"]
+  expect tab.stored_keys(:unsent) == ["numbers"]
+
+  elsewhere = open_tab("/", browser: "elsewhere")
+  elsewhere.store(:local, "claims", tab.stored(:local, "claims"))
+  elsewhere.reload()
+  expect newest(elsewhere) == ["Sent", "€611.00", "€468.50"]
 }
 
 test "a credit note, a write-off or a withdrawal that can't be saved is refused, each time" {
@@ -38,6 +52,33 @@ test "a credit note, a write-off or a withdrawal that can't be saved is refused,
   tab.reload()
   tab.click("Statement")
   expect balance(tab) == ["€368.50", "€0.00", "€100.00"]
+}
+
+test "with storage full, a wrong credit note is only marked, and a right one waits for room" {
+  tab = tab_with_a_sent_claim()
+  tab.set_storage_full(true)
+  record_note(tab, "G-1", "500")
+  expect tab.texts(css(".mistake")) == ["That's more than the €468.50 outstanding."]
+  expect dismiss_all(tab) == [] and not warns(tab)
+
+  record_note(tab, "G-1", "400 €")
+  expect tab.count(css(".mistake")) == 0
+  expect_refused(tab, "The credit note")
+
+  tab.set_storage_full(false)
+  tab.click("Record credit note")
+  expect balance(tab) == ["€400.00", "€0.00", "€68.50"]
+}
+
+test "a printout has the unsaved changes, but not the warning" {
+  tab = open_tab("/")
+  change_job_card(tab)
+  tab.set_storage_full(true)
+  tab.type("Job card (optional)", "B-12")
+  tab.click("Statement")
+  expect warns(tab) and tab.is_visible(css(".unsaved")) and tab.is_visible("B-12")
+  tab.set_printing(true)
+  expect tab.is_visible("B-12") and not tab.is_visible(css(".unsaved"))
 }
 
 test "every screen warns of unsaved changes, until the next change that can be saved" {
@@ -159,12 +200,17 @@ test "another tab's new claim doesn't take a dropped one's place, in the form or
     == ["K-N 2", "", "No registration", "", "K-MS 2041", "B-1"]
 }
 
-test "a tab that was frozen doesn't save over what it missed" {
+// What a tab saves when it starts a claim for M-BB 2. It's in another browser, so that no tab
+// hears.
+fn saved_with_a_new_claim() -> Text? {
   other = open_tab("/", browser: "elsewhere")
   other.click("New claim")
   other.type("Registration", "M-BB 2")
-  missed = other.stored(:local, "claims")
+  other.stored(:local, "claims")
+}
 
+test "a tab that was frozen doesn't save over what it missed" {
+  missed = saved_with_a_new_claim()
   tab = tab_with_an_unsaved_claim()
   tab.set_storage_full(false)
   tab.store(:local, "claims", missed, is_heard: false)
@@ -172,6 +218,22 @@ test "a tab that was frozen doesn't save over what it missed" {
   expect tab.stored(:local, "claims") == missed and dismiss_all(tab) == [dropped]
   expect listed(tab, [:plate, :job_card]) == ["M-BB 2", "", "K-MS 2041", "A-4471"]
     and not warns(tab)
+}
+
+test "a tab that was frozen drops its unsaved changes, but not the claim that it then starts" {
+  tab = open_tab("/")
+  change_job_card(tab)
+  tab.set_storage_full(true)
+  tab.type("Job card (optional)", "B-12")
+  expect warns(tab)
+  tab.set_storage_full(false)
+  tab.store(:local, "claims", saved_with_a_new_claim(), is_heard: false)
+
+  tab.click("New claim")
+  tab.type("Registration", "K-N 1")
+  expect dismiss_all(tab) == [dropped] and not warns(tab)
+  tab.reload()
+  expect listed(tab, [:plate]) == ["K-N 1", "M-BB 2", "K-MS 2041"]
 }
 
 test "a tab that was frozen doesn't send a claim other than the one that it shows" {

@@ -1,8 +1,8 @@
 // A failed part is paid once, whatever repair date it's claimed under.
 import test_tabs { css, open_tab }
 import ../views/helpers {
-  Pump, already_on, claim_a_pump, newest, open_example, open_row, send, stamp, summary,
-  tab_with_a_sent_claim, table_rows, withdraw, wording,
+  Pump, already_on, change_job_card, claim_a_pump, newest, open_example, open_row, send, stamp,
+  summary, tab_with_a_sent_claim, table_rows, withdraw, wording,
 }
 import ./old_data { pump_on_25_nov, pump_on_26_nov, tab_with_saved }
 
@@ -66,6 +66,26 @@ test "the pump before a sent one can be claimed, but not if it was replaced a da
     and tab.texts(css(".refusal p")) == [already_on("2027-001")]
   tab.type("Registration", "K-MS 2042")
   expect summary(tab) == "Falkenrath pays €372.40 of €372.40 claimed"
+}
+
+test "a part that two sent claims have names the one that was started first, not sent first" {
+  first = open_tab("/")
+  change_job_card(first)
+  tab = open_tab("/")
+  claim_a_pump(tab, earlier_pump)
+  send(tab)
+  send(first)
+  expect stamp(tab) == ["2027-001", "1 Mar 2027", "€372.40"] and stamp(first)[0] == "2027-002"
+
+  claim_a_pump(tab, Pump {
+    fitted: ("2025-01-10", "110,000"),
+    failed: ("2026-01-10", "135,000"),
+    repaired_on: "2026-01-12",
+  })
+
+  expect tab.texts(css(".refusal p")) == [already_on("2027-002")]
+  withdraw(first)
+  expect tab.texts(css(".refusal p")) == [already_on("2027-001")]
 }
 
 test "a paid part's other reasons still show, and without a repair date nothing is compared" {

@@ -1,7 +1,8 @@
 // What earlier releases left in people's browsers. It's all in saved_before/, as they saved it.
-import test_tabs { BrowserTab, open_tab }
+import test_tabs { BrowserTab, css, open_tab }
 import ../views/helpers {
-  is_plate_marked, listed, newest, open_row, record_note, summary, totals, withdraw, wording,
+  already_on, fill_in, is_plate_marked, listed, newest, open_row, record_note, start_another,
+  summary, totals, withdraw, wording,
 }
 
 with test_tabs
@@ -18,6 +19,10 @@ const their_statement: [u8] = embed "saved_before/statement.txt"
 // save a part's day of failure. failed_parts.tests tries these beside ones that are sent today.
 pub const pump_on_25_nov: [u8] = embed "saved_before/pump_on_25_nov.json"
 pub const pump_on_26_nov: [u8] = embed "saved_before/pump_on_26_nov.json"
+
+// That release also sent this: the first example with a pump that was refused, and a thermostat
+// that was fitted and failed on 25 Nov.
+const refused_pump: [u8] = embed "saved_before/refused_pump.json"
 
 pub fn tab_with_saved(claims: [u8]) -> BrowserTab {
   tab = open_tab("/")
@@ -53,4 +58,19 @@ test "claims that couldn't be sent now stay as they were sent, and can still be 
   open_row(tab, 1)
   withdraw(tab)
   expect newest(tab)[0] == "Draft" and is_plate_marked(tab)
+}
+
+test "an old claim's part gets its own day of failure, and not that of a refused repair before it" {
+  tab = tab_with_saved(refused_pump)
+  expect newest(tab) == ["Sent", "€644.40", "€188.90"]
+  start_another(tab)
+  fill_in(tab, [
+    (css("#field-fitted_on-2"), "2026-11-25"),
+    (css("#field-fitted_km-2"), "152,900"),
+    (css("#field-failed_on-2"), "2026-11-25"),
+    ("Repair date", "2026-11-26"),
+  ])
+  expect tab.texts(css(".ruling")) == ["Accepted", "Refused"]
+  expect tab.texts(css(".refusal p")) == [already_on("2027-001", kind: "thermostat")]
+  expect summary(tab) == "Falkenrath pays €384.60 of €611.00 claimed"
 }

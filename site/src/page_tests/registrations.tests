@@ -1,8 +1,8 @@
 // Registrations are compared by their letters and digits alone.
 import test_tabs { css, open_tab }
 import ../views/helpers {
-  already_on, change_job_card, is_plate_marked, newest, send, start_another, tab_with_a_sent_claim,
-  why_not_sent,
+  already_on, change_job_card, is_plate_marked, newest, send, start_another, summary,
+  tab_with_a_sent_claim, why_not_sent,
 }
 
 with test_tabs
@@ -45,4 +45,23 @@ test "an umlaut makes another car, in either case" {
   expect newest(tab) == ["Draft", "€0.00", "€0.00"]
   tab.type("Registration", "TOL-A 1")
   expect newest(tab) == ["Complete", "€611.00", "€468.50"]
+}
+
+test "a part number can't have every stray character that a registration can" {
+  tab = open_tab("/")
+  change_job_card(tab)
+  pump = css("#field-old_part-1")
+  tab.type(pump, "wp/20.41")
+  expect summary(tab) == "Falkenrath pays €468.50 of €611.00 claimed"
+  for number in ["WP_2041", "WP:2041"] {
+    tab.type(pump, number)
+    expect tab.texts(css(".mistake")) == ["No such part number."]
+    expect summary(tab) == "So far, Falkenrath pays €188.90 of €188.90 claimed"
+  }
+
+  tab.type(pump, "WP-2041")
+  send(tab)
+  start_another(tab, plate: "K_MS:2041")
+  expect newest(tab) == ["Draft", "€0.00", "€0.00"]
+  expect tab.is_visible("This visit already has a claim, and these repairs belong on that one.")
 }

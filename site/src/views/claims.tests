@@ -148,3 +148,25 @@ test "a claim is overdue after 30 days, and the numbers start again in a new yea
   write_off(tab)
   expect standing(tab) == "Sent Written off €381.50 €0.00"
 }
+
+test "the list sorts by state in the order in which a claim gets on, and not by the alphabet" {
+  var tab = open_tab("/")
+  change_job_card(tab)
+  tab.type("Registration", "K-A 1")
+  send(tab)
+  tab = reopened(tab, 31)
+  for plate in ["K-A 2", "K-A 3", "K-A 4"] {
+    start_another(tab, plate: plate)
+    send(tab)
+    if plate == "K-A 2" { record_note(tab, "G-1", "468.50", date: "2027-04-01") }
+  }
+
+  write_off(tab)
+  start_another(tab, plate: "K-A 5")
+  tab.click("New claim")
+  open_example(tab, "A successor that doesn't fit")
+  expect totals(tab) == ["€937.00", "€468.50"]
+  tab.click(css(".claims th button", text: "State"))
+  expect listed(tab, [:state])
+    == ["Draft", "Nothing due", "Complete", "Sent", "Overdue", "Written off", "Paid"]
+}

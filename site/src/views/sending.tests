@@ -1,7 +1,7 @@
 import test_tabs { css, open_tab, wait }
 import ./helpers {
-  change_job_card, open_example, send, send_the_van, stamp, start_another, tab_with_a_sent_claim,
-  table_rows, why_not_sent, withdraw, wording,
+  change_job_card, newest, open_example, send, send_the_van, stamp, start_another,
+  tab_with_a_sent_claim, table_rows, why_not_sent, withdraw, wording,
 }
 
 with test_tabs
@@ -15,6 +15,17 @@ test "an unchanged example, a draft and a claim with nothing due each say why th
   open_example(tab, "A successor that doesn't fit")
   change_job_card(tab)
   expect why_not_sent(tab) == ["Nothing is due on this claim, so it can't be marked as sent."]
+}
+
+test "being an unchanged example, or a draft, comes before having nothing due" {
+  tab = open_tab("/")
+  open_example(tab, "A successor that doesn't fit")
+  expect newest(tab) == ["Nothing due", "€361.50", "€0.00"]
+  expect why_not_sent(tab) == ["This is an unchanged example, so it can't be marked as sent."]
+  tab.click("Claim form")
+  tab.type("Garage", "")
+  expect newest(tab) == ["Draft", "€361.50", "€0.00"]
+  expect why_not_sent(tab) == ["This is a draft, so it can't be marked as sent."]
 }
 
 test "a sent statement has its number and date, printed and copied, also after a reload" {
