@@ -55,7 +55,7 @@ view Page() {
     </p>
   }
   <main>
-    if desk.is_unreadable {
+    if desk.are_claims_unreadable {
       <p class="alert warning">
         "The claims that were saved here couldn't be read, so this is an example."
       </p>

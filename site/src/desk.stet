@@ -1,8 +1,6 @@
-// The page's state: the saved claims, and which of them is open. Each change is saved as it's made,
-// if the browser has room.
-import json
+// The page's state, and all that a user can do to it. store.stet saves each change, and this file
+// says what came of it.
 import locale
-import storage
 import time
 import widgets/dialog
 import widgets/toasts
@@ -10,11 +8,11 @@ import ./rules/catalog { Euros }
 import ./rules/details { Details }
 import ./rules/drawer { Drawer }
 import ./rules/form { Entry, Form }
-import ./rules/numbers { Number, Numbers }
+import ./rules/numbers { Number }
 import ./rules/sent { TypedNote }
 import ./rules/visits { Visits }
 import ./rules/words
-import ./store { Outcome, saved_claims }
+import ./store { Outcome, saved_data }
 
 pub table Screen | label: Str {
   editor         | "Claim form"
@@ -23,33 +21,25 @@ pub table Screen | label: Str {
   catalog        | "Catalog"
 }
 
-live store = saved_claims(on.drop: forget_unsaved(value))
-
-// These two slots are only read. They hear of a `Storage.set`, whereas their own `set` would hold
-// on to what wasn't saved, and then miss what another tab saves.
-live saved_details = storage.slot("details", Details {})
-
-// A second record of the numbers that were given, for when the claims are damaged, or a crash has
-// taken their last save.
-live spare_numbers = storage.slot("numbers", Numbers(), area: :unsent)
+live store = saved_data(on.drop: forget_unsaved(value))
 
 // Ids start at 1.
 const no_claim = 0
 
 // Each tab can have a different claim open.
-pub var open_id = @store.value.last_opened
+pub var open_id = @store.drawer.last_opened
 pub var screen = Screen.editor
 pub var today = local_today()
 var started_here = List<Int>()
 
-pub live files = @store.value.files
+pub live files = @store.drawer.files
 pub live visits = Visits(@files)
-pub live is_unreadable = @store.is_unreadable
+pub live are_claims_unreadable = @store.are_claims_unreadable
 pub live has_unsaved = @store.has_unsaved
-pub live open_claim = @store.value.find(@open_id)
+pub live open_claim = @store.drawer.find(@open_id)
 pub live open_form = @open_claim?.form
-pub live details = @saved_details.value
-pub live are_details_unreadable = @saved_details.is_unreadable
+pub live details = @store.details
+pub live are_details_unreadable = @store.are_details_unreadable
 
 fn local_today() -> time.Date { locale.local_date(Clock.now()) else time.date(Clock.now()) }
 
@@ -78,7 +68,7 @@ pub fn show(next: Screen) {
   Window.scroll_into_view("top")
 }
 
-pub fn is_sent(id: Int) -> Bool { @store.value.find(id)?.sent is not none }
+pub fn is_sent(id: Int) -> Bool { @store.drawer.find(id)?.sent is not none }
 
 pub fn open(id: Int) {
   @open_id = id
@@ -90,13 +80,13 @@ pub fn start(form: Form) {
   // A new claim doesn't rest on unsaved changes, so it needn't be dropped with them.
   _ = @store.catch_up()
   own = copy @started_here
-  id = @store.change(drawer => drawer.file(form, own: own)) else return
+  :ran(id) = @store.change(drawer => drawer.file(form, own: own)) else return
   @started_here.push(id)
   open(id)
 }
 
 pub fn start_blank() {
-  var form = Form { garage: @store.value.own_garage(), repaired_on: @today }
+  var form = Form { garage: @store.drawer.own_garage(), repaired_on: @today }
   form.add_entry()
   start(form)
 }
@@ -104,7 +94,8 @@ pub fn start_blank() {
 pub action delete(id: Int) {
   overlap if running
 
-  some(some(filed)) = @store.change(drawer => drawer.remove(id)) else return
+  :ran(removed) = @store.change(drawer => drawer.remove(id)) else return
+  filed = removed else return
   if await toasts.show_with_button("The claim was deleted.", "Undo") {
     _ = @store.change(drawer => drawer.put_back(filed))
   }
@@ -135,20 +126,16 @@ pub action remove_entry(id: Int) {
   removed = entries[position]
   var notice = "Repair {position + 1} was removed."
   while await toasts.show_with_button(notice, "Undo") {
-    is_back = @store.change(drawer => drawer.change(form_id, form => form.put_back(removed)))
-    if is_back != false { return }
+    attempt = @store.change(drawer => drawer.change(form_id, form => form.put_back(removed)))
+    :ran(is_back) = attempt else return
+    if is_back { return }
     until = if is_sent(form_id) { "is withdrawn" } else { "does" }
     notice = "Repair {position + 1} can't come back until its claim {until}."
   }
 }
 
-// Returns false if the browser couldn't save them. If it could, it may have room for the claims
-// too.
-pub fn save_details(next: Details) -> Bool {
-  if not Storage.set(:local, "details", json.encode(next)) { return false }
-  _ = @store.change(_ => {})
-  true
-}
+// Returns false if the browser couldn't save them.
+pub fn save_details(next: Details) -> Bool { @store.save_details(next) }
 
 // `today` can be a minute behind, which won't do for a date that's kept.
 fn refresh_today() -> time.Date {
@@ -156,30 +143,17 @@ fn refresh_today() -> time.Date {
   @today
 }
 
-// A number that isn't saved could be given again, so nobody may see it.
 pub fn send() {
-  @spare_numbers.read_again()
-  (id, date, spare) = (@open_id, refresh_today(), copy @spare_numbers.value)
-  current = copy @details
-  match @store.change_if_saved(drawer => drawer.send(id, date, spare, current) is not none) {
-    :done => keep_spare(@open_claim?.sent?.stamp.number else panic("the claim has just been sent"))
-    :not_saved =>
-      toasts.show("This browser couldn't save the claim, so it isn't marked as sent.", kind: :error)
-    :refused => {}
+  (id, date) = (@open_id, refresh_today())
+  if @store.send(id, date) == :no_room {
+    toasts.show("This browser couldn't save the claim, so it isn't marked as sent.", kind: :error)
   }
-}
-
-// If there's no room for this, the number is still on record with the claims.
-fn keep_spare(given: Number) {
-  var numbers = copy @spare_numbers.value
-  numbers.note(given)
-  _ = Storage.set(:unsent, "numbers", json.encode(numbers))
 }
 
 // A sent claim only changes if that's saved. `what` names the change, for when it can't be.
 fn change_sent(number: Number, what: Str, make_change: pure fn(edit Drawer) -> Bool) -> Outcome {
   outcome = @store.change_if_saved(make_change)
-  if outcome == :not_saved {
+  if outcome == :no_room {
     toasts.show("{what} couldn't be saved, so {number.label()} stays as it was.", kind: :error)
   }
 
@@ -188,7 +162,7 @@ fn change_sent(number: Number, what: Str, make_change: pure fn(edit Drawer) -> B
 
 // Another tab may have changed the claim while a question about it was open.
 fn change_as_agreed(number: Number, what: Str, make_change: pure fn(edit Drawer) -> Bool) {
-  if change_sent(number, what, make_change) == :refused {
+  if change_sent(number, what, make_change) is :refused | :overtaken {
     toasts.show("{number.label()} has changed in another tab, so nothing was done.", kind: :warning)
   }
 }
@@ -208,7 +182,7 @@ pub action withdraw(number: Number) {
 // Returns false if nothing was recorded.
 pub fn record(number: Number, typed: TypedNote) -> Bool {
   date = refresh_today()
-  change_sent(number, "The credit note", drawer => drawer.record(number, typed, date)) == :done
+  change_sent(number, "The credit note", drawer => drawer.record(number, typed, date)) == :saved
 }
 
 fn ask_to_remove(note_number: Str, amount: Euros) -> Bool {
