@@ -5,7 +5,8 @@ import widgets/menus
 import widgets/tabs
 import widgets/toasts
 import ./desk { Screen }
-import ./rules/drawer { Filed }
+import ./questions
+import ./rules/drawer { Drawer, Filed }
 import ./rules/examples { Example }
 import ./rules/review { read_car }
 import ./rules/sent { Sent, obstacle_to_sending }
@@ -17,13 +18,18 @@ import ./views/editor { Editor }
 import ./views/sending { FollowUp, Locked, Sending }
 import ./views/statement { Statement }
 
-// Nothing is written off, and no credit note is removed, but what a question named and got a yes.
+// Nothing is withdrawn or written off, and no credit note is removed, but what a question named and
+// got a yes.
+claim before Drawer.withdraw(_, number) {
+  dialog.confirm returned true and questions.ask_to_withdraw(number) returned true
+}
+
 claim before Sent.write_off(_, amount) {
-  dialog.confirm returned true and desk.ask_to_write_off(amount) returned true
+  dialog.confirm returned true and questions.ask_to_write_off(amount) returned true
 }
 
 claim before Sent.remove_note(_, number, amount) {
-  dialog.confirm returned true and desk.ask_to_remove(number, amount) returned true
+  dialog.confirm returned true and questions.ask_to_remove(number, amount) returned true
 }
 
 view Page() {

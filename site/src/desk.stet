@@ -2,8 +2,8 @@
 // says what came of it.
 import locale
 import time
-import widgets/dialog
 import widgets/toasts
+import ./questions { ask_to_remove, ask_to_withdraw, ask_to_write_off }
 import ./rules/catalog { Euros }
 import ./rules/details { Details }
 import ./rules/drawer { Drawer }
@@ -11,7 +11,6 @@ import ./rules/form { Entry, Form }
 import ./rules/numbers { Number }
 import ./rules/sent { TypedNote }
 import ./rules/visits { Visits }
-import ./rules/words
 import ./store { Outcome, saved_data }
 
 pub table Screen | label: Str {
@@ -170,12 +169,7 @@ fn change_as_agreed(number: Number, what: Str, make_change: pure fn(edit Drawer)
 pub action withdraw(number: Number) {
   skip if running
 
-  detail = "It can then be changed or deleted. If it's sent again, it gets a new number."
-  question = "Withdraw {number.label()}?"
-  if not await dialog.confirm(question, detail: detail, accept: "Withdraw", is_destructive: true) {
-    return
-  }
-
+  if not await ask_to_withdraw(number) { return }
   change_as_agreed(number, "The withdrawal", drawer => drawer.withdraw(number))
 }
 
@@ -183,12 +177,6 @@ pub action withdraw(number: Number) {
 pub fn record(number: Number, typed: TypedNote) -> Bool {
   date = refresh_today()
   change_sent(number, "The credit note", drawer => drawer.record(number, typed, date)) == :saved
-}
-
-fn ask_to_remove(note_number: Str, amount: Euros) -> Bool {
-  question = "Remove credit note {note_number}, for {words.euros(amount)}?"
-  detail = "That amount is then outstanding again. This can't be undone."
-  await dialog.confirm(question, detail: detail, accept: "Remove", is_destructive: true)
 }
 
 pub action remove_note(number: Number, note_number: Text, amount: Euros) {
@@ -200,12 +188,6 @@ pub action remove_note(number: Number, note_number: Text, amount: Euros) {
     "Removing {note_number}",
     drawer => drawer.remove_note(number, note_number, amount),
   )
-}
-
-fn ask_to_write_off(amount: Euros) -> Bool {
-  question = "Write off {words.euros(amount)}?"
-  detail = "It's then no longer outstanding, and never shows as overdue. You can take that back."
-  await dialog.confirm(question, detail: detail, accept: "Write off", is_destructive: true)
 }
 
 pub action write_off(number: Number, amount: Euros) {
