@@ -1,8 +1,8 @@
 // What earlier releases left in people's browsers. It's all in saved_before/, as they saved it.
 import test_tabs { BrowserTab, css, open_tab }
 import ../views/helpers {
-  already_on, fill_in, is_plate_marked, listed, newest, open_row, record_note, start_another,
-  summary, totals, withdraw, wording,
+  already_on, fill_in, is_plate_marked, listed, newest, open_row, record_note, save_details,
+  start_another, summary, totals, withdraw, wording,
 }
 
 with test_tabs
@@ -73,4 +73,15 @@ test "an old claim's part gets its own day of failure, and not that of a refused
   expect tab.texts(css(".ruling")) == ["Accepted", "Refused"]
   expect tab.texts(css(".refusal p")) == [already_on("2027-001", kind: "thermostat")]
   expect summary(tab) == "Falkenrath pays €384.60 of €611.00 claimed"
+}
+
+test "the garage's lines and the total are set off on an old statement, as on a new one" {
+  tab = tab_with_saved(refused_pump)
+  tab.click("Statement")
+  set_off = css(".paper .garage dt, .amounts .total")
+  expect tab.texts(set_off) == ["Garage", "Total", "325 min", "100 min", "€644.40", "€188.90"]
+
+  save_details(tab)
+  withdraw(tab)
+  expect tab.texts(set_off)[..4] == ["Garage", "Customer number", "IBAN", "Total"]
 }

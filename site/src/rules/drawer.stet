@@ -7,7 +7,7 @@ import ./drawer_terms { clash, is_claimed_once, is_kept, is_sent_as, is_sound, o
 import ./examples { Example, is_unchanged_example }
 import ./form { Form }
 import ./numbers { Number, Numbers }
-import ./paid_parts { PaidPart, accepted_parts, are_accepted, with_failure_days }
+import ./paid_parts { PaidPart, accepted_parts, are_accepted }
 import ./sent { Sent, TypedNote, obstacle_to_sending }
 import ./statement { Stamp, sheet_of, shows }
 import ./visits { Visits, a_part_is_paid_once, has_paid_for, share_a_visit }
@@ -17,7 +17,7 @@ pub data Filed { key id: Int, form: Form, sent: Sent? = none, last_withdrawn: Nu
 // The failed parts that the claim accepted, if it has been sent.
 pub fn Filed.paid_parts(self) -> List<PaidPart> {
   sent = @sent else return []
-  with_failure_days(sent.parts, sent.sheet.repairs, @form.entries)
+  sent.paid_parts(@form.entries)
 }
 
 // Only this file can change the claims, so no other can go around a sent one's lock.
@@ -136,7 +136,7 @@ pub fn Drawer.send(edit self, id: Int, today: Date, spare: Numbers, details: Det
   // The review has compared it with each sent claim.
   proof a_part_is_paid_once(@files, filed, today)
   spec now = Filed { ..filed, sent }
-  prove now.paid_parts() == sent.parts
+  prove now.paid_parts() == sent.saved_parts()
   prove every other in @files { other.sent is none or not share_a_visit(other, now) }
   prove every ruling in reviewed.settlement.rulings {
     if ruling is :accepted(repair) {
@@ -171,7 +171,7 @@ spec fn is_sent_right(now: Filed, was: Filed, files: [Filed], number: Number, to
     and sent.sheet.due == visit.total().paid()
     and sent.cents_outstanding() == sent.sheet.due.units
     and was.form.repaired_on is some(repaired_on)
-    and are_accepted(sent.parts, visit.rulings, number, repaired_on)
+    and are_accepted(sent.saved_parts(), visit.rulings, number, repaired_on)
 }
 
 // A sent claim is found by its number, since another tab may have withdrawn it and sent it again.

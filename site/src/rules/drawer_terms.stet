@@ -25,7 +25,7 @@ pub spec fn overlap(one: Filed, other: Filed) -> Bool {
     and other.sent is not none
     and (share_a_visit(one, other)
       or (share_a_car(one, other) and any x in one.paid_parts() {
-        any y in other.paid_parts() { x.is_same(y.kind, y.fitted_on, y.failed_on, y.repaired_on) }
+        any y in other.paid_parts() { x.is_same(y.failed_part()) }
       }))
 }
 
@@ -47,7 +47,7 @@ spec fn is_same_sending(was: Filed, now: Filed) -> Bool {
   was.sent is some(a)
     and now.sent is some(b)
     and identical(
-      (was.id, was.form, a.stamp, a.sheet, a.parts),
-      (now.id, now.form, b.stamp, b.sheet, b.parts),
+      (was.id, was.form, a.stamp, a.sheet, a.saved_parts()),
+      (now.id, now.form, b.stamp, b.sheet, b.saved_parts()),
     )
 }

@@ -2,46 +2,49 @@
 import time { Date }
 import ./catalog { Kind }
 import ./cover { Life }
-import ./form { Entry }
 import ./numbers { Number }
 import ./ruling { Repair, Ruling }
-import ./statement { Paragraph }
 
 // A failed part that the sent claim with this number accepted.
 pub data PaidPart {
   number: Number,
   kind: Kind,
   fitted_on: Date,
-  // Earlier releases didn't save this, so read a sent claim's parts with `Filed.paid_parts`.
+  // Earlier releases didn't save this. `Sent.paid_parts` fills it in.
   failed_on: Date? = none,
   repaired_on: Date,
+}
+
+// All that tells one of a car's failed parts from another, whether it's been sent or not.
+pub spec data FailedPart { kind: Kind, fitted_on: Date, failed_on: Date?, repaired_on: Date? }
+
+pub spec fn PaidPart.failed_part(self) -> FailedPart {
+  FailedPart { kind: @kind, fitted_on: @fitted_on, failed_on: @failed_on, repaired_on: @repaired_on }
+}
+
+pub spec fn failed_part_of(repair: Repair, repaired_on: Date?) -> FailedPart {
+  (fitted_on, failed_on) = (repair.life.fitted.date, repair.life.failed.date)
+  FailedPart { kind: repair.old_part.kind, fitted_on, failed_on, repaired_on }
 }
 
 // The same kind of part, and either each was fitted before the other's repair date, or they were
 // fitted on the same day and failed on the same day. This is for the claims, and is kept apart from
 // `claim_that_paid`, which it judges.
-pub spec fn PaidPart.is_same(
-  self,
-  kind: Kind,
-  fitted_on: Date,
-  failed_on: Date?,
-  repaired_on: Date?,
-) -> Bool {
-  @kind == kind
-    and repaired_on is some(date)
-    and ((date > @fitted_on and @repaired_on > fitted_on)
-      or (@fitted_on == fitted_on and failed_on is not none and @failed_on == failed_on))
+pub spec fn PaidPart.is_same(self, other: FailedPart) -> Bool {
+  @kind == other.kind
+    and other.repaired_on is some(date)
+    and ((date > @fitted_on and @repaired_on > other.fitted_on)
+      or (@fitted_on == other.fitted_on and @failed_on is not none and @failed_on == other.failed_on))
 }
 
 // A repair names a claim just when that one has its failed part.
 pub spec fn names_its_payer(repair: Repair, repaired_on: Date?, paid: [PaidPart]) -> Bool {
-  (kind, fitted_on, failed_on) =
-    (repair.old_part.kind, repair.life.fitted.date, repair.life.failed.date)
+  failed = failed_part_of(repair, repaired_on)
   match repair.paid_under {
     some(number) => any part in paid {
-      part.number == number and part.is_same(kind, fitted_on, failed_on, repaired_on)
+      part.number == number and part.is_same(failed)
     }
-    none => every part in paid { not part.is_same(kind, fitted_on, failed_on, repaired_on) }
+    none => every part in paid { not part.is_same(failed) }
   }
 }
 
@@ -84,31 +87,6 @@ pub fn accepted_parts(rulings: [Ruling], number: Number, repaired_on: Date) -> L
   }
 
   parts
-}
-
-// Finds the days of failure that an earlier release didn't save. The parts are in the order of the
-// accepted repairs, and the saved statement says which those were, whatever the catalog says today.
-pub fn with_failure_days(
-  parts: [PaidPart],
-  repairs: [Paragraph],
-  entries: [Entry],
-) -> List<PaidPart> {
-  claim result.size == parts.size
-  claim every i, part in parts {
-    result[i] == PaidPart { ..part, failed_on: part.failed_on else result[i].failed_on }
-  }
-
-  var accepted = List<Entry>()
-  for index, entry in entries {
-    if repairs.get(index) is some(repair) and repair.heading.ends_with(": accepted") {
-      accepted.push(entry)
-    }
-  }
-
-  List.filled_by(parts.size, i => PaidPart {
-    ..parts[i],
-    failed_on: parts[i].failed_on else accepted.get(i)?.failed_on,
-  })
 }
 
 // The first sent claim that has this part, given the paid parts of its car. A car has one part of

@@ -4,7 +4,7 @@ import time { Date }
 import unicode
 import ./catalog { Euros }
 import ./examples { is_unchanged_example }
-import ./form { Form }
+import ./form { Entry, Form }
 import ./paid_parts { PaidPart }
 import ./review { Field, Gap, Review }
 import ./statement { Sheet, Stamp }
@@ -17,7 +17,8 @@ pub data TypedNote { number: Text = "", dated: Date?, amount: Text = "" }
 pub type Sent {
   pub readonly stamp: Stamp,
   pub readonly sheet: Sheet,
-  pub readonly parts: List<PaidPart>,
+  // These may lack their days of failure, so other files get them from `paid_parts`.
+  parts: List<PaidPart>,
   pub readonly notes: List<CreditNote> = [],
   // This is an amount, so that removing a credit note can't write off more than the garage chose
   // to.
@@ -42,6 +43,29 @@ pub fn Sent.new(stamp: Stamp, take sheet: Sheet, take parts: List<PaidPart>) -> 
 
   Sent { stamp, sheet, parts }
 }
+
+// The failed parts that the claim accepted, given its form's entries. If an earlier release didn't
+// save a part's day of failure, that's taken from its entry. The parts are in the order of the
+// accepted repairs, and the saved statement says which those were, whatever the catalog says today.
+pub fn Sent.paid_parts(self, entries: [Entry]) -> List<PaidPart> {
+  claim result.size == @parts.size
+  claim every i, part in @parts {
+    result[i] == PaidPart { ..part, failed_on: part.failed_on else result[i].failed_on }
+  }
+
+  var accepted = List<Entry>()
+  for index, entry in entries {
+    if @sheet.repairs.get(index) is some(repair) and repair.is_accepted() { accepted.push(entry) }
+  }
+
+  List.filled_by(@parts.size, i => PaidPart {
+    ..@parts[i],
+    failed_on: @parts[i].failed_on else accepted.get(i)?.failed_on,
+  })
+}
+
+// Only claims can see the parts as they're saved.
+pub spec fn Sent.saved_parts(self) -> [PaidPart] { @parts }
 
 pub spec fn Sent.cents_credited(self) -> Int { @notes.sum(note => note.amount.units) }
 

@@ -1,10 +1,8 @@
 import ./details { Details }
 import ./drawer { Drawer }
 import ./examples { Example }
-import ./form { Entry }
 import ./helpers { day }
 import ./numbers { Numbers }
-import ./paid_parts { with_failure_days }
 
 // A repair that fails on its own day of November. A second one of a kind is refused, and so is one
 // whose new part doesn't fit.
@@ -33,5 +31,5 @@ test "a part that was saved without its day of failure gets that of the accepted
   expect (drawer.files[0].sent is none) == attempts.all(attempt => attempt == :misfit)
   sent = drawer.files[0].sent else return
   undated = sent.parts.map(part => PaidPart { ..part, failed_on: none })
-  expect with_failure_days(undated, sent.sheet.repairs, form.entries) == sent.parts
+  expect Sent { ..sent, parts: undated }.paid_parts(form.entries) == sent.parts
 }

@@ -35,6 +35,22 @@ pub type Draft = incomplete | later_claim
 pub data Fact { key label: Text, value: Text }
 pub data Paragraph { key heading: Text, history: Text? }
 
+// A sent claim's sheet is saved as words, so these are all that tell its lines apart later. They
+// can't change, or the sheets that are already saved would be misread.
+const garage_label = "Garage"
+const customer_number_label = "Customer number"
+const iban_label = "IBAN"
+const accepted_ending = ": accepted"
+const total_item = "Total"
+
+pub fn Fact.is_about_the_garage(self) -> Bool {
+  @label == garage_label or @label == customer_number_label or @label == iban_label
+}
+
+pub fn Paragraph.is_accepted(self) -> Bool { @heading.ends_with(accepted_ending) }
+
+pub fn Line.is_total(self) -> Bool { @item == total_item }
+
 // What sending adds to a statement.
 pub data Stamp { number: Number, sent_on: Date, replaces: Number? }
 
@@ -98,15 +114,18 @@ fn or_dash(text: Str) -> Text {
 }
 
 fn garage_facts(form: Form, details: Details) -> List<Fact> {
-  var facts: List<Fact> = [Fact { label: "Garage", value: or_dash(form.garage) }]
+  var facts: List<Fact> = [Fact { label: garage_label, value: or_dash(form.garage) }]
 
   // An example is another garage's.
   if is_unchanged_example(form) { return facts }
   if details.customer_number is some(number) {
-    facts.push(Fact { label: "Customer number", value: number })
+    facts.push(Fact { label: customer_number_label, value: number })
   }
 
-  if details.iban is some(iban) { facts.push(Fact { label: "IBAN", value: in_fours(iban) }) }
+  if details.iban is some(iban) {
+    facts.push(Fact { label: iban_label, value: in_fours(iban) })
+  }
+
   facts
 }
 
@@ -121,11 +140,12 @@ fn visit_facts(form: Form) -> List<Fact> {
   ]
 }
 
+// `Paragraph.is_accepted` reads this back, to find which repairs a saved statement accepted.
 fn heading(index: Size, review: Review) -> Text {
   match review.settlement.rulings[index] {
     :incomplete if review.earlier_claim is not none => "{index + 1}. Not counted"
     :incomplete => "{index + 1}. Incomplete, and not counted"
-    :accepted(repair) => "{index + 1}. {repair.old_part.kind.label}: accepted"
+    :accepted(repair) => "{index + 1}. {repair.old_part.kind.label}{accepted_ending}"
     :refused(repair, _) => "{index + 1}. {repair.old_part.kind.label}: refused"
   }
 }
@@ -158,7 +178,7 @@ fn lines(visit: Settlement) -> List<Line> {
     found.push(timed_line(labor, Figures { ..figures, parts_asked: 0, parts_paid: 0 }))
   }
 
-  found + [timed_line("Total", visit.total())]
+  found + [timed_line(total_item, visit.total())]
 }
 
 fn timed_line(item: Text, figures: Figures) -> Line {

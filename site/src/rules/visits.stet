@@ -3,7 +3,7 @@
 import time { Date }
 import ./drawer { Filed }
 import ./examples { is_unchanged_example }
-import ./paid_parts { PaidPart }
+import ./paid_parts { PaidPart, failed_part_of }
 import ./review { Review, review }
 import ./ruling { Repair }
 import ./typed { bare }
@@ -159,9 +159,8 @@ pub proof fn the_first_claim_stands(files: [Filed], first: Filed, today: Date) {
 
 // Whether `other` is a sent claim for the same car, which accepted this repair's failed part.
 pub spec fn has_paid_for(other: Filed, repair: Repair, filed: Filed) -> Bool {
-  (fitted_on, failed_on) = (repair.life.fitted.date, repair.life.failed.date)
   share_a_car(other, filed) and any part in other.paid_parts() {
-    part.is_same(repair.old_part.kind, fitted_on, failed_on, filed.form.repaired_on)
+    part.is_same(failed_part_of(repair, filed.form.repaired_on))
   }
 }
 

@@ -60,7 +60,7 @@ pub view Statement(sheet: Sheet, stamp: Stamp? = none, children: view()) {
     }
     <dl>
       for fact in sheet.facts {
-        <div class.garage={fact.label is "Garage" | "Customer number" | "IBAN"}>
+        <div class.garage={fact.is_about_the_garage()}>
           <dt>{fact.label}</dt><dd>{fact.value}</dd>
         </div>
       }
@@ -108,7 +108,7 @@ view Amounts(lines: List<Line>) {
   <data_table.Table table={@table} label="Parts and labor" class="amounts">
     view cell(line, field) {
       text = @table.cell_text(line, field)
-      <span class.total={line.item == "Total"} class.blank={text.is_empty()}>
+      <span class.total={line.is_total()} class.blank={text.is_empty()}>
         <Prose text={text}/>
       </span>
     }
