@@ -1,7 +1,7 @@
 // The garage's customer number and IBAN, by which Falkenrath books a claim and pays it.
 import json { Json }
 import unicode
-import ./review { Gap }
+import ./gaps { Gap, check }
 
 fn is_customer_number(text: Str) -> Bool {
   4 <= text.size <= 10 and text.bytes.all(byte => byte.is_digit())
@@ -26,10 +26,10 @@ spec fn passes_the_standard(text: Str) -> Bool {
   text.size == 22
     and text.starts_with("DE")
     and (every byte in text.bytes[2..] { '0' <= byte <= '9' })
-    and text.bytes[2..4].parse_digits(10) is some(check)
+    and text.bytes[2..4].parse_digits(10) is some(check_digits)
     and text.bytes[4..].parse_digits(10) is some(account)
-    and 2 <= check <= 98
-    and (account * 1_000_000 + 1314_00 + check) % 97 == 1
+    and 2 <= check_digits <= 98
+    and (account * 1_000_000 + 1314_00 + check_digits) % 97 == 1
 }
 
 pub type CustomerNumber = Text where is_customer_number(it)
@@ -74,25 +74,19 @@ pub fn TypedDetails.mistakes(self) -> List<Gap> {
   claim result.any(gap => gap.field == :iban) == not @takes_iban()
   claim every gap in result { gap.mistake is not none }
 
-  var found = List<Gap>()
-  (number, iban) = (unicode.trim(@customer_number), bare(@iban))
-  if not number.is_empty() and not is_customer_number(number) {
-    found.push(Gap { field: :customer_number, mistake: "Give 4 to 10 digits, and nothing else." })
-  }
-
-  if not iban.is_empty() and not is_iban(iban) {
-    found.push(Gap { field: :iban, mistake: why_not_an_iban(iban) })
-  }
-
-  found
+  check(:customer_number, mistakes: [number_mistake(unicode.trim(@customer_number))])
+    + check(:iban, mistakes: [iban_mistake(bare(@iban))])
 }
 
-fn why_not_an_iban(text: Str) -> Text {
-  if has_german_shape(text) {
-    "The check digits don't match, so look for a wrong or swapped digit."
-  } else {
-    "Give a German IBAN, which is DE and 20 digits."
-  }
+fn number_mistake(number: Str) -> Text? {
+  if number.is_empty() or is_customer_number(number) { return none }
+  "Give 4 to 10 digits, and nothing else."
+}
+
+fn iban_mistake(iban: Str) -> Text? {
+  if iban.is_empty() or is_iban(iban) { return none }
+  if not has_german_shape(iban) { return "Give a German IBAN, which is DE and 20 digits." }
+  "The check digits don't match, so look for a wrong or swapped digit."
 }
 
 // Returns none if either field has a mistake.

@@ -1,7 +1,8 @@
 import ./examples { Example }
 import ./form { Entry, Form }
 import ./helpers { day }
-import ./review { Field, Review, review }
+import ./gaps { Field }
+import ./review { Review, review }
 import ./words
 
 fn reviewed(form: Form) -> Review { review(form, day("2027-01-01"), none) }

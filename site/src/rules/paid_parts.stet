@@ -19,7 +19,12 @@ pub data PaidPart {
 pub spec data FailedPart { kind: Kind, fitted_on: Date, failed_on: Date?, repaired_on: Date? }
 
 pub spec fn PaidPart.failed_part(self) -> FailedPart {
-  FailedPart { kind: @kind, fitted_on: @fitted_on, failed_on: @failed_on, repaired_on: @repaired_on }
+  FailedPart {
+    kind: @kind,
+    fitted_on: @fitted_on,
+    failed_on: @failed_on,
+    repaired_on: @repaired_on,
+  }
 }
 
 pub spec fn failed_part_of(repair: Repair, repaired_on: Date?) -> FailedPart {
@@ -34,16 +39,16 @@ pub spec fn PaidPart.is_same(self, other: FailedPart) -> Bool {
   @kind == other.kind
     and other.repaired_on is some(date)
     and ((date > @fitted_on and @repaired_on > other.fitted_on)
-      or (@fitted_on == other.fitted_on and @failed_on is not none and @failed_on == other.failed_on))
+      or (@fitted_on == other.fitted_on
+        and @failed_on is not none
+        and @failed_on == other.failed_on))
 }
 
 // A repair names a claim just when that one has its failed part.
 pub spec fn names_its_payer(repair: Repair, repaired_on: Date?, paid: [PaidPart]) -> Bool {
   failed = failed_part_of(repair, repaired_on)
   match repair.paid_under {
-    some(number) => any part in paid {
-      part.number == number and part.is_same(failed)
-    }
+    some(number) => any part in paid { part.number == number and part.is_same(failed) }
     none => every part in paid { not part.is_same(failed) }
   }
 }

@@ -10,6 +10,7 @@ import ./form_terms {
   time_makes_sense, is_life_as_typed, makes_sense, names_a_real_car, names_the_visit, is_disputed,
   is_in_order, readings,
 }
+import ./gaps { Gap, check, when }
 import ./ledger { Job }
 import ./odometer { is_contradicted, witness_against }
 import ./paid_parts { PaidPart, claim_that_paid, names_its_payer }
@@ -18,31 +19,6 @@ import ./settlement { Settlement, settle }
 import ./steps { Step, standard_minutes, standard_steps, swap_step }
 import ./typed { bare, read_km, read_minutes }
 import ./words
-
-pub table Field   | label: Str {
-  garage          | "Garage"
-  repaired_on     | "Repair date"
-  plate           | "Registration"
-  model           | "Model"
-  engine          | "Engine"
-  built_on        | "Build date"
-  old_part        | "Failed part"
-  new_part        | "New part"
-  fitted_on       | "Fitted on"
-  fitted_km       | "Mileage at fitting"
-  failed_on       | "Failed on"
-  failed_km       | "Mileage at failure"
-  minutes         | "Time booked"
-  note_number     | "Credit note number"
-  note_date       | "Credit note date"
-  note_amount     | "Amount before VAT"
-  customer_number | "Customer number"
-  iban            | "IBAN"
-}
-
-// A field that holds up the claim, a credit note or the garage's details. It's either blank, or has
-// the mistake that's described.
-pub data Gap { field: Field, mistake: Text? = none }
 
 pub data Review {
   // The id of the claim that this visit already has, if another was sent or was started first.
@@ -126,7 +102,7 @@ pub fn review(form: Form, today: Date, earlier_claim: Int?, paid: [PaidPart] = [
     repairs.push(if counts { read_repair(entry, car, form.repaired_on, paid) } else { none })
   }
 
-  (gaps, settlement) = (car_gaps(form) + visit_gaps(form, today), settle(repairs))
+  (gaps, settlement) = (gaps_in_visit(form, today), settle(repairs))
 
   // If every repair is ruled on, the first one shows that the visit and the car allow that.
   spec all_are_ruled_on = every ruling in settlement.rulings { ruling is not :incomplete }
@@ -147,7 +123,7 @@ pub fn read_car(form: Form) -> Car? {
   claim (result is not none) == names_a_real_car(form)
   claim if result is some(car) { form.engine == car.engine and form.built_on == car.built_on }
 
-  if car_gaps(form).any(gap => gap.field != :plate) { return none }
+  if not car_gaps(form).is_empty() { return none }
   Car { engine: try form.engine, built_on: try form.built_on }
 }
 
@@ -200,26 +176,18 @@ pub fn steps_done(entry: Entry, kind: Kind, car: Car) -> List<Step> {
     .filter(step => step == swap_step(kind) or not entry.skipped.has(step))
 }
 
-// The first of a field's mistakes that applies, or else that it's blank.
-fn check(field: Field, is_blank: Bool, mistakes: [(Bool, Str)] = []) -> List<Gap> {
-  if is_blank { return [Gap { field }] }
-  (_, mistake) = mistakes.first_where(((applies, _)) => applies) else return []
-  [Gap { field, mistake: Text(mistake) }]
-}
-
 fn is_after(date: Date?, other: Date?) -> Bool { date is some(a) and other is some(b) and a > b }
 
 // A pasted character that can't be seen is marked, though `is_blank` would take it for nothing.
 fn plate_gaps(plate: Str) -> List<Gap> {
-  claim result.is_empty() == not bare(plate).is_empty()
-  claim every gap in result { gap.field == :plate }
-
-  if not bare(plate).is_empty() { return [] }
-  check(:plate, plate.trim().is_empty(), [(true, "That has no letter or digit.")])
+  has_no_key = bare(plate).is_empty()
+  check(:plate, has_no_key and plate.trim().is_empty(), [
+    when(has_no_key, "That has no letter or digit."),
+  ])
 }
 
 fn car_gaps(form: Form) -> List<Gap> {
-  var gaps = plate_gaps(form.plate) + check(:model, form.model is none)
+  var gaps = check(:model, form.model is none)
   model = form.model
     else return gaps + check(:engine, form.engine is none) + check(:built_on, form.built_on is none)
 
@@ -227,17 +195,23 @@ fn car_gaps(form: Form) -> List<Gap> {
   is_other_year =
     form.built_on is some(date) and not (model.first_year <= date.year <= model.last_year)
   gaps += check(:engine, form.engine is none, [
-    (is_other_engine, "This model never had that engine."),
+    when(is_other_engine, "This model never had that engine."),
   ])
   gaps + check(:built_on, form.built_on is none, [
-    (is_other_year, "This model was built from {model.first_year} to {model.last_year}."),
+    when(is_other_year, "This model was built from {model.first_year} to {model.last_year}."),
   ])
 }
 
-fn visit_gaps(form: Form, today: Date) -> List<Gap> {
-  check(:garage, form.garage.is_blank()) + check(:repaired_on, form.repaired_on is none, [
-    (is_after(form.repaired_on, today), "That's in the future."),
-  ])
+// The fields that belong to no repair, in the order of the form.
+fn gaps_in_visit(form: Form, today: Date) -> List<Gap> {
+  claim result.is_empty() == (names_a_real_car(form) and names_the_visit(form, today))
+
+  plate_gaps(form.plate)
+    + car_gaps(form)
+    + check(:garage, form.garage.is_blank())
+    + check(:repaired_on, form.repaired_on is none, [
+      when(is_after(form.repaired_on, today), "That's in the future."),
+    ])
 }
 
 // Only the repairs that have no gaps of their own are compared with each other.
@@ -270,17 +244,17 @@ fn odometer_gaps(index: Size, lives: [Life?]) -> List<Gap> {
     }
 
   life = lives[index] else return []
-  check_reading(:fitted_km, life.fitted, index, lives)
-    + check_reading(:failed_km, life.failed, index, lives)
+  check(:fitted_km, mistakes: [disagreement(life.fitted, index, lives)])
+    + check(:failed_km, mistakes: [disagreement(life.failed, index, lives)])
 }
 
-fn check_reading(field: Field, reading: Reading, index: Size, lives: [Life?]) -> List<Gap> {
-  claim result.is_empty() == not is_contradicted(reading, index, lives)
+// What's wrong with a reading, if another repair's contradicts it.
+fn disagreement(reading: Reading, index: Size, lives: [Life?]) -> Text? {
+  claim (result is not none) == is_contradicted(reading, index, lives)
 
-  witness = witness_against(reading, index, lives) else return []
+  witness = try witness_against(reading, index, lives)
   (km, date) = (words.km(witness.reading.km), words.date(witness.reading.date))
-  mistake = "That disagrees with repair {witness.index + 1}, which has {km} on {date}."
-  [Gap { field, mistake }]
+  "That disagrees with repair {witness.index + 1}, which has {km} on {date}."
 }
 
 fn gaps_in(entry: Entry, form: Form, today: Date) -> List<Gap> {
@@ -295,10 +269,10 @@ fn part_gaps(entry: Entry) -> List<Gap> {
     old_part is some(failed) and new_part is some(fitted) and failed.kind != fitted.kind
   unknown = "No such part number."
 
-  check(:old_part, entry.old_part.is_blank(), [(old_part is none, unknown)])
+  check(:old_part, entry.old_part.is_blank(), [when(old_part is none, unknown)])
     + check(:new_part, entry.new_part.is_blank(), [
-      (new_part is none, unknown),
-      (is_other_kind, "That's a different kind of part from the one that failed."),
+      when(new_part is none, unknown),
+      when(is_other_kind, "That's a different kind of part from the one that failed."),
     ])
 }
 
@@ -308,22 +282,23 @@ fn life_gaps(entry: Entry, form: Form, today: Date) -> List<Gap> {
   unreadable = "Give whole kilometers, such as 84200."
 
   check(:fitted_on, entry.fitted_on is none, [
-    (is_after(entry.fitted_on, today), "That's in the future."),
-    (is_after(form.built_on, entry.fitted_on), "That's before the car was built."),
+    when(is_after(entry.fitted_on, today), "That's in the future."),
+    when(is_after(form.built_on, entry.fitted_on), "That's before the car was built."),
   ])
-    + check(:fitted_km, entry.fitted_km.is_blank(), [(fitted_km is none, unreadable)])
+    + check(:fitted_km, entry.fitted_km.is_blank(), [when(fitted_km is none, unreadable)])
     + check(:failed_on, entry.failed_on is none, [
-      (is_after(entry.failed_on, today), "That's in the future."),
-      (is_after(entry.fitted_on, entry.failed_on), "That's before the part was fitted."),
-      (is_after(entry.failed_on, form.repaired_on), "That's after the repair date."),
+      when(is_after(entry.failed_on, today), "That's in the future."),
+      when(is_after(entry.fitted_on, entry.failed_on), "That's before the part was fitted."),
+      when(is_after(entry.failed_on, form.repaired_on), "That's after the repair date."),
     ])
     + check(:failed_km, entry.failed_km.is_blank(), [
-      (failed_km is none, unreadable),
-      (ran_backward, "That's less than the mileage at fitting."),
+      when(failed_km is none, unreadable),
+      when(ran_backward, "That's less than the mileage at fitting."),
     ])
 }
 
+// A blank time is no gap, since it claims the standard time.
 fn time_gaps(entry: Entry) -> List<Gap> {
-  if entry.minutes.is_blank() or read_minutes(entry.minutes) is not none { return [] }
-  [Gap { field: :minutes, mistake: "Give whole minutes, such as 95." }]
+  is_unreadable = not entry.minutes.is_blank() and read_minutes(entry.minutes) is none
+  check(:minutes, mistakes: [when(is_unreadable, "Give whole minutes, such as 95.")])
 }

@@ -5,8 +5,9 @@ import unicode
 import ./catalog { Euros }
 import ./examples { is_unchanged_example }
 import ./form { Entry, Form }
+import ./gaps { Gap, check }
 import ./paid_parts { PaidPart }
-import ./review { Field, Gap, Review }
+import ./review { Review }
 import ./statement { Sheet, Stamp }
 import ./typed { read_euros }
 import ./words
@@ -153,13 +154,9 @@ pub fn Sent.take_back_write_off(edit self) {
 pub fn Sent.mistakes_in(self, typed: TypedNote, today: Date) -> List<Gap> {
   claim result.is_empty() == @takes(typed, today)
 
-  marked(:note_number, @number_mistake(typed.number))
-    + marked(:note_date, @date_mistake(typed.dated, today))
-    + marked(:note_amount, @amount_mistake(typed.amount))
-}
-
-fn marked(field: Field, mistake: Text?) -> List<Gap> {
-  if mistake is none { [] } else { [Gap { field, mistake }] }
+  check(:note_number, mistakes: [@number_mistake(typed.number)])
+    + check(:note_date, mistakes: [@date_mistake(typed.dated, today)])
+    + check(:note_amount, mistakes: [@amount_mistake(typed.amount)])
 }
 
 fn Sent.number_mistake(self, typed: Str) -> Text? {

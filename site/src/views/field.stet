@@ -1,8 +1,9 @@
-// The form's fields, each with its label and whatever is wrong with it.
+// The fields of the claim form, a credit note and the garage's details, each with its label and
+// whatever is wrong with it.
 import time { Date }
-import ../rules/review { Field, Gap }
+import ../rules/gaps { Field, Gap }
 
-// The fields about the car and the visit belong to no entry, and have 0 here.
+// Only a repair's fields have an entry's id, since a claim can have several. All others have 0.
 pub fn field_id(field: Field, entry_id: Int = 0) -> HtmlName { "field-{field.name}-{entry_id}" }
 
 pub fn mistake_in(field: Field, gaps: [Gap]) -> Text? {
@@ -49,10 +50,11 @@ pub view TextField(
 
 pub view DateField(field: Field, gaps: [Gap], entry_id: Int = 0, date: Date?, on.pick: Date?) {
   // The field is tied to a var, which is none while the text isn't a date. A handler that names
-  // `value` isn't run then, and the claim would keep whichever date the typing last passed through.
+  // `value` isn't run then, and the caller would keep whichever date the typing last passed
+  // through.
   var entered = date
 
-  task follow_the_claim {
+  task follow_the_caller {
     restart on date
 
     @entered = date

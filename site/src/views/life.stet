@@ -2,7 +2,8 @@
 import ../desk
 import ../rules/catalog { Kind }
 import ../rules/form { Entry }
-import ../rules/review { Gap, read_life }
+import ../rules/gaps { Gap }
+import ../rules/review { read_life }
 import ./cover_chart { CoverChart }
 import ./field { DateField, TextField, mistake_in }
 

@@ -4,7 +4,7 @@ import ../desk
 import ../rules/cars { Car }
 import ../rules/catalog { find_part, search }
 import ../rules/form { Entry }
-import ../rules/review { Field, Gap }
+import ../rules/gaps { Field, Gap }
 import ./field { Labeled, field_id, mistake_in }
 import ./lineage { Lineage }
 

@@ -5,7 +5,7 @@ import ../rules/cars { Car }
 import ../rules/catalog { Kind, find_part }
 import ../rules/form { Entry }
 import ../rules/reasons { why_refused }
-import ../rules/review { Gap }
+import ../rules/gaps { Gap }
 import ../rules/ruling { Ruling }
 import ./life { Life }
 import ./parts { Parts }

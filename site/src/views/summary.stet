@@ -2,7 +2,8 @@
 import ../desk
 import ../rules/form { Form }
 import ../rules/reasons { reductions }
-import ../rules/review { Gap, Review }
+import ../rules/gaps { Gap }
+import ../rules/review { Review }
 import ../rules/settlement { Figures }
 import ../rules/words
 import ./cuts { Cuts }

@@ -2,7 +2,7 @@
 import ../desk
 import ../rules/cars { Engine, Model }
 import ../rules/form { Form }
-import ../rules/review { Gap }
+import ../rules/gaps { Gap }
 import ../rules/statement { visit_has_a_claim }
 import ./field { DateField, Labeled, TextField, field_id }
 

@@ -3,7 +3,8 @@ import ../desk
 import ../rules/cars { Car }
 import ../rules/catalog { Kind }
 import ../rules/form { Entry }
-import ../rules/review { Gap, steps_done }
+import ../rules/gaps { Gap }
+import ../rules/review { steps_done }
 import ../rules/steps { Step, standard_minutes, standard_steps, swap_step }
 import ./field { TextField }
 
