@@ -1,6 +1,6 @@
-// What a form means, for the claims in review.stet. None of this runs, and it's kept apart from the
-// code that it judges. Both rely on `find_part`, `bare`, `read_km` and `read_minutes` to read one
-// field.
+// What a form means, for the claims in review.stet, form_gaps.stet and repairs.stet. None of this
+// runs, and it's kept apart from the code that it judges. Both rely on `find_part`, `bare`,
+// `read_km` and `read_minutes` to read one field.
 import time { Date }
 import ./cars { Car }
 import ./catalog { Kind, find_part }

@@ -1,3 +1,4 @@
+import ./form { Entry }
 import ./helpers { day }
 
 fn pump() -> Entry {

@@ -3,7 +3,7 @@ import ../desk
 import ../rules/catalog { Kind }
 import ../rules/form { Entry }
 import ../rules/gaps { Gap }
-import ../rules/review { read_life }
+import ../rules/repairs { read_life }
 import ./cover_chart { CoverChart }
 import ./field { DateField, TextField, mistake_in }
 

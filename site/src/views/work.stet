@@ -4,7 +4,7 @@ import ../rules/cars { Car }
 import ../rules/catalog { Kind }
 import ../rules/form { Entry }
 import ../rules/gaps { Gap }
-import ../rules/review { steps_done }
+import ../rules/repairs { steps_done }
 import ../rules/steps { Step, standard_minutes, standard_steps, swap_step }
 import ./field { TextField }
 
