@@ -9,7 +9,8 @@ import ./questions
 import ./rules/drawer { Drawer, Filed }
 import ./rules/examples { Example }
 import ./rules/review { read_car }
-import ./rules/sent { Sent, obstacle_to_sending }
+import ./rules/sent { Sent }
+import ./rules/state { obstacle_to_sending }
 import ./rules/statement as wording { sheet_of }
 import ./views/catalog { Catalog }
 import ./views/claims { Claims }

@@ -8,7 +8,8 @@ import ./examples { Example, is_unchanged_example }
 import ./form { Form }
 import ./numbers { Number, Numbers }
 import ./paid_parts { PaidPart, accepted_parts, are_accepted }
-import ./sent { Sent, TypedNote, obstacle_to_sending }
+import ./sent { Sent, TypedNote }
+import ./state { obstacle_to_sending }
 import ./statement { Stamp, sheet_of, shows }
 import ./visits { Visits, a_part_is_paid_once, has_paid_for, share_a_visit }
 

@@ -3,11 +3,9 @@ import json { Json }
 import time { Date }
 import unicode
 import ./catalog { Euros }
-import ./examples { is_unchanged_example }
-import ./form { Entry, Form }
+import ./form { Entry }
 import ./gaps { Gap, check }
 import ./paid_parts { PaidPart }
-import ./review { Review }
 import ./statement { Sheet, Stamp }
 import ./typed { read_euros }
 import ./words
@@ -185,16 +183,4 @@ fn Sent.amount_mistake(self, typed: Str) -> Text? {
   }
 
   none
-}
-
-pub table Obstacle | reason: Str {
-  example          | "This is an unchanged example, so it can't be marked as sent."
-  draft            | "This is a draft, so it can't be marked as sent."
-  nothing_due      | "Nothing is due on this claim, so it can't be marked as sent."
-}
-
-pub fn obstacle_to_sending(form: Form, review: Review) -> Obstacle? {
-  if is_unchanged_example(form) { return :example }
-  if not review.is_complete() { return :draft }
-  if review.settlement.total().paid() > 0 { none } else { :nothing_due }
 }

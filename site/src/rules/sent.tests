@@ -1,6 +1,7 @@
 import ./details { Details }
 import ./drawer { Drawer }
 import ./examples { Example }
+import ./form { Form }
 import ./helpers { day }
 import ./numbers { Numbers }
 

@@ -1,7 +1,9 @@
-// Where each claim stands, and what Falkenrath still owes in all.
+// Where each claim stands, whether it can be sent, and what Falkenrath still owes in all.
 import time { Date }
 import ./catalog { Euros }
 import ./drawer { Filed }
+import ./examples { is_unchanged_example }
+import ./form { Form }
 import ./review { Review }
 import ./sent { Sent }
 
@@ -21,6 +23,22 @@ pub table State | label: Str {
 pub fn state_of_unsent(reviewed: Review) -> State {
   if not reviewed.is_complete() { return :draft }
   if reviewed.settlement.total().paid() > 0 { :complete } else { :nothing_due }
+}
+
+pub table Obstacle | reason: Str {
+  example          | "This is an unchanged example, so it can't be marked as sent."
+  draft            | "This is a draft, so it can't be marked as sent."
+  nothing_due      | "Nothing is due on this claim, so it can't be marked as sent."
+}
+
+// Why an unsent claim can't be sent, if it can't.
+pub fn obstacle_to_sending(form: Form, reviewed: Review) -> Obstacle? {
+  if is_unchanged_example(form) { return :example }
+  match state_of_unsent(reviewed) {
+    :draft => :draft
+    :nothing_due => :nothing_due
+    else => none
+  }
 }
 
 pub fn state_of_sent(sent: Sent, today: Date) -> State {

@@ -1,8 +1,8 @@
 // Marking a claim as sent, and what's shown with it from then on.
 import icons { Icon }
 import ../desk
-import ../rules/sent { Obstacle, Sent }
-import ../rules/state { state_of_sent }
+import ../rules/sent { Sent }
+import ../rules/state { Obstacle, state_of_sent }
 import ../rules/words
 import ./credit_notes { CreditNotes, NewNote }
 import ./prose { Prose }
