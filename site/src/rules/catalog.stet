@@ -1,6 +1,7 @@
 // The distributor's parts: what each costs, what replaced it, and which cars it's listed for.
 import time { YearMonth }
 import ./cars { Engine }
+import ./chars { keep_chars }
 
 pub type Euros = Decimal(2)
 
@@ -110,25 +111,21 @@ pub const listings: List<Listing> = [
   listed(:ra8260, :k22, (2019, 1), (2025, 12)),
 ]
 
-// Part numbers are copied from boxes and invoices, so only their letters and digits count.
-fn bare(text: Str) -> Text {
-  var kept = ""
-  for char in text.upper_ascii().chars {
-    if char is not ' ' | '-' | '.' | '/' | '–' | '\u{a0}' | '\t' { kept.push_char(char) }
-  }
-
-  kept
+// Part numbers are copied from boxes and invoices, so their case and these separators don't count.
+// Any other character does, such as _ or a colon.
+fn part_key(text: Str) -> Text {
+  keep_chars(text.upper_ascii(), char => char is not ' ' | '-' | '.' | '/' | '–' | '\u{a0}' | '\t')
 }
 
 pub fn find_part(typed: Str) -> Part? {
-  wanted = bare(typed)
-  Part.all.first_where(part => bare(part.number) == wanted)
+  wanted = part_key(typed)
+  Part.all.first_where(part => part_key(part.number) == wanted)
 }
 
 // The parts whose number or kind has the typed text in it.
 pub fn search(typed: Str) -> List<Part> {
-  wanted = bare(typed)
+  wanted = part_key(typed)
   Part.all.filter(
-    part => bare(part.number).contains(wanted) or bare(part.kind.label).contains(wanted)
+    part => part_key(part.number).contains(wanted) or part_key(part.kind.label).contains(wanted)
   )
 }

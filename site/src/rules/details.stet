@@ -1,6 +1,7 @@
 // The garage's customer number and IBAN, by which Falkenrath books a claim and pays it.
 import json { Json }
 import unicode
+import ./chars { keep_chars }
 import ./gaps { Gap, check }
 
 fn is_customer_number(text: Str) -> Bool {
@@ -42,15 +43,8 @@ pub Details is Json
 
 pub data TypedDetails { customer_number: Text = "", iban: Text = "" }
 
-// An IBAN that's pasted may have unusual spaces.
-fn bare(iban: Str) -> Text {
-  var kept = ""
-  for char in iban.upper_ascii().chars {
-    if not char.is_space() { kept.push_char(char) }
-  }
-
-  kept
-}
+// In capitals and without spaces, including the unusual ones that a pasted IBAN may have.
+fn compact_iban(typed: Str) -> Text { keep_chars(typed.upper_ascii(), char => not char.is_space()) }
 
 pub fn in_fours(iban: Iban) -> Text {
   "{iban[..4]} {iban[4..8]} {iban[8..12]} {iban[12..16]} {iban[16..20]} {iban[20..]}"
@@ -66,7 +60,7 @@ spec fn TypedDetails.takes_number(self) -> Bool {
 }
 
 spec fn TypedDetails.takes_iban(self) -> Bool {
-  bare(@iban).is_empty() or passes_the_standard(bare(@iban))
+  compact_iban(@iban).is_empty() or passes_the_standard(compact_iban(@iban))
 }
 
 pub fn TypedDetails.mistakes(self) -> List<Gap> {
@@ -75,7 +69,7 @@ pub fn TypedDetails.mistakes(self) -> List<Gap> {
   claim every gap in result { gap.mistake is not none }
 
   check(:customer_number, mistakes: [number_mistake(unicode.trim(@customer_number))])
-    + check(:iban, mistakes: [iban_mistake(bare(@iban))])
+    + check(:iban, mistakes: [iban_mistake(compact_iban(@iban))])
 }
 
 fn number_mistake(number: Str) -> Text? {
@@ -96,12 +90,12 @@ pub fn TypedDetails.read(self) -> Details? {
   // Each is just what was typed, and is only cleared if that was blank.
   claim if result is some(details) {
     (details.customer_number else "") == unicode.trim(@customer_number)
-      and (details.iban else "") == bare(@iban)
+      and (details.iban else "") == compact_iban(@iban)
   }
 
   if not @mistakes().is_empty() { return none }
   Details {
     customer_number: CustomerNumber.of(unicode.trim(@customer_number)),
-    iban: Iban.of(bare(@iban)),
+    iban: Iban.of(compact_iban(@iban)),
   }
 }

@@ -7,7 +7,7 @@ import ./form_terms { is_in_order, makes_sense, names_a_real_car, names_the_visi
 import ./gaps { Gap, check, when }
 import ./odometer { is_contradicted, witness_against }
 import ./repairs { read_life }
-import ./typed { bare, read_km, read_minutes }
+import ./typed { plate_key, read_km, read_minutes }
 import ./words
 
 // The fields that belong to no repair, in the order of the form.
@@ -24,7 +24,7 @@ pub fn gaps_in_visit(form: Form, today: Date) -> List<Gap> {
 
 // A pasted character that can't be seen is marked, though `is_blank` would take it for nothing.
 fn plate_gaps(plate: Str) -> List<Gap> {
-  has_no_key = bare(plate).is_empty()
+  has_no_key = plate_key(plate).is_empty()
   check(:plate, has_no_key and plate.trim().is_empty(), [
     when(has_no_key, "That has no letter or digit."),
   ])

@@ -1,5 +1,5 @@
 // What a form means, for the claims in review.stet, form_gaps.stet and repairs.stet. None of this
-// runs, and it's kept apart from the code that it judges. Both rely on `find_part`, `bare`,
+// runs, and it's kept apart from the code that it judges. Both rely on `find_part`, `plate_key`,
 // `read_km` and `read_minutes` to read one field.
 import time { Date }
 import ./cars { Car }
@@ -10,7 +10,7 @@ import ./ledger { Job }
 import ./odometer { disagree }
 import ./ruling { Repair }
 import ./steps { Step, standard_steps, swap_step }
-import ./typed { bare, read_km, read_minutes }
+import ./typed { plate_key, read_km, read_minutes }
 
 // The model was built with that engine, in that year.
 pub spec fn names_a_real_car(form: Form) -> Bool {
@@ -24,7 +24,7 @@ pub spec fn names_a_real_car(form: Form) -> Bool {
 // The statement needs these, though they aren't needed to work out what's paid.
 pub spec fn names_the_visit(form: Form, today: Date) -> Bool {
   not form.garage.is_blank()
-    and not bare(form.plate).is_empty()
+    and not plate_key(form.plate).is_empty()
     and form.repaired_on is some(repaired_on)
     and repaired_on <= today
 }

@@ -1,26 +1,18 @@
 // Reads the numbers and registrations that a mechanic types.
 import unicode
 import ./catalog { Euros }
+import ./chars { keep_chars }
 import ./cover { Km }
 import ./ledger { Minutes }
 
 // A registration's letters and digits, without their case. Unicode counts a few invisible
 // characters as letters, and may write Ö as an O and its dots, so those are dealt with first.
-pub fn bare(plate: Str) -> Text {
-  visible = only(plate, char => not unicode.is_default_ignorable(char))
-  unicode.name_key(only(unicode.nfc(visible), is_letter_or_digit))
+pub fn plate_key(plate: Str) -> Text {
+  visible = keep_chars(plate, char => not unicode.is_default_ignorable(char))
+  unicode.name_key(keep_chars(unicode.nfc(visible), is_letter_or_digit))
 }
 
 fn is_letter_or_digit(char: Char) -> Bool { unicode.is_letter(char) or unicode.is_digit(char) }
-
-fn only(text: Str, is_kept: pure fn(Char) -> Bool) -> Text {
-  var kept = ""
-  for char in text.chars {
-    if is_kept(char) { kept.push_char(char) }
-  }
-
-  kept
-}
 
 // Thousands may be set off in the German way or the English one, as in 84.200 or 84,200. Anything
 // that might be a fraction, such as 84.2, 0,500 or 1.084,200, isn't guessed at.

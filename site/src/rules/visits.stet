@@ -6,13 +6,13 @@ import ./examples { is_unchanged_example }
 import ./paid_parts { PaidPart, failed_part_of }
 import ./review { Review, review }
 import ./ruling { Repair }
-import ./typed { bare }
+import ./typed { plate_key }
 
 data Visit { plate: Text, repaired_on: Date }
 
 // This is none for a claim that isn't compared with any other.
 fn visit_of(filed: Filed) -> Visit? {
-  plate = bare(filed.form.plate)
+  plate = plate_key(filed.form.plate)
   if plate.is_empty() or (filed.sent is none and is_unchanged_example(filed.form)) { return none }
   Visit { plate, repaired_on: try filed.form.repaired_on }
 }
@@ -107,8 +107,8 @@ pub spec fn share_a_visit(one: Filed, other: Filed) -> Bool {
 pub spec fn share_a_car(one: Filed, other: Filed) -> Bool {
   one.form.repaired_on is not none
     and other.form.repaired_on is not none
-    and not bare(one.form.plate).is_empty()
-    and bare(one.form.plate) == bare(other.form.plate)
+    and not plate_key(one.form.plate).is_empty()
+    and plate_key(one.form.plate) == plate_key(other.form.plate)
     and (one.sent is not none or not is_unchanged_example(one.form))
     and (other.sent is not none or not is_unchanged_example(other.form))
 }

@@ -75,20 +75,21 @@ test "every example is left out until it's changed" {
 }
 
 test "a pasted registration may have another hyphen or space, or an umlaut in two characters" {
-  expect bare(
+  expect plate_key(
     each("TÖL\u{2011}A\u{202f}1", "TÖL\u{2212}A\t1", "TO\u{308}L\u{ad}A1", "TO\u{34f}\u{308}L A1")
-  ) == bare("töla1")
+  ) == plate_key("töla1")
 }
 
 test "of all the characters there are, just the letters and digits that show tell cars apart" {
   set_time_limit(120s)
-  plain = bare("K-MS 2041")
+  plain = plate_key("K-MS 2041")
   for code in 0..=0x10ffff {
     char = Char.of(code) else continue
     category = unicode.category(char).label
     if category is "Cn" | "Co" and code % 256 != 0 { continue }
     counts =
       category is "Lu" | "Ll" | "Lt" | "Lm" | "Lo" | "Nd" and not unicode.is_default_ignorable(char)
-    expect (char, bare("K-MS 20{char}41") != plain, bare("{char}") != "") == (char, counts, counts)
+    expect (char, plate_key("K-MS 20{char}41") != plain, plate_key("{char}") != "")
+      == (char, counts, counts)
   }
 }
