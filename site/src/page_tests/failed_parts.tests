@@ -88,7 +88,7 @@ test "a part that two sent claims have names the one that was started first, not
   expect tab.texts(css(".refusal p")) == [already_on("2027-001")]
 }
 
-test "a paid part's other reasons still show, and without a repair date nothing is compared" {
+test "a sent part's other reasons still show, and without a repair date nothing is compared" {
   tab = tab_with_a_sent_claim()
   open_example(tab, "Two repairs that share work")
   tab.type("Registration", "k ms2041")

@@ -7,18 +7,18 @@ import ./drawer_terms { clash, is_claimed_once, is_kept, is_sent_as, is_sound, o
 import ./examples { Example, is_unchanged_example }
 import ./form { Form }
 import ./numbers { Number, Numbers }
-import ./paid_parts { PaidPart, accepted_parts, are_accepted }
+import ./sent_parts { SentPart, accepted_parts, are_accepted }
 import ./sent { Sent, TypedNote }
 import ./state { obstacle_to_sending }
 import ./statement { Stamp, sheet_of, shows }
-import ./visits { Visits, a_part_is_paid_once, has_paid_for, share_a_visit }
+import ./visits { Visits, a_part_is_paid_once, has_sent, share_a_visit }
 
 pub data Filed { key id: Int, form: Form, sent: Sent? = none, last_withdrawn: Number? = none }
 
 // The failed parts that the claim accepted, if it has been sent.
-pub fn Filed.paid_parts(self) -> List<PaidPart> {
+pub fn Filed.sent_parts(self) -> List<SentPart> {
   sent = @sent else return []
-  sent.paid_parts(@form.entries)
+  sent.sent_parts(@form.entries)
 }
 
 // Only this file can change the claims, so no other can go around a sent one's lock.
@@ -137,11 +137,11 @@ pub fn Drawer.send(edit self, id: Int, today: Date, spare: Numbers, details: Det
   // The review has compared it with each sent claim.
   proof a_part_is_paid_once(@files, filed, today)
   spec now = Filed { ..filed, sent }
-  prove now.paid_parts() == sent.saved_parts()
+  prove now.sent_parts() == sent.saved_parts()
   prove every other in @files { other.sent is none or not share_a_visit(other, now) }
   prove every ruling in reviewed.settlement.rulings {
     if ruling is :accepted(repair) {
-      every other in @files { not has_paid_for(other, repair, filed) }
+      every other in @files { not has_sent(other, repair, filed) }
     }
   }
 
@@ -158,7 +158,7 @@ pub fn Drawer.send(edit self, id: Int, today: Date, spare: Numbers, details: Det
 spec fn can_be_sent(filed: Filed, files: [Filed], today: Date) -> Bool {
   reviewed = Visits(files).review(filed, today)
   reviewed.is_complete()
-    and reviewed.settlement.total().paid() > 0
+    and reviewed.settlement.total().due() > 0
     and not is_unchanged_example(filed.form)
 }
 
@@ -169,7 +169,7 @@ spec fn is_sent_right(now: Filed, was: Filed, files: [Filed], number: Number, to
   now.sent is some(sent)
     and now.form == was.form
     and sent.stamp == Stamp { number, sent_on: today, replaces: was.last_withdrawn }
-    and sent.sheet.due == visit.total().paid()
+    and sent.sheet.due == visit.total().due()
     and sent.cents_outstanding() == sent.sheet.due.units
     and was.form.repaired_on is some(repaired_on)
     and are_accepted(sent.saved_parts(), visit.rulings, number, repaired_on)

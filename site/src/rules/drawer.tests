@@ -81,7 +81,7 @@ data Row {
   is_sent: Bool = false,
   serial: Int = 0,
   sent_with: Saved = :blank,
-  paid_for: (Bool, Bool) = (false, false),
+  accepted: (Bool, Bool) = (false, false),
   notes: List<(Int, Int)> = [],
   written_off: Int = 0,
 }
@@ -95,7 +95,7 @@ table cents_for(pump_and_thermostat: (Bool, Bool)) -> Int {
 
 fn Row.outstanding(self) -> Int {
   if @is_sent {
-    cents_for(@paid_for) - @notes.sum(note => note.1) - @written_off
+    cents_for(@accepted) - @notes.sum(note => note.1) - @written_off
   } else {
     0
   }
@@ -112,8 +112,8 @@ fn payable(place: Size, rows: [Row]) -> (Bool, Bool) {
     were_on_together = own.fitted < other.repaired() and other.fitted < own.repaired()
     have_same_days = own.fitted == other.fitted and own.failed() == other.failed()
     if row.is_sent and (were_on_together or have_same_days) {
-      pump = pump and not row.paid_for.0
-      thermostat = thermostat and not row.paid_for.1
+      pump = pump and not row.accepted.0
+      thermostat = thermostat and not row.accepted.1
     }
   }
 
@@ -134,7 +134,7 @@ fn act_on_model(edit rows: List<Row>, action: Action) {
         is_sent: true,
         serial,
         sent_with,
-        paid_for: payable(i, rows),
+        accepted: payable(i, rows),
       }
     }
     :withdraw(i) => if rows[i].notes.is_empty() and rows[i].written_off == 0 {
@@ -210,10 +210,10 @@ test "whatever is done to three claims, they agree with a plain model" (
           sent.sheet.due.units,
           sent.outstanding().units,
           sent.written_off.units,
-        ) == (row.serial, cents_for(row.paid_for), row.outstanding(), row.written_off)
+        ) == (row.serial, cents_for(row.accepted), row.outstanding(), row.written_off)
         expect details_on(sent.sheet) == row.sent_with.lines
       } else {
-        due = Visits(drawer.files).review(filed, today).settlement.total().paid()
+        due = Visits(drawer.files).review(filed, today).settlement.total().due()
         expect due.units == cents_for(payable(filed.id - 1, rows))
       }
     }

@@ -24,8 +24,8 @@ pub spec fn overlap(one: Filed, other: Filed) -> Bool {
   one.sent is not none
     and other.sent is not none
     and (share_a_visit(one, other)
-      or (share_a_car(one, other) and any x in one.paid_parts() {
-        any y in other.paid_parts() { x.is_same(y.failed_part()) }
+      or (share_a_car(one, other) and any x in one.sent_parts() {
+        any y in other.sent_parts() { x.is_same(y.failed_part()) }
       }))
 }
 

@@ -10,7 +10,7 @@ fn reviewed(form: Form) -> Review { review(form, day("2027-01-01"), none) }
 // Whether the claim is complete, and the cents that are due.
 fn outcome(form: Form) -> (Bool, Int) {
   found = reviewed(form)
-  (found.is_complete(), found.settlement.total().paid().units)
+  (found.is_complete(), found.settlement.total().due().units)
 }
 
 // The pump failed on 23 November at 152,900 km.
@@ -95,6 +95,6 @@ test "just the mileages that disagree are marked, each naming a reading that it 
       if not marks.is_empty() { counts = false }
     }
 
-    expect (found.settlement.figures(i).paid() > 0) == counts
+    expect (found.settlement.figures(i).due() > 0) == counts
   }
 }

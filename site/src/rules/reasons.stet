@@ -8,7 +8,7 @@ import ./ledger { paid_to }
 import ./ruling { Refusal, Repair }
 import ./settlement {
   Settlement, labor_cost, cents_for, time_booked, time_refused, time_over_standard,
-  cents_asked_for_part, cents_paid_for_part,
+  cents_asked_for_part, cents_due_for_part,
 }
 import ./steps { standard_minutes }
 import ./words
@@ -25,7 +25,7 @@ pub data Reduction { part: Text, cause: Cause, minutes: Int, amount: Euros, reas
 pub fn reductions(visit: Settlement) -> List<Reduction> {
   // Every cent and every minute that isn't paid is in a reduction, and each of those has a reason.
   claim if visit.total() returns total {
-    result.sum(cut => cut.amount.units) == total.asked().units - total.paid().units
+    result.sum(cut => cut.amount.units) == total.asked().units - total.due().units
       and result.sum(cut => cut.minutes) == total.booked - total.allowed
   }
 
@@ -37,7 +37,7 @@ pub fn reductions(visit: Settlement) -> List<Reduction> {
       == visit.rulings[..index].sum(time_booked) - visit.ledger.accounts[..index].sum(paid_to)
     invariant found.sum(cut => cut.amount.units)
       == visit.rulings[..index].sum(cents_asked_for_part)
-        - visit.rulings[..index].sum(cents_paid_for_part)
+        - visit.rulings[..index].sum(cents_due_for_part)
         + cents_for(found.sum(cut => cut.minutes))
 
     found.append(reductions_of(visit, index))
@@ -52,7 +52,7 @@ fn reductions_of(visit: Settlement, index: Size) -> List<Reduction> {
   spec minutes = time_booked(ruling) - paid_to(visit.ledger.accounts[index])
   claim result.sum(cut => cut.minutes) == minutes
   claim result.sum(cut => cut.amount.units)
-    == cents_asked_for_part(ruling) - cents_paid_for_part(ruling) + cents_for(minutes)
+    == cents_asked_for_part(ruling) - cents_due_for_part(ruling) + cents_for(minutes)
   claim every cut in result { cut.amount > 0 and cut.reasons.size > 0 }
   claim every cut in result {
     cut.minutes == match cut.cause {

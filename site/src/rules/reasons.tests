@@ -39,7 +39,7 @@ test "the reductions make up the whole difference" (example: Example, minutes: [
   for i in 0..form.entries.size { form.entries[i].minutes = "{minutes[i]}" }
   visit = settled(form)
   total = visit.total()
-  expect reductions(visit).sum(cut => cut.amount) == total.asked() - total.paid()
+  expect reductions(visit).sum(cut => cut.amount) == total.asked() - total.due()
   expect reductions(visit).sum(cut => cut.minutes) == total.booked - total.allowed
 }
 

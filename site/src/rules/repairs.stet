@@ -9,18 +9,18 @@ import ./form_terms {
   time_makes_sense,
 }
 import ./ledger { Job }
-import ./paid_parts { PaidPart, claim_that_paid, names_its_payer }
+import ./sent_parts { SentPart, claim_that_sent, names_its_claim }
 import ./ruling { Repair }
 import ./steps { Step, standard_minutes, standard_steps, swap_step }
 import ./typed { read_km, read_minutes }
 
-pub fn read_repair(entry: Entry, known_car: Car?, repaired_on: Date?, paid: [PaidPart]) -> Repair? {
+pub fn read_repair(entry: Entry, known_car: Car?, repaired_on: Date?, sent: [SentPart]) -> Repair? {
   proved require parts_make_sense(entry) and mileages_make_sense(entry) and time_makes_sense(entry)
   proved require entry.fitted_on is some(from) and entry.failed_on is some(to) and from <= to
   claim never panics
   claim result?.car == known_car
   claim if result is some(repair) { is_entry_as_typed(repair, entry) }
-  claim if result is some(repair) { names_its_payer(repair, repaired_on, paid) }
+  claim if result is some(repair) { names_its_claim(repair, repaired_on, sent) }
 
   car = try known_car
   old_part = try find_part(entry.old_part)
@@ -38,7 +38,7 @@ pub fn read_repair(entry: Entry, known_car: Car?, repaired_on: Date?, paid: [Pai
     new_part: try find_part(entry.new_part),
     life,
     job: Job(booked, steps),
-    paid_under: claim_that_paid(old_part.kind, life, repaired_on, paid),
+    sent_under: claim_that_sent(old_part.kind, life, repaired_on, sent),
   }
 }
 

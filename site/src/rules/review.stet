@@ -5,7 +5,7 @@ import ./form { Form }
 import ./form_gaps { car_gaps, gaps_in_entries, gaps_in_visit }
 import ./form_terms { is_as_typed, is_disputed, is_in_order, names_a_real_car, names_the_visit }
 import ./gaps { Gap }
-import ./paid_parts { PaidPart, names_its_payer }
+import ./sent_parts { SentPart, names_its_claim }
 import ./repairs { read_repair }
 import ./ruling { Repair }
 import ./settlement { Settlement, settle }
@@ -27,8 +27,8 @@ pub fn Review.is_complete(self) -> Bool {
     and @entry_gaps.all(gaps => gaps.is_empty())
 }
 
-// For a saved claim, `Visits.review` finds the earlier one, and the car's parts that were paid.
-pub fn review(form: Form, today: Date, earlier_claim: Int?, paid: [PaidPart] = []) -> Review {
+// For a saved claim, `Visits.review` finds the earlier one, and the car's parts that were sent.
+pub fn review(form: Form, today: Date, earlier_claim: Int?, sent: [SentPart] = []) -> Review {
   spec rulings = result.settlement.rulings
   claim rulings.size == form.entries.size and result.entry_gaps.size == form.entries.size
   claim result.car == read_car(form) and result.earlier_claim == earlier_claim
@@ -40,7 +40,7 @@ pub fn review(form: Form, today: Date, earlier_claim: Int?, paid: [PaidPart] = [
 
   claim every ruling in rulings {
     if ruling is :accepted(repair) | :refused(repair, _) {
-      names_its_payer(repair, form.repaired_on, paid)
+      names_its_claim(repair, form.repaired_on, sent)
     }
   }
 
@@ -58,11 +58,11 @@ pub fn review(form: Form, today: Date, earlier_claim: Int?, paid: [PaidPart] = [
   claim result.gaps.is_empty() == (names_a_real_car(form) and names_the_visit(form, today))
 
   // Nothing is due on a visit's later claim.
-  claim earlier_claim is none or result.settlement.total().paid() == 0
+  claim earlier_claim is none or result.settlement.total().due() == 0
 
-  // Nothing is paid for a repair while another disagrees with it about the odometer.
+  // Nothing is due for a repair while another disagrees with it about the odometer.
   claim every i in 0..form.entries.size {
-    if is_disputed(i, form, today) { result.settlement.figures(i).paid() == 0 }
+    if is_disputed(i, form, today) { result.settlement.figures(i).due() == 0 }
   }
 
   // A statement that isn't marked as a draft has a repair, and leaves none out.
@@ -85,11 +85,11 @@ pub fn review(form: Form, today: Date, earlier_claim: Int?, paid: [PaidPart] = [
     }
 
     invariant every found in repairs {
-      if found is some(repair) { names_its_payer(repair, form.repaired_on, paid) }
+      if found is some(repair) { names_its_claim(repair, form.repaired_on, sent) }
     }
 
     counts = earlier_claim is none and entry_gaps[i].is_empty()
-    repairs.push(if counts { read_repair(entry, car, form.repaired_on, paid) } else { none })
+    repairs.push(if counts { read_repair(entry, car, form.repaired_on, sent) } else { none })
   }
 
   (gaps, settlement) = (gaps_in_visit(form, today), settle(repairs))

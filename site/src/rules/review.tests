@@ -30,7 +30,7 @@ fn reviewed(form: Form) -> Review { review(form, day("2027-01-01"), none) }
 // Each mistake also has to keep the repair from being paid.
 fn mistakes(form: Form) -> List<Text> {
   found = reviewed(form)
-  expect not found.is_complete() and found.settlement.total().paid() == 0
+  expect not found.is_complete() and found.settlement.total().due() == 0
   (found.gaps + found.entry_gaps[0]).map(gap => "{gap.field.label}: {gap.mistake else "blank"}")
 }
 
@@ -66,7 +66,7 @@ test "dates have to come in order" {
 test "a part can fail on the day and at the mileage that it was fitted" {
   at_once = Entry { ..pump(), fitted_on: day("2026-06-01"), fitted_km: "120000" }
   found = reviewed(form_with(at_once))
-  expect found.is_complete() and found.settlement.total().paid() == 384.60
+  expect found.is_complete() and found.settlement.total().due() == 384.60
 }
 
 test "a part can be fitted on the day that the car was built" {
@@ -129,7 +129,7 @@ test "a model was built from the first day of its first year to the last day of 
 
 test "a claim is worked out without a garage or a plate, but isn't complete" {
   found = reviewed(Form { ..form_with(pump()), garage: "", plate: "" })
-  expect not found.is_complete() and found.settlement.total().paid() == 384.60
+  expect not found.is_complete() and found.settlement.total().due() == 384.60
 }
 
 test "a claim with no repairs isn't complete" {

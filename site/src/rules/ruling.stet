@@ -14,7 +14,7 @@ pub data Repair {
   life: Life,
   job: Job,
   // The sent claim that has already accepted the failed part.
-  paid_under: Number? = none,
+  sent_under: Number? = none,
 } where old_part.kind == new_part.kind
 
 pub type Refusal =
@@ -66,7 +66,7 @@ spec fn are_the_reasons(reasons: [Refusal], repair: Repair, earlier: [Ruling]) -
     and reasons.has(:new_part_misfit) != is_listed(repair.new_part, repair.car)
     and reasons.has(:already_claimed) == was_replaced(kind, earlier)
     and every number: Number {
-      reasons.has(:already_sent(number)) == (repair.paid_under == number)
+      reasons.has(:already_sent(number)) == (repair.sent_under == number)
     }
 }
 
@@ -75,7 +75,7 @@ spec fn are_the_reasons(reasons: [Refusal], repair: Repair, earlier: [Ruling]) -
 spec fn is_due(repair: Repair, earlier: [Ruling]) -> Bool {
   meets_terms(repair)
     and not was_replaced(repair.old_part.kind, earlier)
-    and repair.paid_under is none
+    and repair.sent_under is none
 }
 
 spec fn was_replaced(kind: Kind, earlier: [Ruling]) -> Bool {
@@ -103,6 +103,6 @@ fn rule_on(entered: Repair?, earlier: [Ruling]) -> Ruling {
   if not fits(repair.old_part, repair.car) { reasons.push(:old_part_misfit) }
   if not fits(repair.new_part, repair.car) { reasons.push(:new_part_misfit) }
   if earlier.any(other => other.accepts(kind)) { reasons.push(:already_claimed) }
-  if repair.paid_under is some(number) { reasons.push(:already_sent(number)) }
+  if repair.sent_under is some(number) { reasons.push(:already_sent(number)) }
   if reasons.is_empty() { :accepted(repair) } else { :refused(repair, reasons) }
 }

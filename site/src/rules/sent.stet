@@ -1,11 +1,11 @@
-// A claim as it went to Falkenrath, and what has been paid on it since.
+// A claim as it went to Falkenrath, and what has been credited or written off since.
 import json { Json }
 import time { Date }
 import unicode
 import ./catalog { Euros }
 import ./form { Entry }
 import ./gaps { Gap, check }
-import ./paid_parts { PaidPart }
+import ./sent_parts { SentPart }
 import ./statement { Sheet, Stamp }
 import ./typed { read_euros }
 import ./words
@@ -16,8 +16,8 @@ pub data TypedNote { number: Text = "", dated: Date?, amount: Text = "" }
 pub type Sent {
   pub readonly stamp: Stamp,
   pub readonly sheet: Sheet,
-  // These may lack their days of failure, so other files get them from `paid_parts`.
-  parts: List<PaidPart>,
+  // These may lack their days of failure, so other files get them from `sent_parts`.
+  parts: List<SentPart>,
   pub readonly notes: List<CreditNote> = [],
   // This is an amount, so that removing a credit note can't write off more than the garage chose
   // to.
@@ -25,7 +25,7 @@ pub type Sent {
 }
   claim every note in @notes { note.amount > 0 }
   claim 0 <= @written_off.units <= @sheet.due.units - @notes.sum(note => note.amount.units)
-  // Nothing that's paid or written off changes what was sent.
+  // Nothing that's credited or written off changes what was sent.
   claim every method {
     identical((@stamp, @sheet, @parts), old (@stamp, @sheet, @parts))
   }
@@ -37,7 +37,7 @@ pub type Sent {
 
 pub Sent is Json
 
-pub fn Sent.new(stamp: Stamp, take sheet: Sheet, take parts: List<PaidPart>) -> Sent {
+pub fn Sent.new(stamp: Stamp, take sheet: Sheet, take parts: List<SentPart>) -> Sent {
   proved require sheet.due > 0
 
   Sent { stamp, sheet, parts }
@@ -46,10 +46,10 @@ pub fn Sent.new(stamp: Stamp, take sheet: Sheet, take parts: List<PaidPart>) -> 
 // The failed parts that the claim accepted, given its form's entries. If an earlier release didn't
 // save a part's day of failure, that's taken from its entry. The parts are in the order of the
 // accepted repairs, and the saved statement says which those were, whatever the catalog says today.
-pub fn Sent.paid_parts(self, entries: [Entry]) -> List<PaidPart> {
+pub fn Sent.sent_parts(self, entries: [Entry]) -> List<SentPart> {
   claim result.size == @parts.size
   claim every i, part in @parts {
-    result[i] == PaidPart { ..part, failed_on: part.failed_on else result[i].failed_on }
+    result[i] == SentPart { ..part, failed_on: part.failed_on else result[i].failed_on }
   }
 
   var accepted = List<Entry>()
@@ -57,14 +57,14 @@ pub fn Sent.paid_parts(self, entries: [Entry]) -> List<PaidPart> {
     if @sheet.repairs.get(index) is some(repair) and repair.is_accepted() { accepted.push(entry) }
   }
 
-  List.filled_by(@parts.size, i => PaidPart {
+  List.filled_by(@parts.size, i => SentPart {
     ..@parts[i],
     failed_on: @parts[i].failed_on else accepted.get(i)?.failed_on,
   })
 }
 
 // Only claims can see the parts as they're saved.
-pub spec fn Sent.saved_parts(self) -> [PaidPart] { @parts }
+pub spec fn Sent.saved_parts(self) -> [SentPart] { @parts }
 
 pub spec fn Sent.cents_credited(self) -> Int { @notes.sum(note => note.amount.units) }
 

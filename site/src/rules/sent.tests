@@ -31,6 +31,6 @@ test "a part that was saved without its day of failure gets that of the accepted
   _ = drawer.send(1, day("2027-03-01"), Numbers(), Details {})
   expect (drawer.files[0].sent is none) == attempts.all(attempt => attempt == :misfit)
   sent = drawer.files[0].sent else return
-  undated = sent.parts.map(part => PaidPart { ..part, failed_on: none })
-  expect Sent { ..sent, parts: undated }.paid_parts(form.entries) == sent.parts
+  undated = sent.parts.map(part => SentPart { ..part, failed_on: none })
+  expect Sent { ..sent, parts: undated }.sent_parts(form.entries) == sent.parts
 }

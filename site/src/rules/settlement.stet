@@ -64,7 +64,7 @@ pub data Figures {
   shared: Int = 0,
   allowed: Int = 0,
   parts_asked: Euros = 0,
-  parts_paid: Euros = 0,
+  parts_due: Euros = 0,
 }
 
 pub fn labor_cost(minutes: Int) -> Euros { minute_rate * minutes }
@@ -78,10 +78,10 @@ pub fn Figures.asked(self) -> Euros {
   @parts_asked + labor_cost(@booked)
 }
 
-pub fn Figures.paid(self) -> Euros {
-  claim result.units == @parts_paid.units + cents_for(@allowed)
+pub fn Figures.due(self) -> Euros {
+  claim result.units == @parts_due.units + cents_for(@allowed)
 
-  @parts_paid + labor_cost(@allowed)
+  @parts_due + labor_cost(@allowed)
 }
 
 pub fn Settlement.figures(self, index: Size) -> Figures {
@@ -91,7 +91,7 @@ pub fn Settlement.figures(self, index: Size) -> Figures {
   claim result.booked == time_booked(ruling)
   claim result.allowed == paid_to(@ledger.accounts[index])
   claim result.parts_asked.units == cents_asked_for_part(ruling)
-  claim result.parts_paid.units == cents_paid_for_part(ruling)
+  claim result.parts_due.units == cents_due_for_part(ruling)
 
   // Each minute that was booked is either allowed or cut for a reason. Time beyond the standard is
   // cut as that, and the rest of an accepted repair's cut is for shared work.
@@ -123,7 +123,7 @@ pub fn Settlement.figures(self, index: Size) -> Figures {
         shared,
         allowed: account.total(),
         parts_asked: price,
-        parts_paid: price,
+        parts_due: price,
       }
     }
   }
@@ -139,15 +139,15 @@ pub fn Settlement.total(self) -> Figures {
 
   // The amount due has the new part of each accepted repair, and pays for a step once at most,
   // however many of those repairs did it.
-  claim result.paid().units <= @rulings.sum(cents_paid_for_part) + cents_for(once_each(@rulings))
+  claim result.due().units <= @rulings.sum(cents_due_for_part) + cents_for(once_each(@rulings))
 
   // The distributor never pays more than it was asked for, and never charges the garage.
-  claim 0 <= result.paid() <= result.asked()
+  claim 0 <= result.due() <= result.asked()
 
   var sum = Figures {}
   for index in 0..@rulings.size {
     invariant sum.adds_up(@rulings[..index], @ledger.accounts[..index])
-    invariant 0 <= sum.allowed <= sum.booked and 0 <= sum.parts_paid <= sum.parts_asked
+    invariant 0 <= sum.allowed <= sum.booked and 0 <= sum.parts_due <= sum.parts_asked
 
     sum = sum.plus(@figures(index))
   }
@@ -164,7 +164,7 @@ fn Figures.plus(self, other: Figures) -> Figures {
     shared: @shared + other.shared,
     allowed: @allowed + other.allowed,
     parts_asked: @parts_asked + other.parts_asked,
-    parts_paid: @parts_paid + other.parts_paid,
+    parts_due: @parts_due + other.parts_due,
   }
 }
 
@@ -184,7 +184,7 @@ spec fn Figures.adds_up(self, rulings: [Ruling], accounts: [Account]) -> Bool {
     and @allowed == accounts.sum(paid_to)
     and @shared == @booked - @refused - @over_standard - @allowed
     and @parts_asked.units == rulings.sum(cents_asked_for_part)
-    and @parts_paid.units == rulings.sum(cents_paid_for_part)
+    and @parts_due.units == rulings.sum(cents_due_for_part)
 }
 
 pub spec fn time_booked(ruling: Ruling) -> Int {
@@ -205,6 +205,6 @@ pub spec fn cents_asked_for_part(ruling: Ruling) -> Int {
   if ruling is :accepted(repair) | :refused(repair, _) { repair.new_part.price.units } else { 0 }
 }
 
-pub spec fn cents_paid_for_part(ruling: Ruling) -> Int {
+pub spec fn cents_due_for_part(ruling: Ruling) -> Int {
   if ruling is :accepted(repair) { repair.new_part.price.units } else { 0 }
 }

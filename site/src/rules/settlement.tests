@@ -27,10 +27,10 @@ test "time is cut for going over the standard, and for work that's shared" {
     shared: 70,
     allowed: 230,
     parts_asked: 123.50,
-    parts_paid: 123.50,
+    parts_due: 123.50,
   }
 
-  expect visit.total().asked() == 626.00 and visit.total().paid() == 468.50
+  expect visit.total().asked() == 626.00 and visit.total().due() == 468.50
 }
 
 test "a successor that doesn't fit is refused, with its labor" {

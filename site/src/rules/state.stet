@@ -9,7 +9,8 @@ import ./sent { Sent }
 
 const days_to_pay = 30
 
-// The list of claims sorts them in this order.
+// The list of claims sorts them in this order. A claim is only `paid` once it's wholly credited.
+// Until then, its amount is called due, and its failed parts sent.
 pub table State | label: Str {
   draft         | "Draft"
   nothing_due   | "Nothing due"
@@ -22,7 +23,7 @@ pub table State | label: Str {
 
 pub fn state_of_unsent(reviewed: Review) -> State {
   if not reviewed.is_complete() { return :draft }
-  if reviewed.settlement.total().paid() > 0 { :complete } else { :nothing_due }
+  if reviewed.settlement.total().due() > 0 { :complete } else { :nothing_due }
 }
 
 pub table Obstacle | reason: Str {

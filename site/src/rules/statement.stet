@@ -68,7 +68,7 @@ pub fn Stamp.facts(self) -> List<Fact> {
 
 pub fn sheet_of(form: Form, review: Review, details: Details) -> Sheet {
   // The totals, and whether it's a draft, come from the review, which never sees the details.
-  claim result.due == review.settlement.total().paid()
+  claim result.due == review.settlement.total().due()
   claim result.asked == review.settlement.total().asked()
   claim result.minutes_allowed == review.settlement.total().allowed
   claim (result.draft is none) == review.is_complete()
@@ -80,7 +80,7 @@ pub fn sheet_of(form: Form, review: Review, details: Details) -> Sheet {
   Sheet {
     draft: why_a_draft(review),
     asked: total.asked(),
-    due: total.paid(),
+    due: total.due(),
     minutes_allowed: total.allowed,
     facts: garage_facts(form, details) + visit_facts(form),
     repairs: List.filled_by(visit.rulings.size, i => Paragraph {
@@ -159,6 +159,7 @@ fn history(entry: Entry, ruling: Ruling) -> Text? {
     + "It was replaced by {repair.new_part.number}.{fault}"
 }
 
+// `paid` is what's due. It keeps that name because sent claims are saved with it.
 pub data Line { item: Text, booked: Text = "", allowed: Text = "", claimed: Text, paid: Text }
 pub Line is fields.Fields
 
@@ -171,11 +172,11 @@ fn lines(visit: Settlement) -> List<Line> {
     found.push(Line {
       item: "{index + 1}. {part.kind.label} {part.number}",
       claimed: words.euros(figures.parts_asked),
-      paid: words.euros(figures.parts_paid),
+      paid: words.euros(figures.parts_due),
     })
 
     labor = "{index + 1}. Labor at {words.euros(minute_rate * 60)} an hour"
-    found.push(timed_line(labor, Figures { ..figures, parts_asked: 0, parts_paid: 0 }))
+    found.push(timed_line(labor, Figures { ..figures, parts_asked: 0, parts_due: 0 }))
   }
 
   found + [timed_line(total_item, visit.total())]
@@ -187,7 +188,7 @@ fn timed_line(item: Text, figures: Figures) -> Line {
     booked: "{figures.booked} min",
     allowed: "{figures.allowed} min",
     claimed: words.euros(figures.asked()),
-    paid: words.euros(figures.paid()),
+    paid: words.euros(figures.due()),
   }
 }
 

@@ -3,7 +3,7 @@
 import time { Date }
 import ./drawer { Filed }
 import ./examples { is_unchanged_example }
-import ./paid_parts { PaidPart, failed_part_of }
+import ./sent_parts { SentPart, failed_part_of }
 import ./review { Review, review }
 import ./ruling { Repair }
 import ./typed { plate_key }
@@ -23,11 +23,11 @@ type Rank = (Bool, Int)
 
 fn rank_of(filed: Filed) -> Rank { (filed.sent is none, filed.id) }
 
-// The paid parts are by registration.
-pub type Visits { first_claims: Map<Visit, Rank>, paid_parts: Map<Text, List<PaidPart>> }
+// The sent parts are by registration.
+pub type Visits { first_claims: Map<Visit, Rank>, sent_parts: Map<Text, List<SentPart>> }
 
 pub fn Visits.new(files: [Filed]) -> Visits {
-  claim are_the_first(result.first_claims, files) and are_the_paid(result.paid_parts, files)
+  claim are_the_first(result.first_claims, files) and are_the_sent(result.sent_parts, files)
 
   var first_claims = Map<Visit, Rank>()
   for done, filed in files {
@@ -38,35 +38,35 @@ pub fn Visits.new(files: [Filed]) -> Visits {
     first_claims[visit] = rank_of(filed)
   }
 
-  Visits { first_claims, paid_parts: paid_parts_in(files) }
+  Visits { first_claims, sent_parts: sent_parts_in(files) }
 }
 
-fn paid_parts_in(files: [Filed]) -> Map<Text, List<PaidPart>> {
-  claim are_the_paid(result, files)
+fn sent_parts_in(files: [Filed]) -> Map<Text, List<SentPart>> {
+  claim are_the_sent(result, files)
 
-  var found = Map<Text, List<PaidPart>>()
+  var found = Map<Text, List<SentPart>>()
   for done, filed in files {
-    invariant are_the_paid(found, files[..done])
+    invariant are_the_sent(found, files[..done])
 
     if filed.sent is none { continue }
     visit = visit_of(filed) else continue
-    found.get_or_insert(visit.plate, []).extend(filed.paid_parts())
+    found.get_or_insert(visit.plate, []).extend(filed.sent_parts())
   }
 
   found
 }
 
-spec fn are_the_paid(paid_parts: Map<Text, List<PaidPart>>, files: [Filed]) -> Bool {
+spec fn are_the_sent(sent_parts: Map<Text, List<SentPart>>, files: [Filed]) -> Bool {
   (every filed in files {
     if filed.sent is not none and visit_of(filed) is some(visit) {
-      paid_parts.get(visit.plate) is some(parts)
-        and every part in filed.paid_parts() { parts.has(part) }
+      sent_parts.get(visit.plate) is some(parts)
+        and every part in filed.sent_parts() { parts.has(part) }
     }
   })
-    and (every plate, parts in paid_parts {
+    and (every plate, parts in sent_parts {
       every part in parts {
         any filed in files {
-          filed.paid_parts().has(part) and visit_of(filed)?.plate == plate
+          filed.sent_parts().has(part) and visit_of(filed)?.plate == plate
         }
       }
     })
@@ -88,14 +88,14 @@ fn Visits.earlier_claim(self, filed: Filed) -> Int? {
   if first < rank_of(filed) { first.1 } else { none }
 }
 
-fn Visits.paid_for_car(self, filed: Filed) -> List<PaidPart> {
+fn Visits.sent_for_car(self, filed: Filed) -> List<SentPart> {
   visit = visit_of(filed) else return []
-  @paid_parts.get(visit.plate) else []
+  @sent_parts.get(visit.plate) else []
 }
 
 // This is for an unsent claim. A sent one has its statement, and isn't reviewed again.
 pub fn Visits.review(self, filed: Filed, today: Date) -> Review {
-  review(filed.form, today, @earlier_claim(filed), paid: @paid_for_car(filed))
+  review(filed.form, today, @earlier_claim(filed), sent: @sent_for_car(filed))
 }
 
 pub spec fn share_a_visit(one: Filed, other: Filed) -> Bool {
@@ -128,8 +128,8 @@ spec fn is_first(filed: Filed, files: [Filed]) -> Bool {
 pub proof fn a_visit_is_paid_once(files: [Filed], one: Filed, other: Filed, today: Date) {
   require files.has(one) and files.has(other) and one.id != other.id
   require share_a_visit(one, other)
-  claim Visits(files).review(one, today).settlement.total().paid() == 0
-    or Visits(files).review(other, today).settlement.total().paid() == 0
+  claim Visits(files).review(one, today).settlement.total().due() == 0
+    or Visits(files).review(other, today).settlement.total().due() == 0
 }
 
 // A later claim is a draft, and names the one that comes first.
@@ -137,7 +137,7 @@ pub proof fn a_later_claim_is_a_draft(files: [Filed], sooner: Filed, later: File
   require files.has(sooner) and comes_before(sooner, later) and share_a_visit(sooner, later)
 
   spec found = Visits(files).review(later, today)
-  claim not found.is_complete() and found.settlement.total().paid() == 0
+  claim not found.is_complete() and found.settlement.total().due() == 0
   claim if is_first(sooner, files) { found.earlier_claim == sooner.id }
 }
 
@@ -152,35 +152,35 @@ pub proof fn the_first_claim_stands(files: [Filed], first: Filed, today: Date) {
     identical(found, review(first.form, today, none))
   }
 
-  prove every _part in Visits(files).paid_for_car(first) {
+  prove every _part in Visits(files).sent_for_car(first) {
     any other in files { other.sent is not none and share_a_car(other, first) }
   }
 }
 
 // Whether `other` is a sent claim for the same car, which accepted this repair's failed part.
-pub spec fn has_paid_for(other: Filed, repair: Repair, filed: Filed) -> Bool {
-  share_a_car(other, filed) and any part in other.paid_parts() {
+pub spec fn has_sent(other: Filed, repair: Repair, filed: Filed) -> Bool {
+  share_a_car(other, filed) and any part in other.sent_parts() {
     part.is_same(failed_part_of(repair, filed.form.repaired_on))
   }
 }
 
-// A repair is marked as paid, and so refused, just when a sent claim has its failed part.
+// A repair is marked as already sent, and so refused, just when a sent claim has its failed part.
 pub proof fn a_part_is_paid_once(files: [Filed], filed: Filed, today: Date) {
   claim every ruling in Visits(files).review(filed, today).settlement.rulings {
     if ruling is :accepted(repair) | :refused(repair, _) {
-      (repair.paid_under is not none) == any other in files { has_paid_for(other, repair, filed) }
+      (repair.sent_under is not none) == any other in files { has_sent(other, repair, filed) }
     }
   }
 
   // The review is given just the parts of this car's sent claims.
-  spec paid = Visits(files).paid_for_car(filed)
-  prove every part in paid {
-    any other in files { share_a_car(other, filed) and other.paid_parts().has(part) }
+  spec sent = Visits(files).sent_for_car(filed)
+  prove every part in sent {
+    any other in files { share_a_car(other, filed) and other.sent_parts().has(part) }
   }
 
   prove every other in files {
     if share_a_car(other, filed) {
-      every part in other.paid_parts() { paid.has(part) }
+      every part in other.sent_parts() { sent.has(part) }
     }
   }
 }

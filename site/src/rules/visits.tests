@@ -47,9 +47,9 @@ test "whatever is saved, just the first claim for each visit has an amount due" 
     found = visits.review(files[i], day("2027-01-01"))
     expect found.earlier_claim == first.map(place => files[place].id)
     if first is none {
-      expect found.settlement.total().paid() == 468.50
+      expect found.settlement.total().due() == 468.50
     } else {
-      expect found.settlement.total().paid() == 0 and not found.is_complete()
+      expect found.settlement.total().due() == 0 and not found.is_complete()
     }
   }
 }

@@ -23,8 +23,8 @@ data Row {
   state_text: Text,
   claimed: Euros,
   claimed_text: Text,
-  paid: Euros,
-  paid_text: Text,
+  due: Euros,
+  due_text: Text,
   number: Text,
   sent_on: Date?,
   outstanding: Euros?,
@@ -41,10 +41,10 @@ fn row_of(filed: Filed, visits: Visits, today: Date) -> Row {
 
   reviewed = visits.review(filed, today)
   total = reviewed.settlement.total()
-  row_with(filed, state_of_unsent(reviewed), total.asked(), total.paid())
+  row_with(filed, state_of_unsent(reviewed), total.asked(), total.due())
 }
 
-fn row_with(filed: Filed, state: State, claimed: Euros, paid: Euros) -> Row {
+fn row_with(filed: Filed, state: State, claimed: Euros, due: Euros) -> Row {
   form = filed.form
   outstanding = filed.sent?.outstanding()
   Row {
@@ -60,8 +60,8 @@ fn row_with(filed: Filed, state: State, claimed: Euros, paid: Euros) -> Row {
     state_text: state.label,
     claimed,
     claimed_text: words.euros(claimed),
-    paid,
-    paid_text: words.euros(paid),
+    due,
+    due_text: words.euros(due),
     number: filed.sent?.stamp.number.label() else "",
     sent_on: filed.sent?.stamp.sent_on,
     outstanding,
@@ -77,7 +77,7 @@ pub view Claims() {
     data_table.column("repaired_on", "Repair date"),
     data_table.column("state", "State", also_shows: ["state_text"]),
     data_table.column("claimed", "Claimed", also_shows: ["claimed_text"]),
-    data_table.column("paid", "Allowed", also_shows: ["paid_text"]),
+    data_table.column("due", "Allowed", also_shows: ["due_text"]),
     data_table.column("number", "Number", cell_class: "claim-number"),
     data_table.column("sent_on", "Sent on"),
     data_table.column("outstanding", "Outstanding", also_shows: ["outstanding_text"]),
@@ -119,7 +119,7 @@ view Cell(row: Row, field: Str) {
     "repaired_on" => if row.repaired_on is some(day) { "{words.date(day)}" }
     "state" => <StateBadge state={row.state}/>
     "claimed" => "{row.claimed_text}"
-    "paid" => <strong>{row.paid_text}</strong>
+    "due" => <strong>{row.due_text}</strong>
     "number" => "{row.number}"
     "sent_on" => if row.sent_on is some(day) { "{words.date(day)}" }
     "outstanding" => "{row.outstanding_text}"

@@ -58,7 +58,7 @@ pub view Editor(form: Form, review: Review) {
 
   // In a narrow window the summary comes last, so its total is kept in sight here.
   <button class="running-total plain" on.click={Window.scroll_into_view("summary")}>
-    <strong>{words.euros(review.settlement.total().paid())}</strong>
+    <strong>{words.euros(review.settlement.total().due())}</strong>
     <span>"of {words.euros(review.settlement.total().asked())}"</span>
     <span class="more">"Summary" <Icon name={icons.arrow_down}/></span>
   </button>

@@ -17,13 +17,13 @@ pub view Summary(form: Form, review: Review, children: view()) {
       <p class="eyebrow">
         if review.is_complete() { "Falkenrath pays" } else { "So far, Falkenrath pays" }
       </p>
-      <p class="paid" role="status">{words.euros(@total.paid())}</p>
+      <p class="paid" role="status">{words.euros(@total.due())}</p>
       <p class="asked">"of {words.euros(@total.asked())} claimed"</p>
       <TimeBar total={@total}/>
       <dl>
         <div><dt>"Time booked"</dt><dd>{words.hours(@total.booked)}</dd></div>
         <div><dt>"Time allowed"</dt><dd>{words.hours(@total.allowed)}</dd></div>
-        <div><dt>"Parts paid"</dt><dd>{words.euros(@total.parts_paid)}</dd></div>
+        <div><dt>"Parts paid"</dt><dd>{words.euros(@total.parts_due)}</dd></div>
       </dl>
     </div>
     <div class="rest">

@@ -6,11 +6,11 @@ import ./numbers { Number }
 import ./ruling { Repair, Ruling }
 
 // A failed part that the sent claim with this number accepted.
-pub data PaidPart {
+pub data SentPart {
   number: Number,
   kind: Kind,
   fitted_on: Date,
-  // Earlier releases didn't save this. `Sent.paid_parts` fills it in.
+  // Earlier releases didn't save this. `Sent.sent_parts` fills it in.
   failed_on: Date? = none,
   repaired_on: Date,
 }
@@ -18,7 +18,7 @@ pub data PaidPart {
 // All that tells one of a car's failed parts from another, whether it's been sent or not.
 pub spec data FailedPart { kind: Kind, fitted_on: Date, failed_on: Date?, repaired_on: Date? }
 
-pub spec fn PaidPart.failed_part(self) -> FailedPart {
+pub spec fn SentPart.failed_part(self) -> FailedPart {
   FailedPart {
     kind: @kind,
     fitted_on: @fitted_on,
@@ -34,8 +34,8 @@ pub spec fn failed_part_of(repair: Repair, repaired_on: Date?) -> FailedPart {
 
 // The same kind of part, and either each was fitted before the other's repair date, or they were
 // fitted on the same day and failed on the same day. This is for the claims, and is kept apart from
-// `claim_that_paid`, which it judges.
-pub spec fn PaidPart.is_same(self, other: FailedPart) -> Bool {
+// `claim_that_sent`, which it judges.
+pub spec fn SentPart.is_same(self, other: FailedPart) -> Bool {
   @kind == other.kind
     and other.repaired_on is some(date)
     and ((date > @fitted_on and @repaired_on > other.fitted_on)
@@ -45,17 +45,17 @@ pub spec fn PaidPart.is_same(self, other: FailedPart) -> Bool {
 }
 
 // A repair names a claim just when that one has its failed part.
-pub spec fn names_its_payer(repair: Repair, repaired_on: Date?, paid: [PaidPart]) -> Bool {
+pub spec fn names_its_claim(repair: Repair, repaired_on: Date?, sent: [SentPart]) -> Bool {
   failed = failed_part_of(repair, repaired_on)
-  match repair.paid_under {
-    some(number) => any part in paid { part.number == number and part.is_same(failed) }
-    none => every part in paid { not part.is_same(failed) }
+  match repair.sent_under {
+    some(number) => any part in sent { part.number == number and part.is_same(failed) }
+    none => every part in sent { not part.is_same(failed) }
   }
 }
 
 // The parts are those of the accepted repairs, and no others.
 pub spec fn are_accepted(
-  parts: [PaidPart],
+  parts: [SentPart],
   rulings: [Ruling],
   number: Number,
   repaired_on: Date,
@@ -69,20 +69,20 @@ pub spec fn are_accepted(
     })
 }
 
-spec fn is_part_of(part: PaidPart, ruling: Ruling) -> Bool {
+spec fn is_part_of(part: SentPart, ruling: Ruling) -> Bool {
   ruling is :accepted(repair)
     and part.kind == repair.old_part.kind
     and part.fitted_on == repair.life.fitted.date
     and part.failed_on == repair.life.failed.date
 }
 
-pub fn accepted_parts(rulings: [Ruling], number: Number, repaired_on: Date) -> List<PaidPart> {
+pub fn accepted_parts(rulings: [Ruling], number: Number, repaired_on: Date) -> List<SentPart> {
   claim are_accepted(result, rulings, number, repaired_on)
 
-  var parts = List<PaidPart>()
+  var parts = List<SentPart>()
   for ruling in rulings {
     :accepted(repair) = ruling else continue
-    parts.push(PaidPart {
+    parts.push(SentPart {
       number,
       kind: repair.old_part.kind,
       fitted_on: repair.life.fitted.date,
@@ -94,12 +94,12 @@ pub fn accepted_parts(rulings: [Ruling], number: Number, repaired_on: Date) -> L
   parts
 }
 
-// The first sent claim that has this part, given the paid parts of its car. A car has one part of
+// The first sent claim that has this part, given the sent parts of its car. A car has one part of
 // each kind, so two that were on it at the same time are the same one. That can't show for a part
 // that came out on the day it went in, which is known by its days of fitting and failure.
-pub fn claim_that_paid(kind: Kind, life: Life, repaired_on: Date?, paid: [PaidPart]) -> Number? {
+pub fn claim_that_sent(kind: Kind, life: Life, repaired_on: Date?, sent: [SentPart]) -> Number? {
   (fitted_on, removed_on) = (life.fitted.date, try repaired_on)
-  paid.first_where(part => {
+  sent.first_where(part => {
     were_on_together = part.fitted_on < removed_on and fitted_on < part.repaired_on
     has_same_days = part.fitted_on == fitted_on and part.failed_on == life.failed.date
     part.kind == kind and (were_on_together or has_same_days)
