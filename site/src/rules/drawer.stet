@@ -13,6 +13,8 @@ import ./state { obstacle_to_sending }
 import ./statement { Stamp, sheet_of, shows }
 import ./visits { Visits, a_part_is_paid_once, has_sent, share_a_visit }
 
+part proofs/drawer
+
 pub data Filed { key id: Int, form: Form, sent: Sent? = none, last_withdrawn: Number? = none }
 
 // The failed parts that the claim accepted, if it has been sent.
@@ -124,7 +126,6 @@ pub fn Drawer.send(edit self, id: Int, today: Date, spare: Numbers, details: Det
 
   index = try @place_of_unsent(id)
   filed = @files[index]
-  spec was_sound = is_sound(@files, @numbers)
   reviewed = Visits(@files).review(filed, today)
   if obstacle_to_sending(filed.form, reviewed) is not none { return none }
 
@@ -134,23 +135,7 @@ pub fn Drawer.send(edit self, id: Int, today: Date, spare: Numbers, details: Det
   parts = accepted_parts(reviewed.settlement.rulings, number, repaired_on)
   sent = Sent(stamp, sheet_of(filed.form, reviewed, details), parts)
 
-  // The review has compared it with each sent claim.
-  proof a_part_is_paid_once(@files, filed, today)
-  spec now = Filed { ..filed, sent }
-  prove now.sent_parts() == sent.saved_parts()
-  prove every other in @files { other.sent is none or not share_a_visit(other, now) }
-  prove every ruling in reviewed.settlement.rulings {
-    if ruling is :accepted(repair) {
-      every other in @files { not has_sent(other, repair, filed) }
-    }
-  }
-
-  prove every other in @files { not overlap(other, now) }
-  prove every other in @files { not overlap(now, other) }
-  prove every other in @files {
-    not was_sound or not (clash(other, now) or clash(now, other))
-  }
-
+  proof overlaps_no_sent_claim(@files, filed, sent, today)
   @files[index].sent = sent
   number
 }
