@@ -24,6 +24,9 @@ pub fn gaps_in_visit(form: Form, today: Date) -> List<Gap> {
 
 // A pasted character that can't be seen is marked, though `is_blank` would take it for nothing.
 fn plate_gaps(plate: Str) -> List<Gap> {
+  claim result.is_empty() == not plate_key(plate).is_empty()
+  claim every gap in result { gap.field == :plate }
+
   has_no_key = plate_key(plate).is_empty()
   check(:plate, has_no_key and plate.trim().is_empty(), [
     when(has_no_key, "That has no letter or digit."),
