@@ -117,9 +117,12 @@ fn part_key(text: Str) -> Text {
   keep_chars(text.upper_ascii(), char => char is not ' ' | '-' | '.' | '/' | '–' | '\u{a0}' | '\t')
 }
 
+const parts_by_key: List<(Text, Part)> = Part.all.map(part => (part_key(part.number), part))
+
 pub fn find_part(typed: Str) -> Part? {
   wanted = part_key(typed)
-  Part.all.first_where(part => part_key(part.number) == wanted)
+  (_, part) = try parts_by_key.first_where(((known, _)) => known == wanted)
+  part
 }
 
 // The parts whose number or kind has the typed text in it.

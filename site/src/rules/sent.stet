@@ -52,14 +52,16 @@ pub fn Sent.sent_parts(self, entries: [Entry]) -> List<SentPart> {
     result[i] == SentPart { ..part, failed_on: part.failed_on else result[i].failed_on }
   }
 
-  var accepted = List<Entry>()
+  var failure_days = List<Date?>()
   for index, entry in entries {
-    if @sheet.repairs.get(index) is some(repair) and repair.is_accepted() { accepted.push(entry) }
+    if @sheet.repairs.get(index) is some(repair) and repair.is_accepted() {
+      failure_days.push(entry.failed_on)
+    }
   }
 
   List.filled_by(@parts.size, i => SentPart {
     ..@parts[i],
-    failed_on: @parts[i].failed_on else accepted.get(i)?.failed_on,
+    failed_on: @parts[i].failed_on else (failure_days.get(i) else none),
   })
 }
 
