@@ -190,7 +190,7 @@ The first four kinds could cost a garage money.
 
 ### Speed and layout
 
-- **A keystroke takes about 20 ms with 200 sent claims,** and 80 ms with 1,200.
+- **Typing slows as sent claims pile up.** A keystroke has been measured at 20 to 40 ms with 200 of them, and at 80 to 220 ms with 1,200.
 - **All claims fits a window 900 px wide,** and its rows are cards below about 770 px. In between, wide rows can still make it scroll sideways, and so can a very long job card in a wide window.
 
 ## The code
